@@ -1,0 +1,15 @@
+# Notes
+
+## Open questions about the spec
+- **What does a step do when it runs?** SPEC.md gives only sizes. So each step does stand-in work on real bytes: it reads all of its inputs, writes and reads all of its scratch, and writes all of its result. No other program is started.
+- **May a result be built on top of its inputs?** Taken as no, since they stay intact until their consumer finishes. So a running step holds its inputs, its result and its scratch all at once.
+- **Are sizes aligned?** Taken as no. The peak is "under the stated sizes", so nothing is padded.
+- **Is more than one final step allowed?** Taken as no, since the spec says a tree, and a second one is likely to be a forgotten input. To plan several, list them as the inputs of a step of size 0.
+
+## Rules that must always hold
+1. No other order that finishes one branch at a time has a lower peak.
+2. A step's inputs stay intact until it finishes.
+3. The predicted peak equals the highest byte actually used.
+4. Every step runs exactly once, after all of its inputs.
+5. A million steps work in any shape, even as one chain. Nothing recurses.
+6. A list of steps that isn't one tree is refused, and none of it runs.
