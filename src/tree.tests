@@ -1,0 +1,70 @@
+// Each row has one step's inputs. A step's result size is its position, to tell it apart.
+fn listing_of(rows: [List<u32>]) -> Listing {
+  var listing = Listing {}
+  for at, inputs in rows {
+    inputs_start = u32(listing.inputs.size)
+    listing.inputs.extend(inputs)
+    inputs_end = u32(listing.inputs.size)
+    listing.steps.push(Step { result: at, scratch: 0, inputs_start, inputs_end })
+  }
+
+  listing
+}
+
+test "steps are renumbered breadth first, from the root" {
+  tree = Tree.of(listing_of([[], [0], [3, 1], []]))
+  expect tree.listed_at == [2, 3, 1, 0]
+  expect tree.steps.map(step => (step.inputs_start, step.inputs_end))
+    == [(1, 3), (3, 3), (3, 4), (4, 4)]
+}
+
+test "what isn't one tree is refused" {
+  expect Tree.of(listing_of([])) fails :empty
+  expect Tree.of(listing_of([[1, 1], []])) fails :used_twice(1)
+  expect Tree.of(listing_of([[1, 2], [2], []])) fails :used_twice(2)
+  expect Tree.of(listing_of([[], [0], []])) fails :two_roots(1, 2)
+  expect Tree.of(listing_of([[0]])) fails :cycle(0)
+}
+
+test "a cycle is reported by a step that's on it, and not one that feeds it" {
+  expect Tree.of(listing_of([[], [2, 0], [1]])) fails :cycle(1)
+  expect Tree.of(listing_of([[], [], [3, 1], [2]])) fails :cycle(2)
+}
+
+// Whether some step is never an input, and reaches each step by exactly one path.
+fn is_one_tree(rows: [List<u32>]) -> Bool {
+  for root in 0..rows.size {
+    var visited = [u32(root)].list(), done = 0
+    while done < visited.size <= rows.size {
+      visited.extend(rows[visited[done]])
+      done += 1
+    }
+
+    if visited.sorted() == List.filled_by(rows.size, at => u32(at)) { return true }
+  }
+
+  false
+}
+
+test "of all graphs of three steps, exactly the trees are accepted, with their edges intact" {
+  var tree_count = 0
+  for edges in 0..1 << 9 {
+    rows = List.filled_by(3, from => {
+      [u32(0), 1, 2].filter(to => (edges >> (3 * from + Int(to))) & 1 == 1)
+    })
+
+    tree = Tree.of(listing_of(rows)) catch _ {
+      expect not is_one_tree(rows)
+      continue
+    }
+
+    expect is_one_tree(rows)
+    tree_count += 1
+    for at, step in tree.steps {
+      expect step.result == tree.listed_at[at]
+      expect tree.listed_at[step.inputs_start..step.inputs_end] == rows[step.result]
+    }
+  }
+
+  expect tree_count == 9
+}
