@@ -1,0 +1,45 @@
+import ./samples { Sketch, Sketches, all_orders, peak_of, tree_of }
+import ./tree { Listing }
+
+test "the branch that exceeds its result by most goes first, even if its peak isn't the highest" {
+  branches = order_branches(tree_of([
+    Sketch { result: 1, scratch: 0 },
+    Sketch { result: 20, scratch: 1 },
+    Sketch { result: 2, scratch: 10 },
+  ]))
+
+  expect branches.map(branch => (branch.step, branch.peak)) == [(0, 23), (2, 12), (1, 21)]
+}
+
+test "branches that tie stay in the order that they were listed, however many there are" {
+  sketches = List.filled_by(300, at => Sketch { result: at % 7, scratch: at % 2 })
+  inputs = order_branches(tree_of(sketches))[1..].map(branch => Int(branch.step))
+  expect inputs == List.filled_by(150, i => 2 * i + 1) + List.filled_by(149, i => 2 * i + 2)
+}
+
+// Seven steps have at most 720 orders.
+type FewSketches = Sketches where it.size <= 7
+
+test "the peak is the lowest of all the orders that finish one branch at a time" (
+  sketches: FewSketches,
+) {
+  whole = order_branches(tree_of(sketches))[0]
+  expect all_orders(sketches, [0]).map(order => peak_of(sketches, order)).min() == whole.peak
+  expect whole.step_count == sketches.size
+}
+
+fn peak_of_pair(input: ByteCount, result: ByteCount, scratch: ByteCount) -> Int {
+  steps = [
+    Step { result, scratch, inputs_start: 0, inputs_end: 1 },
+    Step { result: input, scratch: 0, inputs_start: 1, inputs_end: 1 },
+  ]
+
+  order_branches(Tree.of(Listing { steps: steps.list(), inputs: [1] }))[0].peak
+}
+
+test "a peak is refused only when it's too large for an Int" {
+  most = Int.max_value()
+  expect peak_of_pair(most - 2, 1, 1) == most
+  expect peak_of_pair(most - 1, 1, 1) fails TooLarge {}
+  expect peak_of_pair(most, most, most) fails TooLarge {}
+}

@@ -1,0 +1,62 @@
+// Trees for tests, and a slow, plain model of what they need, which uses none of the real code.
+import ./tree { Listing, Step, Tree }
+
+// Sizes run from nothing to a few words, so that ties and unaligned offsets are common.
+pub type SmallSize = Int where 0 <= it <= 40
+
+// One step. The first in a list is the root, and each other feeds an earlier one, which is chosen
+// by the remainder of `consumer`.
+pub data Sketch { result: SmallSize, scratch: SmallSize, consumer: u8 = 0 }
+pub type Sketches = List<Sketch> where it.size > 0
+
+pub fn inputs_of(sketches: [Sketch], step: Int) -> List<Int> {
+  var inputs = List<Int>()
+  for at in 1..sketches.size {
+    if Int(sketches[at].consumer) % at == step { inputs.push(at) }
+  }
+
+  inputs
+}
+
+pub fn tree_of(sketches: [Sketch]) -> Tree {
+  var listing = Listing {}
+  for at, sketch in sketches {
+    inputs_start = u32(listing.inputs.size)
+    for input in inputs_of(sketches, at) { listing.inputs.push(u32(input)) }
+    inputs_end = u32(listing.inputs.size)
+    listing.steps.push(Step {
+      result: sketch.result,
+      scratch: sketch.scratch,
+      inputs_start,
+      inputs_end,
+    })
+  }
+
+  Tree.of(listing) catch _ { panic("sketches always make a tree") }
+}
+
+// Returns every order that finishes these branches one at a time.
+pub fn all_orders(sketches: [Sketch], branches: [Int]) -> List<List<Int>> {
+  if branches.is_empty() { return [[]] }
+  var orders = List<List<Int>>()
+  for first in branches {
+    tails = all_orders(sketches, branches.filter(other => other != first))
+    for head in all_orders(sketches, inputs_of(sketches, first)) {
+      for tail in tails { orders.push(head + [first] + tail) }
+    }
+  }
+
+  orders
+}
+
+// Returns the most bytes that are alive at once, if the steps run in this order.
+pub fn peak_of(sketches: [Sketch], order: [Int]) -> Int {
+  var alive = 0, peak = 0
+  for at in order {
+    alive += sketches[at].result
+    peak = max(peak, alive + sketches[at].scratch)
+    alive -= inputs_of(sketches, at).sum(input => Int(sketches[input].result))
+  }
+
+  peak
+}
