@@ -1,0 +1,34 @@
+import ./samples { Sketch, Sketches, inputs_of, peak_of, tree_of }
+
+test "offsets, worked by hand" {
+  schedule = Schedule.of(tree_of([
+    Sketch { result: 1, scratch: 0 },
+    Sketch { result: 20, scratch: 1 },
+    Sketch { result: 2, scratch: 10 },
+  ]))
+
+  expect schedule.peak == 23
+  expect schedule.turns.map(turn => (turn.step, turn.offset, turn.built_at))
+    == [(2, 0, 0), (1, 2, 2), (0, 0, 22)]
+}
+
+test "every step has one turn, and finds just its own inputs on top of the stack" (
+  sketches: Sketches,
+) {
+  tree = tree_of(sketches)
+  schedule = Schedule.of(tree)
+  order = schedule.turns.map(turn => Int(tree.listed_at[turn.step]))
+  expect order.sorted() == List.filled_by(sketches.size, at => at)
+
+  var stack = List<Int>()
+  for position, at in order {
+    inputs = inputs_of(sketches, at)
+    expect schedule.turns[position].built_at == stack.sum(held => Int(sketches[held].result))
+    expect stack.split_off(stack.size - inputs.size).sorted() == inputs
+    expect schedule.turns[position].offset == stack.sum(held => Int(sketches[held].result))
+    stack.push(at)
+  }
+
+  expect peak_of(sketches, order) == schedule.peak
+  expect schedule.turns.map(turn => turn.top(tree.steps[turn.step])).max() == schedule.peak
+}
