@@ -1,5 +1,7 @@
-// Trees for tests, and a slow, plain model of what they need, which uses none of the real code.
+// Trees for tests, and a slow, plain model of what they need, which shares only the steps'
+// work with the real code.
 import ./tree { Listing, Step, Tree }
+import ./work
 
 // Sizes run from nothing to a few words, so that ties and unaligned offsets are common.
 pub type SmallSize = Int where 0 <= it <= 40
@@ -59,4 +61,19 @@ pub fn peak_of(sketches: [Sketch], order: [Int]) -> Int {
   }
 
   peak
+}
+
+pub fn name_of(step: Int) -> Text { "s{step}" }
+
+// Returns a step's result, giving every buffer its own memory and taking the inputs as listed.
+pub fn result_of(sketches: [Sketch], step: Int) -> List<u8> {
+  var inputs_sum = u64(0)
+  for input in inputs_of(sketches, step) {
+    inputs_sum = inputs_sum +% work.checksum(result_of(sketches, input))
+  }
+
+  var output = List.filled(sketches[step].result, u8(0))
+  var scratch = List.filled(sketches[step].scratch, u8(0))
+  work.perform(name_of(step), inputs_sum, edit output, edit scratch)
+  output
 }

@@ -12,6 +12,9 @@ pub data Step {
 
 pub fn Step.input_count(self) -> Int { Int(@inputs_end) - Int(@inputs_start) }
 
+// Whether a step of a Tree has the one at this position as an input.
+pub fn Step.consumes(self, other: u32) -> Bool { @inputs_start <= other < @inputs_end }
+
 // Steps in the order that the user wrote them. Each item of `inputs` is a position in `steps`.
 pub data Listing { steps: List<Step> = [], inputs: List<u32> = [] }
 

@@ -1,0 +1,65 @@
+// Runs a schedule in one region, which is exactly as large as the predicted peak.
+//
+// The runner keeps its own stack, and only compares the schedule's offsets with it. A schedule that
+// disagrees is a bug in this program, so it panics.
+import ./schedule { Schedule, Turn }
+import ./stack { Stack }
+import ./tree { Step, Tree }
+import ./work
+
+pub data Outcome {
+  used: Size,     // Measured from the region's bytes, after the last step.
+  checksum: u64,  // Of the root's result.
+}
+
+// A result on the stack, waiting for its consumer.
+data Held { step: u32, offset: Size, size: Size }
+
+type Runner { stack: Stack, held: List<Held> = [], has_run: List<Bool> }
+
+// `names` is in the order of the listing.
+pub fn run(tree: Tree, names: [[u8]], schedule: Schedule) -> Outcome {
+  var runner = Runner {
+    stack: Stack.new(schedule.peak),
+    has_run: List.filled(tree.steps.size, false),
+  }
+
+  for turn in schedule.turns {
+    runner.run_step(turn, tree.steps[turn.step], names[tree.listed_at[turn.step]])
+  }
+
+  if runner.has_run.has(false) { panic("a step never ran") }
+  used = runner.stack.high_water()
+  if used != schedule.peak { panic("the run didn't reach the predicted peak") }
+  Outcome { used, checksum: work.checksum(runner.stack.bytes[..runner.stack.top]) }
+}
+
+fn Runner.run_step(edit self, turn: Turn, step: Step, name: [u8]) {
+  if replace(edit @has_run[turn.step], true) { panic("a step ran twice") }
+
+  first_input = @held.size - step.input_count()
+  if first_input < 0 or @held[first_input..].any(input => not step.consumes(input.step)) {
+    panic("a step's inputs aren't on top of the stack")
+  }
+
+  offset = if @held.get(first_input) is some(lowest) { lowest.offset } else { @stack.top }
+  if turn.offset != offset or turn.built_at != @stack.top {
+    panic("a step isn't at its predicted offsets")
+  }
+
+  if turn.top(step) > @stack.bytes.size { panic("a step goes past the predicted peak") }
+
+  inputs_size = @stack.top - offset
+  @stack.combine(inputs_size, step.result, step.scratch, (inputs, edit output, edit scratch) => {
+    var inputs_sum = u64(0)
+    for input in @held[first_input..] {
+      start = input.offset - offset
+      inputs_sum = inputs_sum +% work.checksum(inputs[start..start + input.size])
+    }
+
+    work.perform(name, inputs_sum, edit output, edit scratch)
+  })
+
+  @held.truncate(first_input)
+  @held.push(Held { step: turn.step, offset, size: step.result })
+}

@@ -1,0 +1,51 @@
+import runtime
+import sim
+import tasks
+import ./samples { Sketch, Sketches, name_of, peak_of, result_of, tree_of }
+
+fn run_sketches(sketches: [Sketch], schedule: Schedule) -> Outcome {
+  names = List.filled_by(sketches.size, at => name_of(at))
+  run(tree_of(sketches), names.map(name => name.bytes), schedule)
+}
+
+test "one region gives the result that separate buffers do, and uses just the bytes alive" (
+  sketches: Sketches,
+) {
+  tree = tree_of(sketches)
+  schedule = Schedule.of(tree)
+  order = schedule.turns.map(turn => Int(tree.listed_at[turn.step]))
+  expect run_sketches(sketches, schedule)
+    == Outcome { used: peak_of(sketches, order), checksum: work.checksum(result_of(sketches, 0)) }
+}
+
+table Mistake   | message: Str {
+  repeated_step | "a step ran twice"
+  missing_step  | "a step never ran"
+  early_step    | "a step's inputs aren't on top of the stack"
+  wrong_offset  | "a step isn't at its predicted offsets"
+  peak_too_high | "the run didn't reach the predicted peak"
+  peak_too_low  | "a step goes past the predicted peak"
+}
+
+test "a wrong schedule doesn't get past the runner" {
+  sketches = [
+    Sketch { result: 1, scratch: 0 },
+    Sketch { result: 20, scratch: 1 },
+    Sketch { result: 2, scratch: 10 },
+  ]
+
+  var schedule = Schedule.of(tree_of(sketches))
+  mistake = each(Mistake.all)
+  match mistake {
+    :repeated_step => schedule.turns[1] = schedule.turns[0]
+    :missing_step => schedule.turns.truncate(2)
+    :early_step => schedule.turns.swap(1, 2)
+    :wrong_offset => schedule.turns[1].offset += 1
+    :peak_too_high => schedule.peak += 1
+    :peak_too_low => schedule.peak -= 1
+  }
+
+  sim.allow_panics(1)
+  expect tasks.isolated(() => run_sketches(sketches, schedule)) fails _
+  expect runtime.last_stop() is some(stop) and stop.message.contains(mistake.message)
+}
