@@ -1,0 +1,59 @@
+// Reads a list of steps, one to a line and in any order:
+//
+//     NAME RESULT SCRATCH INPUT...
+//
+// A word that begins with # starts a comment.
+import ./tree { ByteCount, Listing, Step }
+
+// `names` has each step's name, borrowed from the source.
+pub data Parsed { listing: Listing, names: List<[u8]> }
+
+pub type Problem =
+  | missing_size(line: Int)
+  | bad_size(line: Int, word: Text)
+  | defined_twice(name: Text)
+  | unknown_input(name: Text)
+  | too_many_steps
+
+const byte_order_mark: [u8; 3] = [0xef, 0xbb, 0xbf]
+
+pub fn parse(source: [u8]) -> Parsed {
+  var steps = List<Step>(), names = List<[u8]>(), input_names = List<[u8]>(), line_number = 0
+  for line in (source.strip_prefix(byte_order_mark) else source).split('\n') {
+    line_number += 1
+    var words = line.words()
+    name = uncommented(words.next()) else continue
+    result = parse_size(uncommented(words.next()), line_number)
+    scratch = parse_size(uncommented(words.next()), line_number)
+    inputs_start = count_of(input_names)
+    while uncommented(words.next()) is some(input) { input_names.push(input) }
+    steps.push(Step { result, scratch, inputs_start, inputs_end: count_of(input_names) })
+    names.push(name)
+  }
+
+  inputs = resolve(names, input_names)
+  Parsed { listing: Listing { steps, inputs }, names }
+}
+
+fn uncommented(word: [u8]?) -> [u8]? {
+  if (try word).starts_with("#") { none } else { word }
+}
+
+fn parse_size(word: [u8]?, line: Int) -> ByteCount {
+  digits = word else fail Problem.missing_size(line)
+  digits.parse_digits(10) else fail Problem.bad_size(line, digits.utf8_lossy())
+}
+
+// Steps are numbered in 32 bits.
+fn count_of(names: [[u8]]) -> u32 { u32.of(names.size) else fail Problem.too_many_steps }
+
+// Returns the position in `names` of each input.
+fn resolve(names: [[u8]], input_names: [[u8]]) -> List<u32> {
+  var positions = Map<[u8], u32>()
+  positions.reserve(count_of(names))
+  for at, name in names {
+    if positions.put(name, u32(at)) is not none { fail Problem.defined_twice(name.utf8_lossy()) }
+  }
+
+  input_names.map(name => positions.get(name) else fail Problem.unknown_input(name.utf8_lossy()))
+}

@@ -1,0 +1,30 @@
+test "a step may name inputs that come before it or after it" {
+  parsed = parse("a.o 1 2\napp 30 0 b#2 a.o\nb#2 007 6")
+  expect parsed.names.map(name => name.utf8_lossy()) == ["a.o", "app", "b#2"]
+  expect parsed.listing.inputs == [2, 0]
+  expect parsed.listing.steps == [
+    Step { result: 1, scratch: 2, inputs_start: 0, inputs_end: 0 },
+    Step { result: 30, scratch: 0, inputs_start: 0, inputs_end: 2 },
+    Step { result: 7, scratch: 6, inputs_start: 2, inputs_end: 2 },
+  ]
+}
+
+test "comments, blank lines, tabs, CR LF and a byte-order mark make no difference" {
+  expect parse("\u{feff}# a 9 9\r\n\r\n  a\t1  2 #b c\r\n \nb 3 4 a\r\n") == parse("a 1 2\nb 3 4 a")
+}
+
+test "a size is any whole number that fits in an Int" {
+  expect parse("a 9223372036854775807 0").listing.steps[0].result == Int.max_value()
+  word = each("9223372036854775808", "-1", "+1", "1.5", "4K", "b")
+  expect parse("\na {word} 0") fails Problem.bad_size(2, word)
+  expect parse("a 0 {word}") fails Problem.bad_size(1, word)
+}
+
+test "a step needs both of its sizes" {
+  expect parse("a 1 1\n" + each("b", "b 1", "b 1\n1", "b 1 # 2", "b #1 2")) fails :missing_size(2)
+}
+
+test "each name is defined exactly once" {
+  expect parse("a 1 1\nb 1 1\na 2 2") fails :defined_twice("a")
+  expect parse("a 1 1 A") fails :unknown_input("A")
+}
