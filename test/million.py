@@ -1,0 +1,79 @@
+#!/usr/bin/env python3
+"""Runs a million steps of each shape through $PROGRAM, and replays its output on a plain stack.
+
+`million.py SHAPE` only prints that shape's steps, which is handy for timing.
+"""
+import os
+import random
+import subprocess
+import sys
+
+COUNT = 1_000_000
+
+# Each shape gives the consumer of a step. Step 0 is the root.
+SHAPES = {
+    "chain": lambda step: step - 1,
+    "star": lambda step: 0,
+    "comb": lambda step: (step - 1) // 2 * 2,
+    "random": lambda step: int(random.random() * step),
+}
+
+
+def make_steps(shape):
+    random.seed(shape)
+    inputs = [[] for _ in range(COUNT)]
+    for step in range(1, COUNT):
+        inputs[SHAPES[shape](step)].append(step)
+    return random.randbytes(COUNT), random.randbytes(COUNT), inputs
+
+
+def text_of(results, scratches, inputs):
+    lines = [
+        f"s{step} {results[step]} {scratches[step]}{''.join([f' s{i}' for i in inputs[step]])}\n"
+        for step in range(COUNT)
+    ]
+    random.shuffle(lines)
+    return "".join(lines)
+
+
+def lowest_peak(results, scratches, inputs):
+    peaks = [0] * COUNT
+    for step in reversed(range(COUNT)):
+        held = peak = 0
+        for i in sorted(inputs[step], key=lambda i: results[i] - peaks[i]):
+            peak = max(peak, held + peaks[i])
+            held += results[i]
+        peaks[step] = max(peak, held + results[step] + scratches[step])
+    return peaks[0]
+
+
+def check(shape):
+    results, scratches, inputs = steps = make_steps(shape)
+    run = subprocess.run(
+        [os.environ["PROGRAM"]], input=text_of(*steps), stdout=subprocess.PIPE, text=True, check=True
+    )
+    _, *rows, peak_line, used_line, _ = run.stdout.splitlines()
+    assert len(rows) == COUNT, (shape, len(rows))
+
+    stack, height, peak = [], 0, 0
+    for row in rows:
+        step = int(row.rpartition("s")[2])
+        consumed = [stack.pop() for _ in inputs[step]]
+        assert sorted(consumed) == inputs[step], (shape, row)
+        base = height - sum([results[i] for i in consumed])
+        scratch_at = height + results[step]
+        top = scratch_at + scratches[step]
+        assert row == f"{base}\t{height}\t{scratch_at}\t{top}\ts{step}", (shape, row)
+        stack.append(step)
+        height, peak = base + results[step], max(peak, top)
+
+    assert stack == [0], shape
+    assert peak == lowest_peak(*steps), shape
+    assert (peak_line, used_line) == (f"peak {peak}", f"used {peak}"), shape
+
+
+if len(sys.argv) > 1:
+    sys.stdout.write(text_of(*make_steps(sys.argv[1])))
+else:
+    for name in SHAPES:
+        check(name)
