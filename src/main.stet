@@ -4,6 +4,7 @@
 import cli
 import io
 import system
+import ./names { Names }
 import ./ordering
 import ./parser { Problem }
 import ./report
@@ -39,14 +40,16 @@ fn main() -> u8 {
 
 fn plan_and_run(options: Options) {
   source = read_source(options.file) catch e { fail Failure.read_failed("{e}") }
-  parser.Parsed { listing, names } = parser.parse(source) catch problem {
+  parser.Parsed { listing, names: listed_names } = parser.parse(source) catch problem {
     fail Failure.bad_steps(describe_problem(problem))
   }
 
-  tree = Tree.of(listing) catch flaw { fail Failure.bad_steps(describe_flaw(flaw, names)) }
+  tree = Tree.of(listing) catch flaw { fail Failure.bad_steps(describe_flaw(flaw, listed_names)) }
   schedule = Schedule.of(tree) catch ordering.TooLarge {} {
     fail Failure.bad_steps("every order needs more than {Int.max_value()} bytes")
   }
+
+  names = Names.in_run_order(listed_names, tree, schedule)
 
   // The schedule goes out first, so that it's there even if the machine can't spare the region.
   report.write_schedule(tree, names, schedule, bytes => print(bytes))

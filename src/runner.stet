@@ -2,6 +2,7 @@
 //
 // The runner keeps its own stack, and only compares the schedule's offsets with it. A schedule that
 // disagrees is a bug in this program, so it panics.
+import ./names { Names }
 import ./schedule { Schedule, Turn }
 import ./stack { Stack }
 import ./tree { Step, Tree }
@@ -17,15 +18,14 @@ data Held { step: u32, offset: Size, size: Size }
 
 type Runner { stack: Stack, held: List<Held> = [], has_run: List<Bool> }
 
-// `names` is in the order of the listing.
-pub fn run(tree: Tree, names: [[u8]], schedule: Schedule) -> Outcome {
+pub fn run(tree: Tree, names: Names, schedule: Schedule) -> Outcome {
   var runner = Runner {
     stack: Stack.new(schedule.peak),
     has_run: List.filled(tree.steps.size, false),
   }
 
-  for turn in schedule.turns {
-    runner.run_step(turn, tree.steps[turn.step], names[tree.listed_at[turn.step]])
+  for at, turn in schedule.turns {
+    runner.run_step(turn, tree.steps[turn.step], names.of_turn(at))
   }
 
   if runner.has_run.has(false) { panic("a step never ran") }

@@ -5,7 +5,8 @@ import ./samples { Sketch, Sketches, name_of, peak_of, result_of, tree_of }
 
 fn run_sketches(sketches: [Sketch], schedule: Schedule) -> Outcome {
   names = List.filled_by(sketches.size, at => name_of(at))
-  run(tree_of(sketches), names.map(name => name.bytes), schedule)
+  tree = tree_of(sketches)
+  run(tree, Names.in_run_order(names.map(name => name.bytes), tree, schedule), schedule)
 }
 
 test "one region gives the result that separate buffers do, and uses just the bytes alive" (
