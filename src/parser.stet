@@ -3,6 +3,7 @@
 //     NAME RESULT SCRATCH INPUT...
 //
 // A word that begins with # starts a comment.
+import ./name_table { HashKey, NameTable }
 import ./tree { ByteCount, Listing, Step }
 
 // `names` has each step's name, borrowed from the source.
@@ -49,11 +50,14 @@ fn count_of(names: [[u8]]) -> u32 { u32.of(names.size) else fail Problem.too_man
 
 // Returns the position in `names` of each input.
 fn resolve(names: [[u8]], input_names: [[u8]]) -> List<u32> {
-  var positions = Map<[u8], u32>()
-  positions.reserve(count_of(names))
-  for at, name in names {
-    if positions.put(name, u32(at)) is not none { fail Problem.defined_twice(name.utf8_lossy()) }
+  if names.size > u32.max_value() { fail Problem.too_many_steps }
+  var key: HashKey = [0; 16]
+  key.copy_from(Random.bytes(key.size))
+  known = NameTable.of(names, key) catch repeated {
+    fail Problem.defined_twice(names[repeated.at].utf8_lossy())
   }
 
-  input_names.map(name => positions.get(name) else fail Problem.unknown_input(name.utf8_lossy()))
+  known.find_all(input_names) catch missing {
+    fail Problem.unknown_input(input_names[missing.at].utf8_lossy())
+  }
 }
