@@ -20,20 +20,41 @@ pub fn Stack.combine(
 ) {
   require inputs_size <= @top, scratch_size <= @bytes.size - @top - result_size
 
+  // The results that are waiting for later steps aren't disturbed.
+  claim @bytes[..old @top - inputs_size] == (old @bytes)[..old @top - inputs_size]
+
+  // Nothing past the scratch is written, and the region doesn't grow.
+  spec limit = (old @top) + result_size + scratch_size
+  claim @bytes.size == old @bytes.size and @bytes[limit..] == (old @bytes)[limit..]
+
+  // The inputs and the scratch are freed.
+  claim @top == old @top - inputs_size + result_size
+
   offset = @top - inputs_size
   built_at = @top
   scratch_at = built_at + result_size
   end = scratch_at + scratch_size
   work(@bytes[offset..built_at], edit @bytes[built_at..scratch_at], edit @bytes[scratch_at..end])
-
-  // A result that's larger than its inputs overlaps its new place, which `copy_items` allows.
-  if inputs_size > 0 { @bytes.copy_items(built_at, offset, result_size) }
+  slide_down(edit @bytes[offset..scratch_at], inputs_size)
   @top = offset + result_size
+}
+
+// Moves all but the first `distance` bytes to the front.
+fn slide_down(edit bytes: [u8], distance: Size) {
+  require distance <= bytes.size
+
+  // They arrive unchanged, even where their old place overlaps their new one.
+  claim bytes[..bytes.size - distance] == (old bytes)[distance..]
+
+  if distance > 0 { bytes.copy_items(distance, 0, bytes.size - distance) }
 }
 
 // Returns the offset just past the highest byte that isn't zero. If the work never writes a zero,
 // that's the most of the region that has ever been in use.
 pub fn Stack.high_water(self) -> Size {
+  claim result <= @bytes.size and (result == 0 or @bytes[result - 1] != 0)
+  claim every at in result..@bytes.size { @bytes[at] == 0 }
+
   highest = @bytes.find_last_where(byte => byte != 0) else return 0
   highest + 1
 }

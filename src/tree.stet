@@ -28,6 +28,15 @@ pub type Tree {
   pub readonly steps: List<Step>,
   pub readonly listed_at: List<u32>,  // Each step's position in the listing.
 }
+  claim @steps.size > 0 and is_breadth_first(@steps)
+
+// Each step's inputs come after it, and after the inputs of every earlier step.
+pub spec fn is_breadth_first(steps: [Step]) -> Bool {
+  every at, step in steps {
+    at < step.inputs_start <= step.inputs_end <= steps.size
+      and every earlier in 0..at { steps[earlier].inputs_end <= step.inputs_start }
+  }
+}
 
 pub fn Tree.of(listing: Listing) -> Tree {
   if listing.steps.is_empty() { fail NotATree.empty }
@@ -38,6 +47,15 @@ pub fn Tree.of(listing: Listing) -> Tree {
   steps.reserve(listing.steps.size)
   listed_at.reserve(listing.steps.size)
   while steps.size < listed_at.size {
+    invariant 0 < listed_at.size and steps.size <= listed_at.size
+    invariant every at, step in steps {
+      at < step.inputs_start <= step.inputs_end <= listed_at.size
+    }
+
+    invariant every at in 0..steps.size {
+      every earlier in 0..at { steps[earlier].inputs_end <= steps[at].inputs_start }
+    }
+
     step = listing.steps[listed_at[steps.size]]
     inputs_start = u32(listed_at.size)
     for input in listing.inputs[step.inputs_start..step.inputs_end] { listed_at.push(input) }
