@@ -2,7 +2,9 @@
 //
 // While a branch runs, the results of its earlier siblings lie beneath it. So the branches go in
 // order of how far their peak exceeds the result that they leave behind, the largest first.
-import ./tree { ByteCount, Step, Tree }
+import ./tree { ByteCount, Step, Tree, is_breadth_first }
+
+part proofs/ordering
 
 // A step, with all the steps that it depends on.
 pub data Branch {
@@ -15,13 +17,86 @@ pub data Branch {
 // Even the lowest peak doesn't fit in an Int.
 pub data TooLarge {}
 
+// An order that finishes one branch at a time is a choice, for each step, of how to arrange its
+// inputs. It's written as a list of steps, in which each step's range of inputs is rearranged.
+pub spec fn is_order(steps: [Step], order: [Int]) -> Bool {
+  order.size == steps.size and every step in steps {
+    is_permutation(inputs_in(order, step), range_list(step.inputs_start, step.inputs_end))
+  }
+}
+
+pub spec fn inputs_in<T: Exact>(order: [T], step: Step) -> [T] {
+  if step.inputs_start <= step.inputs_end <= order.size {
+    order[step.inputs_start..step.inputs_end]
+  } else {
+    []
+  }
+}
+
+// The most bytes that a step's branch holds at once, when it's run in this order.
+pub spec fn peak_in(steps: [Step], order: [Int], at: Int) -> Int {
+  if 0 <= at < steps.size { peak_left(steps, order, at, inputs_in(order, steps[at])) } else { 0 }
+}
+
+// The same, when only these inputs are left to build, and not counting those that are built. The
+// first is built, and then its result lies beneath all the rest.
+pub spec fn peak_left(steps: [Step], order: [Int], at: Int, inputs: [Int]) -> Int {
+  decreases (steps.size - at, inputs.size)
+
+  if not 0 <= at < steps.size { return 0 }
+  first = inputs.first() else return steps[at].result + steps[at].scratch
+  if not at < first < steps.size { return 0 }
+  max(
+    peak_left(steps, order, first, inputs_in(order, steps[first])),
+    steps[first].result + peak_left(steps, order, at, inputs[1..]),
+  )
+}
+
+pub spec fn steps_of(branches: [Branch]) -> [Int] { branches.map(branch => Int(branch.step)) }
+
 // Returns a branch for each step. They're arranged as the tree's steps are, except that each step's
 // range of inputs is in the order that they should run. So the first is the whole tree.
 pub fn order_branches(tree: Tree) -> List<Branch> {
+  // The result is an order, and its first branch has that order's peak.
+  claim if succeeds { is_order(tree.steps, steps_of(result)) }
+  claim if succeeds { result[0].peak == peak_in(tree.steps, steps_of(result), 0) }
+
+  // No other order has a lower peak.
+  claim if succeeds {
+    every other: List<Int> {
+      if is_order(tree.steps, other) { result[0].peak <= peak_in(tree.steps, other, 0) }
+    }
+  }
+
   steps = tree.steps
   var branches = List.filled(steps.size, Branch { step: 0, step_count: 0, result: 0, peak: 0 })
+  spec var by_step = branches  // The same branches, as they were before any sorting.
   for at, step in reverse steps {
+    invariant branches.size == steps.size and by_step.size == steps.size
+    invariant every done in at..steps.size { is_joined(steps[done], done, by_step, branches) }
+    invariant every done in at..steps.size {
+      if done < steps[at].inputs_start { branches[done] == by_step[done] }
+    }
+
+    spec before = branches
+    spec by_step_before = by_step
+    prove inputs_in(branches, step) == inputs_in(by_step, step)
     branches[at] = join_branches(u32(at), step, edit branches[step.inputs_start..step.inputs_end])
+    spec by_step = by_step.with_item_at(at, branches[at])
+    prove inputs_in(by_step, step) == inputs_in(by_step_before, step)
+    prove is_joined(step, at, by_step, branches)
+    prove every done in at + 1..steps.size { is_joined(steps[done], done, by_step, branches) } by {
+      prove inputs_in(branches, steps[done]) == inputs_in(before, steps[done])
+      prove inputs_in(by_step, steps[done]) == inputs_in(by_step_before, steps[done])
+    }
+  }
+
+  proof is_an_order(steps, by_step, branches)
+  proof has_its_peak(steps, by_step, branches, 0)
+  prove every other: List<Int> {
+    if is_order(steps, other) { by_step[0].peak <= peak_in(steps, other, 0) }
+  } by {
+    is_lowest(steps, by_step, branches, other, 0)
   }
 
   branches
@@ -29,16 +104,21 @@ pub fn order_branches(tree: Tree) -> List<Branch> {
 
 // Puts a step's inputs in their best order, and returns the branch that the step ends.
 fn join_branches(at: u32, step: Step, edit inputs: [Branch]) -> Branch {
+  claim is_permutation(inputs, old inputs) and is_best_first(inputs)
+  claim if succeeds { result.step == at and result.result == step.result }
+  claim if succeeds { result.peak == stacked_peak(inputs, step) }
+
   if inputs.size > 1 { inputs.sort_by_int(input => input.result - input.peak) }
 
-  var held: ByteCount = 0, peak: ByteCount = 0, step_count = u32(1)
-  for input in inputs {
-    peak = max(peak, add(held, input.peak))
-    held = add(held, input.result)
+  // Works backward from the step itself. Each input's result lies beneath all that follows it.
+  var peak = add(step.result, step.scratch), step_count = u32(1)
+  for position, input in reverse inputs {
+    invariant peak == stacked_peak(inputs[position..], step)
+
+    peak = max(input.peak, add(input.result, peak))
     step_count += input.step_count
   }
 
-  peak = max(peak, add(add(held, step.result), step.scratch))
   Branch { step: at, step_count, result: step.result, peak }
 }
 

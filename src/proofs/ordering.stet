@@ -1,0 +1,178 @@
+// Why the order has the lowest peak. For one step it's an exchange argument: moving any input ahead
+// of those that exceed their results by more can't help. Induction carries that up the tree.
+part of ordering
+
+// The peak of running these branches in turn, and then the step that consumes them.
+spec fn stacked_peak(inputs: [Branch], step: Step) -> Int {
+  first = inputs.first() else return step.result + step.scratch
+  max(Int(first.peak), first.result + stacked_peak(inputs[1..], step))
+}
+
+spec fn is_best_first(inputs: [Branch]) -> Bool {
+  every later in 0..inputs.size {
+    every earlier in 0..later {
+      inputs[earlier].peak - inputs[earlier].result >= inputs[later].peak - inputs[later].result
+    }
+  }
+}
+
+// What `join_branches` has established for one step.
+spec fn is_joined(step: Step, at: Int, by_step: [Branch], branches: [Branch]) -> Bool {
+  inputs = inputs_in(branches, step)
+  0 <= at < by_step.size
+    and by_step[at].step == at
+    and by_step[at].result == step.result
+    and by_step[at].peak == stacked_peak(inputs, step)
+    and is_permutation(inputs, inputs_in(by_step, step))
+    and is_best_first(inputs)
+}
+
+spec fn are_all_joined(steps: [Step], by_step: [Branch], branches: [Branch]) -> Bool {
+  is_breadth_first(steps)
+    and by_step.size == steps.size
+    and branches.size == steps.size
+    and every at in 0..steps.size { is_joined(steps[at], at, by_step, branches) }
+}
+
+// Whether each of these is the branch of a step that comes after `at`.
+spec fn are_below(inputs: [Branch], at: Int, by_step: [Branch]) -> Bool {
+  every input in inputs {
+    at < input.step < by_step.size and input == by_step[input.step]
+  }
+}
+
+proof fn inputs_are_kept(steps: [Step], by_step: [Branch], branches: [Branch], at: Int) {
+  require are_all_joined(steps, by_step, branches), 0 <= at < steps.size
+
+  claim are_below(inputs_in(branches, steps[at]), at, by_step)
+  claim inputs_in(steps_of(branches), steps[at]) == steps_of(inputs_in(branches, steps[at]))
+  claim is_permutation(
+    steps_of(inputs_in(branches, steps[at])),
+    range_list(steps[at].inputs_start, steps[at].inputs_end),
+  )
+
+  step = steps[at]
+  prove is_joined(step, at, by_step, branches)
+  prove every i in 0..steps.size { by_step[i].step == i } by {
+    prove is_joined(steps[i], i, by_step, branches)
+  }
+
+  prove are_below(inputs_in(by_step, step), at, by_step)
+  prove steps_of(inputs_in(by_step, step)) == range_list(step.inputs_start, step.inputs_end)
+  permutation_map(inputs_in(branches, step), inputs_in(by_step, step), branch => Int(branch.step))
+}
+
+proof fn is_an_order(steps: [Step], by_step: [Branch], branches: [Branch]) {
+  require are_all_joined(steps, by_step, branches)
+
+  claim is_order(steps, steps_of(branches))
+
+  prove every at in 0..steps.size {
+    is_permutation(
+      inputs_in(steps_of(branches), steps[at]),
+      range_list(steps[at].inputs_start, steps[at].inputs_end),
+    )
+  } by {
+    inputs_are_kept(steps, by_step, branches, at)
+  }
+}
+
+proof fn has_its_peak(steps: [Step], by_step: [Branch], branches: [Branch], at: Int) {
+  require are_all_joined(steps, by_step, branches), 0 <= at < steps.size
+  decreases steps.size - at
+
+  claim by_step[at].peak == peak_in(steps, steps_of(branches), at)
+
+  inputs = inputs_in(branches, steps[at])
+  inputs_are_kept(steps, by_step, branches, at)
+  prove every input in inputs {
+    input.result == steps[input.step].result
+      and input.peak == peak_in(steps, steps_of(branches), input.step)
+  } by {
+    prove is_joined(steps[input.step], input.step, by_step, branches)
+    has_its_peak(steps, by_step, branches, input.step)
+  }
+
+  same_order_same_peak(steps, steps_of(branches), at, inputs)
+}
+
+proof fn same_order_same_peak(steps: [Step], order: [Int], at: Int, inputs: [Branch]) {
+  require 0 <= at < steps.size
+  require every input in inputs {
+    at < input.step < steps.size
+      and input.result == steps[input.step].result
+      and input.peak == peak_in(steps, order, input.step)
+  }
+
+  claim stacked_peak(inputs, steps[at]) == peak_left(steps, order, at, steps_of(inputs))
+
+  if inputs.size > 0 {
+    same_order_same_peak(steps, order, at, inputs[1..])
+    prove steps_of(inputs)[1..] == steps_of(inputs[1..])
+  }
+}
+
+proof fn is_lowest(steps: [Step], by_step: [Branch], branches: [Branch], other: [Int], at: Int) {
+  require are_all_joined(steps, by_step, branches), is_order(steps, other), 0 <= at < steps.size
+  decreases steps.size - at
+
+  claim by_step[at].peak <= peak_in(steps, other, at)
+
+  inputs = inputs_in(branches, steps[at])
+  inputs_are_kept(steps, by_step, branches, at)
+  prove every input in inputs {
+    input.result == steps[input.step].result and input.peak <= peak_in(steps, other, input.step)
+  } by {
+    prove is_joined(steps[input.step], input.step, by_step, branches)
+    is_lowest(steps, by_step, branches, other, input.step)
+  }
+
+  beats_any_arrangement(steps, other, at, inputs, inputs_in(other, steps[at]))
+}
+
+proof fn beats_any_arrangement(
+  steps: [Step],
+  other: [Int],
+  at: Int,
+  ours: [Branch],
+  theirs: [Int],
+) {
+  require 0 <= at < steps.size, is_best_first(ours), is_permutation(steps_of(ours), theirs)
+  require every input in ours {
+    at < input.step < steps.size
+      and input.result == steps[input.step].result
+      and input.peak <= peak_in(steps, other, input.step)
+  }
+
+  decreases theirs.size
+
+  claim stacked_peak(ours, steps[at]) <= peak_left(steps, other, at, theirs)
+
+  permutation_size(steps_of(ours), theirs)
+  if theirs.size > 0 {
+    prove steps_of(ours).has(theirs[0])
+    if steps_of(ours).find(theirs[0]) is some(chosen) {
+      prove steps_of(ours.without(chosen)) == steps_of(ours).without(chosen)
+      prove is_permutation(steps_of(ours).without(chosen), theirs[1..])
+      going_first_is_no_better(ours, steps[at], chosen)
+      beats_any_arrangement(steps, other, at, ours.without(chosen), theirs[1..])
+    }
+  }
+}
+
+// The exchange argument.
+proof fn going_first_is_no_better(inputs: [Branch], step: Step, chosen: Int) {
+  require is_best_first(inputs), 0 <= chosen < inputs.size
+
+  claim stacked_peak(inputs, step) <= max(
+    Int(inputs[chosen].peak),
+    inputs[chosen].result + stacked_peak(inputs.without(chosen), step),
+  )
+
+  if chosen == 0 {
+    prove inputs.without(0) == inputs[1..]
+  } else {
+    going_first_is_no_better(inputs[1..], step, chosen - 1)
+    prove inputs.without(chosen)[1..] == inputs[1..].without(chosen - 1)
+  }
+}
