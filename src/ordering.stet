@@ -113,6 +113,7 @@ fn join_branches(at: u32, step: Step, edit inputs: [Branch]) -> Branch {
   // Works backward from the step itself. Each input's result lies beneath all that follows it.
   var peak = add(step.result, step.scratch), step_count = u32(1)
   for position, input in reverse inputs {
+    // So far, it's the peak of running the inputs from here on, and then the step.
     invariant peak == stacked_peak(inputs[position..], step)
 
     peak = max(input.peak, add(input.result, peak))

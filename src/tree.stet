@@ -47,11 +47,6 @@ pub fn Tree.of(listing: Listing) -> Tree {
   steps.reserve(listing.steps.size)
   listed_at.reserve(listing.steps.size)
   while steps.size < listed_at.size {
-    invariant 0 < listed_at.size and steps.size <= listed_at.size
-    invariant every at, step in steps {
-      at < step.inputs_start <= step.inputs_end <= listed_at.size
-    }
-
     invariant every at in 0..steps.size {
       every earlier in 0..at { steps[earlier].inputs_end <= steps[at].inputs_start }
     }

@@ -53,13 +53,7 @@ proof fn inputs_are_kept(steps: [Step], by_step: [Branch], branches: [Branch], a
 
   step = steps[at]
   prove is_joined(step, at, by_step, branches)
-  prove every i in 0..steps.size { by_step[i].step == i } by {
-    prove is_joined(steps[i], i, by_step, branches)
-  }
-
-  prove are_below(inputs_in(by_step, step), at, by_step)
   prove steps_of(inputs_in(by_step, step)) == range_list(step.inputs_start, step.inputs_end)
-  permutation_map(inputs_in(branches, step), inputs_in(by_step, step), branch => Int(branch.step))
 }
 
 proof fn is_an_order(steps: [Step], by_step: [Branch], branches: [Branch]) {
@@ -89,7 +83,6 @@ proof fn has_its_peak(steps: [Step], by_step: [Branch], branches: [Branch], at: 
     input.result == steps[input.step].result
       and input.peak == peak_in(steps, steps_of(branches), input.step)
   } by {
-    prove is_joined(steps[input.step], input.step, by_step, branches)
     has_its_peak(steps, by_step, branches, input.step)
   }
 
@@ -106,10 +99,7 @@ proof fn same_order_same_peak(steps: [Step], order: [Int], at: Int, inputs: [Bra
 
   claim stacked_peak(inputs, steps[at]) == peak_left(steps, order, at, steps_of(inputs))
 
-  if inputs.size > 0 {
-    same_order_same_peak(steps, order, at, inputs[1..])
-    prove steps_of(inputs)[1..] == steps_of(inputs[1..])
-  }
+  if inputs.size > 0 { same_order_same_peak(steps, order, at, inputs[1..]) }
 }
 
 proof fn is_lowest(steps: [Step], by_step: [Branch], branches: [Branch], other: [Int], at: Int) {
@@ -123,7 +113,6 @@ proof fn is_lowest(steps: [Step], by_step: [Branch], branches: [Branch], other: 
   prove every input in inputs {
     input.result == steps[input.step].result and input.peak <= peak_in(steps, other, input.step)
   } by {
-    prove is_joined(steps[input.step], input.step, by_step, branches)
     is_lowest(steps, by_step, branches, other, input.step)
   }
 
@@ -148,12 +137,8 @@ proof fn beats_any_arrangement(
 
   claim stacked_peak(ours, steps[at]) <= peak_left(steps, other, at, theirs)
 
-  permutation_size(steps_of(ours), theirs)
   if theirs.size > 0 {
-    prove steps_of(ours).has(theirs[0])
     if steps_of(ours).find(theirs[0]) is some(chosen) {
-      prove steps_of(ours.without(chosen)) == steps_of(ours).without(chosen)
-      prove is_permutation(steps_of(ours).without(chosen), theirs[1..])
       going_first_is_no_better(ours, steps[at], chosen)
       beats_any_arrangement(steps, other, at, ours.without(chosen), theirs[1..])
     }
@@ -169,10 +154,5 @@ proof fn going_first_is_no_better(inputs: [Branch], step: Step, chosen: Int) {
     inputs[chosen].result + stacked_peak(inputs.without(chosen), step),
   )
 
-  if chosen == 0 {
-    prove inputs.without(0) == inputs[1..]
-  } else {
-    going_first_is_no_better(inputs[1..], step, chosen - 1)
-    prove inputs.without(chosen)[1..] == inputs[1..].without(chosen - 1)
-  }
+  if chosen > 0 { going_first_is_no_better(inputs[1..], step, chosen - 1) }
 }
