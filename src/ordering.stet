@@ -52,6 +52,12 @@ pub spec fn peak_left(steps: [Step], order: [Int], at: Int, inputs: [Int]) -> In
   )
 }
 
+pub spec fn never_fits(steps: [Step], at: Int) -> Bool {
+  every order: List<Int> {
+    if is_order(steps, order) { peak_in(steps, order, at) > Int.max_value() }
+  }
+}
+
 pub spec fn steps_of(branches: [Branch]) -> [Int] { branches.map(branch => Int(branch.step)) }
 
 // Returns a branch for each step. They're arranged as the tree's steps are, except that each step's
@@ -68,6 +74,11 @@ pub fn order_branches(tree: Tree) -> List<Branch> {
     }
   }
 
+  // It only refuses a tree with a branch that's too large in every order.
+  claim if fails {
+    any at in 0..tree.steps.size { never_fits(tree.steps, at) }
+  }
+
   steps = tree.steps
   var branches = List.filled(steps.size, Branch { step: 0, step_count: 0, result: 0, peak: 0 })
   spec var by_step = branches  // The same branches, as they were before any sorting.
@@ -81,7 +92,16 @@ pub fn order_branches(tree: Tree) -> List<Branch> {
     spec before = branches
     spec by_step_before = by_step
     prove inputs_in(branches, step) == inputs_in(by_step, step)
-    branches[at] = join_branches(u32(at), step, edit branches[step.inputs_start..step.inputs_end])
+    joined = join_branches(u32(at), step, edit branches[step.inputs_start..step.inputs_end])
+    prove every done in at + 1..steps.size { is_joined(steps[done], done, by_step, branches) } by {
+      prove inputs_in(branches, steps[done]) == inputs_in(before, steps[done])
+    }
+
+    prove if joined is none { never_fits(steps, at) } by {
+      cannot_fit(steps, by_step, branches, at)
+    }
+
+    branches[at] = joined else fail TooLarge {}
     spec by_step = by_step.with_item_at(at, branches[at])
     prove inputs_in(by_step, step) == inputs_in(by_step_before, step)
     prove is_joined(step, at, by_step, branches)
@@ -102,25 +122,33 @@ pub fn order_branches(tree: Tree) -> List<Branch> {
   branches
 }
 
-// Puts a step's inputs in their best order, and returns the branch that the step ends.
-fn join_branches(at: u32, step: Step, edit inputs: [Branch]) -> Branch {
+// Puts a step's inputs in their best order, and returns the branch that the step ends, or none if
+// its peak doesn't fit in an Int.
+fn join_branches(at: u32, step: Step, edit inputs: [Branch]) -> Branch? {
   claim is_permutation(inputs, old inputs) and is_best_first(inputs)
-  claim if succeeds { result.step == at and result.result == step.result }
-  claim if succeeds { result.peak == stacked_peak(inputs, step) }
+  claim (result is none) == (stacked_peak(inputs, step) > Int.max_value())
+  claim if result is some(branch) {
+    branch.step == at and branch.result == step.result and branch.peak == stacked_peak(inputs, step)
+  }
+
+  // A step is never short of room for its inputs, its result and its scratch, all at once.
+  claim if result is some(branch) {
+    branch.peak >= inputs.sum(input => Int(input.result)) + step.result + step.scratch
+  }
 
   if inputs.size > 1 { inputs.sort_by_int(input => input.result - input.peak) }
 
+  proof stacked_peak_only_grows(inputs, step)
+
   // Works backward from the step itself. Each input's result lies beneath all that follows it.
-  var peak = add(step.result, step.scratch), step_count = u32(1)
+  var peak = try step.result.checked_add(step.scratch), step_count = u32(1)
   for position, input in reverse inputs {
     // So far, it's the peak of running the inputs from here on, and then the step.
     invariant peak == stacked_peak(inputs[position..], step)
 
-    peak = max(input.peak, add(input.result, peak))
+    peak = max(input.peak, try peak.checked_add(input.result))
     step_count += input.step_count
   }
 
   Branch { step: at, step_count, result: step.result, peak }
 }
-
-fn add(a: ByteCount, b: ByteCount) -> ByteCount { a.checked_add(b) else fail TooLarge {} }

@@ -16,6 +16,11 @@ spec fn is_best_first(inputs: [Branch]) -> Bool {
   }
 }
 
+spec fn is_arranged(step: Step, by_step: [Branch], branches: [Branch]) -> Bool {
+  inputs = inputs_in(branches, step)
+  is_permutation(inputs, inputs_in(by_step, step)) and is_best_first(inputs)
+}
+
 // What `join_branches` has established for one step.
 spec fn is_joined(step: Step, at: Int, by_step: [Branch], branches: [Branch]) -> Bool {
   inputs = inputs_in(branches, step)
@@ -23,15 +28,16 @@ spec fn is_joined(step: Step, at: Int, by_step: [Branch], branches: [Branch]) ->
     and by_step[at].step == at
     and by_step[at].result == step.result
     and by_step[at].peak == stacked_peak(inputs, step)
-    and is_permutation(inputs, inputs_in(by_step, step))
-    and is_best_first(inputs)
+    and is_arranged(step, by_step, branches)
 }
 
-spec fn are_all_joined(steps: [Step], by_step: [Branch], branches: [Branch]) -> Bool {
+// The steps from `first` on have been joined.
+spec fn are_joined(steps: [Step], by_step: [Branch], branches: [Branch], first: Int) -> Bool {
   is_breadth_first(steps)
     and by_step.size == steps.size
     and branches.size == steps.size
-    and every at in 0..steps.size { is_joined(steps[at], at, by_step, branches) }
+    and 0 <= first
+    and every at in first..steps.size { is_joined(steps[at], at, by_step, branches) }
 }
 
 // Whether each of these is the branch of a step that comes after `at`.
@@ -42,7 +48,8 @@ spec fn are_below(inputs: [Branch], at: Int, by_step: [Branch]) -> Bool {
 }
 
 proof fn inputs_are_kept(steps: [Step], by_step: [Branch], branches: [Branch], at: Int) {
-  require are_all_joined(steps, by_step, branches), 0 <= at < steps.size
+  require 0 <= at < steps.size, are_joined(steps, by_step, branches, at + 1)
+  require is_arranged(steps[at], by_step, branches)
 
   claim are_below(inputs_in(branches, steps[at]), at, by_step)
   claim inputs_in(steps_of(branches), steps[at]) == steps_of(inputs_in(branches, steps[at]))
@@ -52,12 +59,11 @@ proof fn inputs_are_kept(steps: [Step], by_step: [Branch], branches: [Branch], a
   )
 
   step = steps[at]
-  prove is_joined(step, at, by_step, branches)
   prove steps_of(inputs_in(by_step, step)) == range_list(step.inputs_start, step.inputs_end)
 }
 
 proof fn is_an_order(steps: [Step], by_step: [Branch], branches: [Branch]) {
-  require are_all_joined(steps, by_step, branches)
+  require are_joined(steps, by_step, branches, 0)
 
   claim is_order(steps, steps_of(branches))
 
@@ -72,7 +78,7 @@ proof fn is_an_order(steps: [Step], by_step: [Branch], branches: [Branch]) {
 }
 
 proof fn has_its_peak(steps: [Step], by_step: [Branch], branches: [Branch], at: Int) {
-  require are_all_joined(steps, by_step, branches), 0 <= at < steps.size
+  require are_joined(steps, by_step, branches, 0), 0 <= at < steps.size
   decreases steps.size - at
 
   claim by_step[at].peak == peak_in(steps, steps_of(branches), at)
@@ -103,10 +109,11 @@ proof fn same_order_same_peak(steps: [Step], order: [Int], at: Int, inputs: [Bra
 }
 
 proof fn is_lowest(steps: [Step], by_step: [Branch], branches: [Branch], other: [Int], at: Int) {
-  require are_all_joined(steps, by_step, branches), is_order(steps, other), 0 <= at < steps.size
+  require 0 <= at < steps.size, are_joined(steps, by_step, branches, at + 1)
+  require is_arranged(steps[at], by_step, branches), is_order(steps, other)
   decreases steps.size - at
 
-  claim by_step[at].peak <= peak_in(steps, other, at)
+  claim stacked_peak(inputs_in(branches, steps[at]), steps[at]) <= peak_in(steps, other, at)
 
   inputs = inputs_in(branches, steps[at])
   inputs_are_kept(steps, by_step, branches, at)
@@ -143,6 +150,30 @@ proof fn beats_any_arrangement(
       beats_any_arrangement(steps, other, at, ours.without(chosen), theirs[1..])
     }
   }
+}
+
+proof fn cannot_fit(steps: [Step], by_step: [Branch], branches: [Branch], at: Int) {
+  require 0 <= at < steps.size, are_joined(steps, by_step, branches, at + 1)
+  require is_arranged(steps[at], by_step, branches)
+  require stacked_peak(inputs_in(branches, steps[at]), steps[at]) > Int.max_value()
+
+  claim never_fits(steps, at)
+
+  prove every order: List<Int> {
+    if is_order(steps, order) { peak_in(steps, order, at) > Int.max_value() }
+  } by {
+    is_lowest(steps, by_step, branches, order, at)
+  }
+}
+
+proof fn stacked_peak_only_grows(inputs: [Branch], step: Step) {
+  claim stacked_peak(inputs, step)
+    >= inputs.sum(input => Int(input.result)) + step.result + step.scratch
+  claim every i in 0..inputs.size + 1 {
+    stacked_peak(inputs[i..], step) <= stacked_peak(inputs, step)
+  }
+
+  if inputs.size > 0 { stacked_peak_only_grows(inputs[1..], step) }
 }
 
 // The exchange argument.
