@@ -20,11 +20,11 @@ Build it with `stet build`, which writes tmp/main. It reads a file, or standard 
     0	500	800	900	app
     peak 940
     used 940
-    checksum 227b7ebbb5861645
+    checksum 317e11cf128a409b
 
 Taking each step's inputs as they're listed would have needed 1,400 bytes.
 
-The rows are in the order that the steps run, and the numbers are offsets in the region. A step's inputs start at `base`, its result is built at `result`, and its scratch runs from `scratch` up to `top`. Then the result slides down to `base`. `peak` is the prediction, `used` is measured from the region's bytes after the run, and `checksum` is of the final result. A step's work is a stand-in that reads or writes every byte that it's given.
+The rows are in the order that the steps run, and the numbers are offsets in the region. A step's inputs start at `base`, its result is built at `result`, and its scratch runs from `scratch` up to `top`. Then the result slides down to `base`. `peak` is the prediction, `used` is measured from the region's bytes after the run, and `checksum` is of the final result and of every byte that a step read on the way to it. A step's work is a stand-in that reads or writes every byte that it's given.
 
 `--dry-run` stops after `peak`, and doesn't allocate the region. The exit code is 1 for steps that are malformed, too large or not one tree, 2 for a bad option or unreadable input, 3 if output was lost, and 102 if the region can't be allocated.
 

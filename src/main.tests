@@ -1,7 +1,6 @@
 // These tests run the real main on a simulated machine.
 import server/scenarios { CommandResult, run_command, start_command }
-import ./samples { Sketches, inputs_of, name_of, peak_of, result_of }
-import ./work
+import ./samples { Sketches, checksum_of, inputs_of, name_of, peak_of }
 
 const app: [u8] = embed "../examples/app.steps"
 
@@ -26,7 +25,7 @@ test "the example" with scenarios {
     expect run_command("--dry-run app.steps") == CommandResult { stdout: app_schedule }
     expect run_command("-n -", input: app.utf8_lossy()) == CommandResult { stdout: app_schedule }
     expect run_command("app.steps")
-      == CommandResult { stdout: "{app_schedule}used 940\nchecksum 227b7ebbb5861645\n" }
+      == CommandResult { stdout: "{app_schedule}used 940\nchecksum 317e11cf128a409b\n" }
   })
 }
 
@@ -58,9 +57,42 @@ test "the output is what the model gives for the order that's printed" (sketches
     }
 
     peak = peak_of(sketches, order)
-    checksum = work.checksum(result_of(sketches, 0))
+    checksum = checksum_of(sketches, 0)
     expected.add("peak {peak}\nused {peak}\nchecksum {checksum.hex(16)}\n")
     expect outcome == CommandResult { stdout: expected }
+  })
+}
+
+fn printed_checksum(steps: Str) -> Text {
+  run_command("", input: steps).stdout.cut_text("\nchecksum ").1 else panic("the steps didn't run")
+}
+
+test "the checksum sees beneath a result of size 0" with scenarios {
+  with_tool(() => {
+    expect printed_checksum("a 8 0 b\nb 0 0 c\nc 5 5")
+      != printed_checksum("a 8 0 b\nb 0 9 d\nd 7 5")
+    expect printed_checksum("all 0 0 a b\na 1 2\nb 3 4") != printed_checksum("all 0 0 a\na 1 2")
+  })
+}
+
+test "the checksum depends on every name, size and input, and not on their order" with scenarios {
+  size = each(0, 1, 8)
+  with_tool(() => {
+    trees = [
+      "a {size} 0 b e\nb {size} 0 c d\nc 0 0\nd 0 0\ne 0 0",
+      "z {size} 0 b e\nb {size} 0 c d\nc 0 0\nd 0 0\ne 0 0",
+      "a {size} 1 b e\nb {size} 0 c d\nc 0 0\nd 0 0\ne 0 0",
+      "a {size} 0 b e\nb {size} 0 z d\nz 0 0\nd 0 0\ne 0 0",
+      "a {size} 0 b e\nb {size} 0 c d\nc 1 0\nd 0 0\ne 0 0",
+      "a {size} 0 b e\nb {size} 0 c d\nc 0 1\nd 0 0\ne 0 0",
+      "a {size} 0 b e\nb {size} 0 c d\nc 0 0\nd 1 0\ne 0 0",
+      "a {size} 0 b e\nb {size} 0 c\nc 0 0 d\nd 0 0\ne 0 0",
+      "a {size} 0 b d\nb {size} 0 c e\nc 0 0\nd 0 0\ne 0 0",
+    ]
+
+    checksums = trees.map(steps => printed_checksum(steps))
+    expect Set.of(checksums).size == trees.size
+    expect printed_checksum("e 0 0\nd 0 0\nb {size} 0 d c\nc 0 0\na {size} 0 e b") == checksums[0]
   })
 }
 

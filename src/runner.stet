@@ -5,25 +5,21 @@
 import ./names { Names }
 import ./schedule { Schedule, Turn }
 import ./stack { Stack }
-import ./tree { Step, Tree }
-import ./work
+import ./tree { ByteCount, Step, Tree }
+import ./work { Stamp }
 
 pub data Outcome {
   used: Size,     // Measured from the region's bytes, after the last step.
-  checksum: u64,  // Of the root's result.
+  checksum: u64,  // Of the root's result, and through its stamp, of all that any step read.
 }
 
 // A result on the stack, waiting for its consumer.
-data Held { step: u32, offset: Size, size: Size }
+data Held { step: u32, offset: Size, size: Size, stamp: Stamp }
 
 type Runner { stack: Stack, held: List<Held> = [], has_run: List<Bool> }
 
 pub fn run(tree: Tree, names: Names, schedule: Schedule) -> Outcome {
-  var runner = Runner {
-    stack: Stack.new(schedule.peak),
-    has_run: List.filled(tree.steps.size, false),
-  }
-
+  var runner = Runner.new(schedule.peak, tree.steps.size)
   for at, turn in schedule.turns {
     runner.run_step(turn, tree.steps[turn.step], names.of_turn(at))
   }
@@ -31,7 +27,16 @@ pub fn run(tree: Tree, names: Names, schedule: Schedule) -> Outcome {
   if runner.has_run.has(false) { panic("a step never ran") }
   used = runner.stack.high_water()
   if used != schedule.peak { panic("the run didn't reach the predicted peak") }
-  Outcome { used, checksum: work.checksum(runner.stack.bytes[..runner.stack.top]) }
+  Outcome { used, checksum: runner.checksum() }
+}
+
+fn Runner.new(region_size: ByteCount, step_count: Size) -> Runner {
+  Runner { stack: Stack.new(region_size), has_run: List.filled(step_count, false) }
+}
+
+fn Runner.checksum(self) -> u64 {
+  [root] = @held else panic("the run didn't end with one result")
+  work.checksum(@stack.bytes[..@stack.top], root.stamp)
 }
 
 fn Runner.run_step(edit self, turn: Turn, step: Step, name: [u8]) {
@@ -50,16 +55,17 @@ fn Runner.run_step(edit self, turn: Turn, step: Step, name: [u8]) {
   if turn.top(step) > @stack.bytes.size { panic("a step goes past the predicted peak") }
 
   inputs_size = @stack.top - offset
+  var stamp: Stamp = 0
   @stack.combine(inputs_size, step.result, step.scratch, (inputs, edit output, edit scratch) => {
     var inputs_sum = u64(0)
     for input in @held[first_input..] {
       start = input.offset - offset
-      inputs_sum = inputs_sum +% work.checksum(inputs[start..start + input.size])
+      inputs_sum = inputs_sum +% work.checksum(inputs[start..start + input.size], input.stamp)
     }
 
-    work.perform(name, inputs_sum, edit output, edit scratch)
+    stamp = work.perform(name, inputs_sum, edit output, edit scratch)
   })
 
   @held.truncate(first_input)
-  @held.push(Held { step: turn.step, offset, size: step.result })
+  @held.push(Held { step: turn.step, offset, size: step.result, stamp })
 }

@@ -1,7 +1,7 @@
 import runtime
 import sim
 import tasks
-import ./samples { Sketch, Sketches, name_of, peak_of, result_of, tree_of }
+import ./samples { Sketch, Sketches, checksum_of, name_of, peak_of, tree_of }
 
 fn run_sketches(sketches: [Sketch], schedule: Schedule) -> Outcome {
   names = List.filled_by(sketches.size, at => name_of(at))
@@ -16,7 +16,36 @@ test "one region gives the result that separate buffers do, and uses just the by
   schedule = Schedule.of(tree)
   order = schedule.turns.map(turn => Int(tree.listed_at[turn.step]))
   expect run_sketches(sketches, schedule)
-    == Outcome { used: peak_of(sketches, order), checksum: work.checksum(result_of(sketches, 0)) }
+    == Outcome { used: peak_of(sketches, order), checksum: checksum_of(sketches, 0) }
+}
+
+test "damage to any byte of a waiting result changes the checksum, however small later results are" {
+  chain = [
+    Sketch { result: each(0, 1, 8), scratch: 0 },
+    Sketch { result: each(0, 1, 8), scratch: 0 },
+    Sketch { result: 11, scratch: 11, consumer: 1 },
+  ]
+
+  expect checksum_after_damage(chain, each(0..11)) != checksum_after_damage(chain, none)
+}
+
+// Flips a bit in one byte of the first step's result, while it waits for its consumer.
+fn checksum_after_damage(sketches: [Sketch], damaged: Int?) -> u64 {
+  tree = tree_of(sketches)
+  schedule = Schedule.of(tree)
+  var runner = Runner.new(schedule.peak, tree.steps.size)
+  for at, turn in schedule.turns {
+    runner.run_step(turn, tree.steps[turn.step], name_of(at))
+    if at == 0 and damaged is some(byte) {
+      size = runner.stack.top
+      runner.stack.combine(size, size, 0, (inputs, edit output, edit _scratch) => {
+        output.copy_from(inputs)
+        output[byte] ^= 2
+      })
+    }
+  }
+
+  runner.checksum()
 }
 
 table Mistake   | message: Str {

@@ -65,15 +65,13 @@ pub fn peak_of(sketches: [Sketch], order: [Int]) -> Int {
 
 pub fn name_of(step: Int) -> Text { "s{step}" }
 
-// Returns a step's result, giving every buffer its own memory and taking the inputs as listed.
-pub fn result_of(sketches: [Sketch], step: Int) -> List<u8> {
+// Returns a result's checksum, giving every buffer its own memory and taking the inputs as listed.
+pub fn checksum_of(sketches: [Sketch], step: Int) -> u64 {
   var inputs_sum = u64(0)
-  for input in inputs_of(sketches, step) {
-    inputs_sum = inputs_sum +% work.checksum(result_of(sketches, input))
-  }
+  for input in inputs_of(sketches, step) { inputs_sum = inputs_sum +% checksum_of(sketches, input) }
 
   var output = List.filled(sketches[step].result, u8(0))
   var scratch = List.filled(sketches[step].scratch, u8(0))
-  work.perform(name_of(step), inputs_sum, edit output, edit scratch)
-  output
+  stamp = work.perform(name_of(step), inputs_sum, edit output, edit scratch)
+  work.checksum(output, stamp)
 }

@@ -1,15 +1,21 @@
 // What a step does when it runs. It stands in for real work by touching every byte that the step
-// is given, so that damage to any input changes the result.
+// is given, so that damage to any input changes the final checksum.
 import splitmix
 import xxh
 
-pub fn checksum(bytes: [u8]) -> u64 { xxh.xxh64(bytes) }
+// A hash of all that a step read. It's kept beside the step's result, outside the region, since a
+// result of a few bytes or none can't carry that to the final checksum.
+pub type Stamp = u64
+
+pub fn checksum(bytes: [u8], stamp: Stamp) -> u64 { xxh.xxh64(bytes, stamp) }
 
 // `inputs_sum` is the wrapping sum of the inputs' checksums, so their order doesn't matter.
-pub fn perform(name: [u8], inputs_sum: u64, edit output: [u8], edit scratch: [u8]) {
+pub fn perform(name: [u8], inputs_sum: u64, edit output: [u8], edit scratch: [u8]) -> Stamp {
   seed = xxh.xxh64(name, inputs_sum)
   fill(edit scratch, seed)
-  fill(edit output, xxh.xxh64(scratch, seed))
+  stamp = xxh.xxh64(scratch, seed)
+  fill(edit output, stamp)
+  stamp
 }
 
 const low_bits: u64 = 0x0101_0101_0101_0101
@@ -32,7 +38,7 @@ fn fill(edit bytes: [u8], seed: u64) {
 
 test "every byte is written, and none with a zero" (name: List<u8>, inputs_sum: u64, size: u8) {
   var output = List.filled(size, u8(0)), scratch = List.filled(255 - size, u8(0))
-  perform(name, inputs_sum, edit output, edit scratch)
+  _ = perform(name, inputs_sum, edit output, edit scratch)
   expect not output.has(0) and not scratch.has(0)
 }
 
@@ -41,7 +47,7 @@ test "a change to any byte of an input changes the result" {
   for at in 0..input.size {
     input[at] = 9
     var output = List.filled(8, u8(0)), scratch = List.filled(3, u8(0))
-    perform("step", checksum(input), edit output, edit scratch)
+    _ = perform("step", checksum(input, 0), edit output, edit scratch)
     results.add(output)
   }
 
