@@ -19,7 +19,7 @@ fn with_tool(scene: fn()) {
   scenarios.run(main, autostart: false, files: [("app.steps", app.utf8_lossy())], scene)
 }
 
-// The offsets were worked out by hand. The checksum is only pinned, so that a change is noticed.
+// The offsets were worked out by hand, and the checksum by slow/checksums.py.
 test "the example" with scenarios {
   with_tool(() => {
     expect run_command("--dry-run app.steps") == CommandResult { stdout: app_schedule }

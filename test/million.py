@@ -18,6 +18,14 @@ SHAPES = {
     "random": lambda step: int(random.random() * step),
 }
 
+# These come from the model in slow/checksums.py, and not from the program.
+CHECKSUMS = {
+    "chain": "09a426614cb176f4",
+    "star": "239e0199557f39c7",
+    "comb": "0ffe8a8a180e38b1",
+    "random": "d8f0a4560a71db8f",
+}
+
 
 def make_steps(shape):
     random.seed(shape)
@@ -47,12 +55,19 @@ def lowest_peak(results, scratches, inputs):
     return peaks[0]
 
 
+def output_lines(text, *options):
+    command = [os.environ["PROGRAM"], *options]
+    return subprocess.check_output(command, input=text, text=True).splitlines()
+
+
 def check(shape):
     results, scratches, inputs = steps = make_steps(shape)
-    run = subprocess.run(
-        [os.environ["PROGRAM"]], input=text_of(*steps), stdout=subprocess.PIPE, text=True, check=True
-    )
-    _, *rows, peak_line, used_line, _ = run.stdout.splitlines()
+    text = text_of(*steps)
+    *schedule, used_line, checksum_line = output_lines(text)
+    assert checksum_line == f"checksum {CHECKSUMS[shape]}", (shape, checksum_line)
+    assert output_lines(text, "--dry-run") == schedule, shape
+
+    _, *rows, peak_line = schedule
     assert len(rows) == COUNT, (shape, len(rows))
 
     stack, height, peak = [], 0, 0
@@ -72,8 +87,9 @@ def check(shape):
     assert (peak_line, used_line) == (f"peak {peak}", f"used {peak}"), shape
 
 
-if len(sys.argv) > 1:
-    sys.stdout.write(text_of(*make_steps(sys.argv[1])))
-else:
-    for name in SHAPES:
-        check(name)
+if __name__ == "__main__":
+    if len(sys.argv) > 1:
+        sys.stdout.write(text_of(*make_steps(sys.argv[1])))
+    else:
+        for name in SHAPES:
+            check(name)
