@@ -34,8 +34,16 @@ pub fn NameTable.of(names: [[u8]], key: HashKey) -> NameTable {
   NameTable { names, key, slots }
 }
 
+pub spec fn are_positions(positions: [u32], wanted: [[u8]], names: [[u8]]) -> Bool {
+  positions.size == wanted.size
+    and every at, position in positions { position < names.size and names[position] == wanted[at] }
+}
+
 // Returns the position of each wanted name.
 pub fn NameTable.find_all(self, wanted: [[u8]]) -> List<u32> {
+  // No name is taken for another, whatever their hashes are.
+  claim if succeeds { are_positions(result, wanted, @names) }
+
   hashes = wanted.map(name => siphash.siphash13(@key, 0, name))
 
   // The first pass guesses by the tags alone, which is nearly always right. The second makes sure.

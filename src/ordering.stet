@@ -2,7 +2,7 @@
 //
 // While a branch runs, the results of its earlier siblings lie beneath it. So the branches go in
 // order of how far their peak exceeds the result that they leave behind, the largest first.
-import ./tree { ByteCount, Step, Tree, is_breadth_first }
+import ./tree { ByteCount, Step, Tree, inputs_in, is_breadth_first }
 
 part proofs/ordering
 
@@ -22,14 +22,6 @@ pub data TooLarge {}
 pub spec fn is_order(steps: [Step], order: [Int]) -> Bool {
   order.size == steps.size and every step in steps {
     is_permutation(inputs_in(order, step), range_list(step.inputs_start, step.inputs_end))
-  }
-}
-
-pub spec fn inputs_in<T: Exact>(order: [T], step: Step) -> [T] {
-  if step.inputs_start <= step.inputs_end <= order.size {
-    order[step.inputs_start..step.inputs_end]
-  } else {
-    []
   }
 }
 

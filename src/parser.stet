@@ -3,8 +3,8 @@
 //     NAME RESULT SCRATCH INPUT...
 //
 // A word that begins with # starts a comment.
-import ./name_table { HashKey, NameTable }
-import ./tree { ByteCount, Listing, Step }
+import ./name_table { HashKey, NameTable, are_positions }
+import ./tree { ByteCount, Listing, Step, inputs_cover, is_well_formed }
 
 // `names` has each step's name, borrowed from the source.
 pub data Parsed { listing: Listing, names: List<[u8]> }
@@ -19,8 +19,12 @@ pub type Problem =
 const byte_order_mark: [u8; 3] = [0xef, 0xbb, 0xbf]
 
 pub fn parse(source: [u8]) -> Parsed {
+  claim if succeeds { is_well_formed(result.listing) }
+
   var steps = List<Step>(), names = List<[u8]>(), input_names = List<[u8]>(), line_number = 0
   for line in (source.strip_prefix(byte_order_mark) else source).split('\n') {
+    invariant names.size == steps.size and inputs_cover(steps, 0, input_names.size)
+
     line_number += 1
     var words = line.words()
     name = uncommented(words.next()) else continue
@@ -50,6 +54,10 @@ fn count_of(names: [[u8]]) -> u32 { u32.of(names.size) else fail Problem.too_man
 
 // Returns the position in `names` of each input.
 fn resolve(names: [[u8]], input_names: [[u8]]) -> List<u32> {
+  claim if succeeds {
+    names.size <= u32.max_value() and are_positions(result, input_names, names)
+  }
+
   if names.size > u32.max_value() { fail Problem.too_many_steps }
   var key: HashKey = [0; 16]
   key.copy_from(Random.bytes(key.size))

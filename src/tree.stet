@@ -1,5 +1,7 @@
 // Checks that a list of steps is one tree, and renumbers it so that later passes need no recursion.
 
+part proofs/tree
+
 pub type ByteCount = Int where it >= 0
 
 pub data Step {
@@ -15,11 +17,44 @@ pub fn Step.input_count(self) -> Int { Int(@inputs_end) - Int(@inputs_start) }
 // Whether a step of a Tree has the one at this position as an input.
 pub fn Step.consumes(self, other: u32) -> Bool { @inputs_start <= other < @inputs_end }
 
+pub spec fn inputs_in<T: Exact>(items: [T], step: Step) -> [T] {
+  if step.inputs_start <= step.inputs_end <= items.size {
+    items[step.inputs_start..step.inputs_end]
+  } else {
+    []
+  }
+}
+
+// The steps' ranges of inputs follow one another from `first` to `end`, with no gap or overlap.
+pub spec fn inputs_cover(steps: [Step], first: Int, end: Int) -> Bool {
+  last = steps.last() else return first == end
+  steps[0].inputs_start == first and last.inputs_end == end and every at, step in steps {
+    first <= step.inputs_start <= step.inputs_end <= end
+      and (at == 0 or step.inputs_start == steps[at - 1].inputs_end)
+      and every earlier in 0..at { steps[earlier].inputs_end <= step.inputs_start }
+  }
+}
+
 // Steps in the order that the user wrote them. Each item of `inputs` is a position in `steps`.
 pub data Listing { steps: List<Step> = [], inputs: List<u32> = [] }
 
+pub spec fn is_well_formed(listing: Listing) -> Bool {
+  listing.steps.size <= u32.max_value()
+    and inputs_cover(listing.steps, 0, listing.inputs.size)
+    and every input in listing.inputs { input < listing.steps.size }
+}
+
 // Each number is a step's position in the listing.
 pub type NotATree = empty | used_twice(u32) | two_roots(u32, u32) | cycle(u32)
+
+// Whether this step is never an input, and every other is an input exactly once.
+pub spec fn is_root(listing: Listing, root: Int) -> Bool {
+  0 <= root < listing.steps.size
+    and listing.inputs.all_distinct(number => Int(number))
+    and every step in 0..listing.steps.size {
+      (step != root) == any input in listing.inputs { input == step }
+    }
+}
 
 // The steps in breadth-first order. The root is first, and each step's inputs are side by side,
 // somewhere after it. So a backward loop meets inputs before their consumer, and a forward loop
@@ -28,17 +63,42 @@ pub type Tree {
   pub readonly steps: List<Step>,
   pub readonly listed_at: List<u32>,  // Each step's position in the listing.
 }
-  claim @steps.size > 0 and is_breadth_first(@steps)
+  claim 0 < @steps.size <= u32.max_value() and is_breadth_first(@steps)
 
-// Each step's inputs come after it, and after the inputs of every earlier step.
+// Each step but the first is an input of exactly one step, which comes before it.
 pub spec fn is_breadth_first(steps: [Step]) -> Bool {
-  every at, step in steps {
-    at < step.inputs_start <= step.inputs_end <= steps.size
-      and every earlier in 0..at { steps[earlier].inputs_end <= step.inputs_start }
-  }
+  inputs_cover(steps, 1, steps.size) and every at, step in steps { at < step.inputs_start }
+}
+
+// Whether a step of a tree has a listed step's sizes, and the same inputs in the same order.
+pub spec fn is_as_listed(step: Step, listed: Step, listed_at: [u32], listing: Listing) -> Bool {
+  step.result == listed.result
+    and step.scratch == listed.scratch
+    and inputs_in(listed_at, step) == inputs_in(listing.inputs, listed)
+}
+
+// Whether these are the numbers in `0..count`, in any order.
+pub spec fn has_each_once(numbers: [u32], count: Int) -> Bool {
+  numbers.size == count
+    and numbers.all_distinct(number => Int(number))
+    and (every number in numbers { number < count })
+    and every wanted in 0..count {
+      any number in numbers { number == wanted }
+    }
 }
 
 pub fn Tree.of(listing: Listing) -> Tree {
+  proved require is_well_formed(listing)
+
+  // The tree has each listed step once, with its own sizes and inputs.
+  claim if succeeds { result.steps.size == listing.steps.size }
+  claim if succeeds { has_each_once(result.listed_at, listing.steps.size) }
+  claim if succeeds {
+    every at, step in result.steps {
+      is_as_listed(step, listing.steps[result.listed_at[at]], result.listed_at, listing)
+    }
+  }
+
   if listing.steps.is_empty() { fail NotATree.empty }
   root = find_root(listing)
 
@@ -47,8 +107,12 @@ pub fn Tree.of(listing: Listing) -> Tree {
   steps.reserve(listing.steps.size)
   listed_at.reserve(listing.steps.size)
   while steps.size < listed_at.size {
-    invariant every at in 0..steps.size {
-      every earlier in 0..at { steps[earlier].inputs_end <= steps[at].inputs_start }
+    invariant listed_at.size > 0 and listed_at[0] == root and steps.size <= listed_at.size
+    invariant inputs_cover(steps, 1, listed_at.size)
+    invariant every at, done in steps { at < done.inputs_start }
+    invariant every listed in listed_at { listed < listing.steps.size }
+    invariant every at, done in steps {
+      is_as_listed(done, listing.steps[listed_at[at]], listed_at, listing)
     }
 
     step = listing.steps[listed_at[steps.size]]
@@ -57,14 +121,25 @@ pub fn Tree.of(listing: Listing) -> Tree {
     steps.push(Step { ..step, inputs_start, inputs_end: u32(listed_at.size) })
   }
 
+  proof none_is_reached_twice(listing, steps, listed_at)
+  proof pigeonhole_in_range(listed_at, number => Int(number), 0, listing.steps.size)
   if steps.size < listing.steps.size { fail NotATree.cycle(find_cycle(listing, listed_at)) }
   Tree { steps, listed_at }
 }
 
 // Returns the only step that isn't an input, after checking that no step is an input twice.
 fn find_root(listing: Listing) -> u32 {
+  claim if succeeds { is_root(listing, result) }
+
   var is_used = List.filled(listing.steps.size, false)
-  for input in listing.inputs {
+  for at, input in listing.inputs {
+    invariant is_used.size == listing.steps.size
+    invariant every step, used in is_used {
+      used == any earlier in 0..at { listing.inputs[earlier] == step }
+    }
+
+    invariant listing.inputs[..at].all_distinct(number => Int(number))
+
     if is_used[input] { fail NotATree.used_twice(input) }
     is_used[input] = true
   }

@@ -1,0 +1,84 @@
+// Why the search meets each listed step once.
+part of tree
+
+// What the search has built when its queue runs out.
+spec fn is_searched(listing: Listing, steps: [Step], listed_at: [u32]) -> Bool {
+  is_well_formed(listing)
+    and 0 < steps.size
+    and steps.size == listed_at.size
+    and is_breadth_first(steps)
+    and is_root(listing, listed_at[0])
+    and every at, step in steps {
+      listed_at[at] < listing.steps.size
+        and is_as_listed(step, listing.steps[listed_at[at]], listed_at, listing)
+    }
+}
+
+// The step whose range of inputs has this position.
+pub spec fn consumer_of(steps: [Step], position: Int) -> Int {
+  steps.find_where(step => position < step.inputs_end) else 0
+}
+
+pub proof fn has_a_consumer(steps: [Step], first: Int, end: Int, position: Int) {
+  require inputs_cover(steps, first, end), first <= position < end
+
+  spec consumer = consumer_of(steps, position)
+  claim 0 <= consumer < steps.size
+  claim steps[consumer].inputs_start <= position < steps[consumer].inputs_end
+}
+
+// Where the listing has the input that put this position in the queue.
+spec fn source_of(listing: Listing, steps: [Step], listed_at: [u32], position: Int) -> Int {
+  require is_searched(listing, steps, listed_at)
+
+  consumer = consumer_of(steps, position)
+  listing.steps[listed_at[consumer]].inputs_start + position - steps[consumer].inputs_start
+}
+
+proof fn has_a_source(listing: Listing, steps: [Step], listed_at: [u32], position: Int) {
+  require is_searched(listing, steps, listed_at), 0 < position < steps.size
+
+  spec consumer = consumer_of(steps, position)
+  spec source = source_of(listing, steps, listed_at, position)
+  claim 0 <= consumer < position
+  claim listing.steps[listed_at[consumer]].inputs_start
+    <= source
+    < listing.steps[listed_at[consumer]].inputs_end
+  claim source < listing.inputs.size and listing.inputs[source] == listed_at[position]
+
+  has_a_consumer(steps, 1, steps.size, position)
+  step = steps[consumer]
+  prove inputs_in(listed_at, step)[position - step.inputs_start] == listed_at[position]
+}
+
+// If they were the same step, their consumers would be too, and so on up to the root.
+proof fn are_different(listing: Listing, steps: [Step], listed_at: [u32], early: Int, late: Int) {
+  require is_searched(listing, steps, listed_at), 0 <= early < late < steps.size
+  decreases late
+
+  claim listed_at[early] != listed_at[late]
+
+  has_a_source(listing, steps, listed_at, late)
+  if early > 0 {
+    has_a_source(listing, steps, listed_at, early)
+    first = consumer_of(steps, early)
+    second = consumer_of(steps, late)
+    if first != second {
+      are_different(listing, steps, listed_at, min(first, second), max(first, second))
+    }
+
+    prove source_of(listing, steps, listed_at, early) != source_of(listing, steps, listed_at, late)
+  }
+}
+
+proof fn none_is_reached_twice(listing: Listing, steps: [Step], listed_at: [u32]) {
+  require is_searched(listing, steps, listed_at)
+
+  claim listed_at.all_distinct(number => Int(number))
+
+  prove every late in 0..steps.size {
+    every early in 0..late { listed_at[early] != listed_at[late] }
+  } by {
+    are_different(listing, steps, listed_at, early, late)
+  }
+}
