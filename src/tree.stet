@@ -56,6 +56,20 @@ pub spec fn is_root(listing: Listing, root: Int) -> Bool {
     }
 }
 
+// Whether each input is deeper than its consumer. No depths can be so if there's a cycle.
+pub spec fn are_depths(listing: Listing, depths: [Size]) -> Bool {
+  depths.size == listing.steps.size and every at, step in listing.steps {
+    every input in inputs_in(listing.inputs, step) {
+      input < depths.size and depths[input] > depths[at]
+    }
+  }
+}
+
+pub spec fn is_one_tree(listing: Listing) -> Bool {
+  (any root in 0..listing.steps.size { is_root(listing, root) })
+    and any depths: List<Size> { are_depths(listing, depths) }
+}
+
 // The steps in breadth-first order. The root is first, and each step's inputs are side by side,
 // somewhere after it. So a backward loop meets inputs before their consumer, and a forward loop
 // meets the consumer first.
@@ -90,6 +104,9 @@ pub spec fn has_each_once(numbers: [u32], count: Int) -> Bool {
 pub fn Tree.of(listing: Listing) -> Tree {
   proved require is_well_formed(listing)
 
+  // Every tree is accepted, and nothing else is.
+  claim succeeds == is_one_tree(listing)
+
   // The tree has each listed step once, with its own sizes and inputs.
   claim if succeeds { result.steps.size == listing.steps.size }
   claim if succeeds { has_each_once(result.listed_at, listing.steps.size) }
@@ -123,13 +140,23 @@ pub fn Tree.of(listing: Listing) -> Tree {
 
   proof none_is_reached_twice(listing, steps, listed_at)
   proof pigeonhole_in_range(listed_at, number => Int(number), 0, listing.steps.size)
+  prove every depths: List<Size> {
+    if are_depths(listing, depths) { steps.size >= listing.steps.size }
+  } by {
+    all_are_reached(listing, steps, listed_at, depths)
+  }
+
   if steps.size < listing.steps.size { fail NotATree.cycle(find_cycle(listing, listed_at)) }
+  proof has_no_cycle(listing, steps, listed_at)
   Tree { steps, listed_at }
 }
 
 // Returns the only step that isn't an input, after checking that no step is an input twice.
 fn find_root(listing: Listing) -> u32 {
   claim if succeeds { is_root(listing, result) }
+  claim if fails {
+    every step in 0..listing.steps.size { not is_root(listing, step) }
+  }
 
   var is_used = List.filled(listing.steps.size, false)
   for at, input in listing.inputs {

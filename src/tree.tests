@@ -32,7 +32,7 @@ test "a cycle is reported by a step that's on it, and not one that feeds it" {
 }
 
 // Whether some step is never an input, and reaches each step by exactly one path.
-fn is_one_tree(rows: [List<u32>]) -> Bool {
+fn reaches_each_once(rows: [List<u32>]) -> Bool {
   for root in 0..rows.size {
     var visited = [u32(root)].list(), done = 0
     while done < visited.size <= rows.size {
@@ -46,6 +46,22 @@ fn is_one_tree(rows: [List<u32>]) -> Bool {
   false
 }
 
+// Whether what a refusal says of the steps is true.
+fn has_flaw(rows: [List<u32>], flaw: NotATree) -> Bool {
+  inputs = listing_of(rows).inputs
+  match flaw {
+    :empty => rows.is_empty()
+    :used_twice(step) => inputs.count(input => input == step) > 1
+    :two_roots(a, b) => a != b and not inputs.has(a) and not inputs.has(b)
+    :cycle(step) => depends_on(rows, step, step, rows.size)
+  }
+}
+
+fn depends_on(rows: [List<u32>], step: u32, other: u32, max_hops: Int) -> Bool {
+  max_hops > 0
+    and rows[step].any(input => input == other or depends_on(rows, input, other, max_hops - 1))
+}
+
 test "of all graphs of three steps, exactly the trees are accepted, with their edges intact" {
   var tree_count = 0
   for edges in 0..1 << 9 {
@@ -53,12 +69,12 @@ test "of all graphs of three steps, exactly the trees are accepted, with their e
       [u32(0), 1, 2].filter(to => (edges >> (3 * from + Int(to))) & 1 == 1)
     })
 
-    tree = Tree.of(listing_of(rows)) catch _ {
-      expect not is_one_tree(rows)
+    tree = Tree.of(listing_of(rows)) catch flaw {
+      expect not reaches_each_once(rows) and has_flaw(rows, flaw)
       continue
     }
 
-    expect is_one_tree(rows)
+    expect reaches_each_once(rows)
     tree_count += 1
     for at, step in tree.steps {
       expect step.result == tree.listed_at[at]
@@ -67,4 +83,22 @@ test "of all graphs of three steps, exactly the trees are accepted, with their e
   }
 
   expect tree_count == 9
+}
+
+test "of all ways to give five steps a consumer or none, each refusal names a real flaw" {
+  var tree_count = 0
+  for choices in 0..6.pow(5) {
+    rows = List.filled_by(5, consumer => {
+      [u32(0), 1, 2, 3, 4].filter(step => choices / 6.pow(step) % 6 == consumer)
+    })
+
+    _ = Tree.of(listing_of(rows)) catch flaw {
+      expect has_flaw(rows, flaw)
+      continue
+    }
+
+    tree_count += 1
+  }
+
+  expect tree_count == 625  // By Cayley's formula.
 }

@@ -82,3 +82,60 @@ proof fn none_is_reached_twice(listing: Listing, steps: [Step], listed_at: [u32]
     are_different(listing, steps, listed_at, early, late)
   }
 }
+
+// With no cycle, a step's consumers lead up to the root, and the search follows them back down.
+proof fn is_reached(listing: Listing, steps: [Step], listed_at: [u32], depths: [Size], step: u32) {
+  require is_searched(listing, steps, listed_at), are_depths(listing, depths)
+  require step < listing.steps.size
+  decreases depths[step]
+
+  claim listed_at.has(step)
+
+  if listing.inputs.find(step) is some(source) {
+    has_a_consumer(listing.steps, 0, listing.inputs.size, source)
+    consumer = consumer_of(listing.steps, source)
+    listed = listing.steps[consumer]
+    prove inputs_in(listing.inputs, listed)[source - listed.inputs_start] == step
+    is_reached(listing, steps, listed_at, depths, u32(consumer))
+    if listed_at.find(u32(consumer)) is some(at) {
+      prove inputs_in(listed_at, steps[at])[source - listed.inputs_start] == step
+    }
+  }
+}
+
+proof fn all_are_reached(listing: Listing, steps: [Step], listed_at: [u32], depths: [Size]) {
+  require is_searched(listing, steps, listed_at), are_depths(listing, depths)
+
+  claim steps.size >= listing.steps.size
+
+  reached = listed_at.map(step => Int(step))
+  prove every step in 0..listing.steps.size { reached.has(step) } by {
+    is_reached(listing, steps, listed_at, depths, u32(step))
+  }
+
+  pigeonhole(range_list(0, listing.steps.size), step => step, reached)
+}
+
+spec fn position_of(listed_at: [u32], step: Int) -> Size {
+  require listed_at.size <= u32.max_value()
+
+  listed_at.find_where(listed => listed == step) else 0
+}
+
+// A step's position in the queue serves as its depth.
+proof fn has_no_cycle(listing: Listing, steps: [Step], listed_at: [u32]) {
+  require is_searched(listing, steps, listed_at), has_each_once(listed_at, listing.steps.size)
+
+  claim any depths: List<Size> { are_depths(listing, depths) }
+
+  positions = range_list(0, steps.size).map(step => position_of(listed_at, step))
+  prove every at in 0..steps.size { positions[listed_at[at]] == at }
+  prove every at, step in listing.steps {
+    every input in inputs_in(listing.inputs, step) { positions[input] > positions[at] }
+  } by {
+    prove listed_at[positions[at]] == at
+    prove inputs_in(listing.inputs, step) == inputs_in(listed_at, steps[positions[at]])
+  }
+
+  prove are_depths(listing, positions)
+}
