@@ -123,6 +123,22 @@ test "a dry run can plan for more memory than the machine has" with scenarios {
   })
 }
 
+test "a tree that fits in just one order is planned, and with a byte more it's refused"
+    with scenarios {
+  with_tool(() => {
+    fits = run_command(
+      "-n",
+      input: "all 0 0 a\na 0 0 b c\nb 1 9223372036854775805\nc 1 9223372036854775806",
+    )
+    expect fits.exit_code == 0 and fits.stdout.ends_with("\npeak 9223372036854775807\n")
+
+    expect run_command(
+      "-n",
+      input: "all 0 0 a\na 0 0 b c\nb 1 9223372036854775806\nc 1 9223372036854775806",
+    ) == CommandResult { exit_code: 1, stderr: "lowpeak: {BadSteps.enormous.message}\n" }
+  })
+}
+
 test "a missing file, and help" with scenarios {
   with_tool(() => {
     expect run_command("x")

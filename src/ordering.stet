@@ -2,7 +2,7 @@
 //
 // While a branch runs, the results of its earlier siblings lie beneath it. So the branches go in
 // order of how far their peak exceeds the result that they leave behind, the largest first.
-import ./tree { ByteCount, Step, Tree, inputs_in, is_breadth_first }
+import ./tree { ByteCount, Step, Tree, consumer_of, has_a_consumer, inputs_in, is_breadth_first }
 
 part proofs/ordering
 
@@ -66,10 +66,8 @@ pub fn order_branches(tree: Tree) -> List<Branch> {
     }
   }
 
-  // It only refuses a tree with a branch that's too large in every order.
-  claim if fails {
-    any at in 0..tree.steps.size { never_fits(tree.steps, at) }
-  }
+  // It refuses a tree just when the whole of it is too large in every order.
+  claim fails == never_fits(tree.steps, 0)
 
   steps = tree.steps
   var branches = List.filled(steps.size, Branch { step: 0, step_count: 0, result: 0, peak: 0 })
@@ -89,9 +87,7 @@ pub fn order_branches(tree: Tree) -> List<Branch> {
       prove inputs_in(branches, steps[done]) == inputs_in(before, steps[done])
     }
 
-    prove if joined is none { never_fits(steps, at) } by {
-      cannot_fit(steps, by_step, branches, at)
-    }
+    prove if joined is none { never_fits(steps, 0) } by { cannot_fit(steps, by_step, branches, at) }
 
     branches[at] = joined else fail TooLarge {}
     spec by_step = by_step.with_item_at(at, branches[at])

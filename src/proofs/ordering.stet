@@ -157,12 +157,59 @@ proof fn cannot_fit(steps: [Step], by_step: [Branch], branches: [Branch], at: In
   require is_arranged(steps[at], by_step, branches)
   require stacked_peak(inputs_in(branches, steps[at]), steps[at]) > Int.max_value()
 
-  claim never_fits(steps, at)
+  claim never_fits(steps, 0)
 
   prove every order: List<Int> {
-    if is_order(steps, order) { peak_in(steps, order, at) > Int.max_value() }
+    if is_order(steps, order) { peak_in(steps, order, 0) > Int.max_value() }
   } by {
     is_lowest(steps, by_step, branches, order, at)
+    no_branch_exceeds_the_tree(steps, order, at)
+  }
+}
+
+proof fn no_branch_exceeds_the_tree(steps: [Step], order: [Int], at: Int) {
+  require is_breadth_first(steps), is_order(steps, order), 0 <= at < steps.size
+  decreases at
+
+  claim peak_in(steps, order, at) <= peak_in(steps, order, 0)
+
+  if at > 0 {
+    has_a_consumer(steps, 1, steps.size, at)
+    consumer = consumer_of(steps, at)
+    has_its_inputs(steps, order, consumer)
+    no_input_exceeds_its_consumer(steps, order, consumer, inputs_in(order, steps[consumer]), at)
+    no_branch_exceeds_the_tree(steps, order, consumer)
+  }
+}
+
+pub proof fn has_its_inputs(steps: [Step], order: [Int], at: Int) {
+  require is_breadth_first(steps), is_order(steps, order), 0 <= at < steps.size
+
+  spec inputs = inputs_in(order, steps[at])
+  claim every input in inputs { steps[at].inputs_start <= input < steps[at].inputs_end }
+  claim every input in inputs { at < input < steps.size }
+  claim every input in Int(steps[at].inputs_start)..steps[at].inputs_end { inputs.has(input) }
+
+  listed = range_list(steps[at].inputs_start, steps[at].inputs_end)
+  prove every input in Int(steps[at].inputs_start)..steps[at].inputs_end { inputs.has(input) } by {
+    prove listed[input - steps[at].inputs_start] == input
+  }
+}
+
+proof fn no_input_exceeds_its_consumer(
+  steps: [Step],
+  order: [Int],
+  at: Int,
+  inputs: [Int],
+  chosen: Int,
+) {
+  require 0 <= at < steps.size, inputs.has(chosen)
+  require every input in inputs { at < input < steps.size }
+
+  claim peak_in(steps, order, chosen) <= peak_left(steps, order, at, inputs)
+
+  if inputs[0] != chosen {
+    no_input_exceeds_its_consumer(steps, order, at, inputs[1..], chosen)
   }
 }
 
