@@ -2,7 +2,10 @@
 //
 // While a branch runs, the results of its earlier siblings lie beneath it. So the branches go in
 // order of how far their peak exceeds the result that they leave behind, the largest first.
-import ./tree { ByteCount, Step, Tree, consumer_of, has_a_consumer, inputs_in, is_breadth_first }
+import ./tree {
+  ByteCount, Step, Tree, consumer_of, count_steps, has_a_consumer, inputs_in, is_breadth_first,
+  queue_has_the_rest,
+}
 
 part proofs/ordering
 
@@ -52,12 +55,22 @@ pub spec fn never_fits(steps: [Step], at: Int) -> Bool {
 
 pub spec fn steps_of(branches: [Branch]) -> [Int] { branches.map(branch => Int(branch.step)) }
 
+// Whether a branch has its own step's result, and the right number of steps.
+pub spec fn is_measured(steps: [Step], branch: Branch) -> Bool {
+  branch.step < steps.size
+    and branch.result == steps[branch.step].result
+    and branch.step_count == count_steps(steps, branch.step, branch.step + 1)
+}
+
 // Returns a branch for each step. They're arranged as the tree's steps are, except that each step's
 // range of inputs is in the order that they should run. So the first is the whole tree.
 pub fn order_branches(tree: Tree) -> List<Branch> {
   // The result is an order, and its first branch has that order's peak.
   claim if succeeds { is_order(tree.steps, steps_of(result)) }
   claim if succeeds { result[0].peak == peak_in(tree.steps, steps_of(result), 0) }
+  claim if succeeds {
+    every branch in result { is_measured(tree.steps, branch) }
+  }
 
   // No other order has a lower peak.
   claim if succeeds {
@@ -68,6 +81,7 @@ pub fn order_branches(tree: Tree) -> List<Branch> {
 
   // It refuses a tree just when the whole of it is too large in every order.
   claim fails == never_fits(tree.steps, 0)
+  claim never panics
 
   steps = tree.steps
   var branches = List.filled(steps.size, Branch { step: 0, step_count: 0, result: 0, peak: 0 })
@@ -79,6 +93,10 @@ pub fn order_branches(tree: Tree) -> List<Branch> {
       if done < steps[at].inputs_start { branches[done] == by_step[done] }
     }
 
+    invariant every done in at..steps.size { is_measured(steps, by_step[done]) }
+
+    proof queue_has_the_rest(steps, at)
+    proof counts_its_inputs(steps, by_step, step.inputs_start, step.inputs_end)
     spec before = branches
     spec by_step_before = by_step
     prove inputs_in(branches, step) == inputs_in(by_step, step)
@@ -99,6 +117,10 @@ pub fn order_branches(tree: Tree) -> List<Branch> {
     }
   }
 
+  prove every at in 0..steps.size { is_measured(steps, branches[at]) } by {
+    is_only_moved(steps, by_step, branches, at)
+  }
+
   proof is_an_order(steps, by_step, branches)
   proof has_its_peak(steps, by_step, branches, 0)
   prove every other: List<Int> {
@@ -113,6 +135,13 @@ pub fn order_branches(tree: Tree) -> List<Branch> {
 // Puts a step's inputs in their best order, and returns the branch that the step ends, or none if
 // its peak doesn't fit in an Int.
 fn join_branches(at: u32, step: Step, edit inputs: [Branch]) -> Branch? {
+  proved require inputs.sum(input => Int(input.step_count)) < u32.max_value()
+
+  claim never panics
+  claim if result is some(branch) {
+    branch.step_count == 1 + (old inputs).sum(input => Int(input.step_count))
+  }
+
   claim is_permutation(inputs, old inputs) and is_best_first(inputs)
   claim (result is none) == (stacked_peak(inputs, step) > Int.max_value())
   claim if result is some(branch) {
@@ -133,8 +162,10 @@ fn join_branches(at: u32, step: Step, edit inputs: [Branch]) -> Branch? {
   for position, input in reverse inputs {
     // So far, it's the peak of running the inputs from here on, and then the step.
     invariant peak == stacked_peak(inputs[position..], step)
+    invariant step_count == 1 + inputs[position..].sum(later => Int(later.step_count))
 
     peak = max(input.peak, try peak.checked_add(input.result))
+    proof sum_join(inputs[..position], inputs[position..], branch => Int(branch.step_count))
     step_count += input.step_count
   }
 

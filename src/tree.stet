@@ -84,6 +84,17 @@ pub spec fn is_breadth_first(steps: [Step]) -> Bool {
   inputs_cover(steps, 1, steps.size) and every at, step in steps { at < step.inputs_start }
 }
 
+// How many steps there are in the branches that end at `from..to`.
+pub spec fn count_steps(steps: [Step], from: Int, to: Int) -> Int {
+  decreases steps.size - from
+
+  claim result >= 0
+
+  if not 0 <= from < to <= steps.size or steps[from].inputs_start <= from { return 0 }
+  beneath = count_steps(steps, steps[from].inputs_start, steps[from].inputs_end)
+  1 + beneath + count_steps(steps, from + 1, to)
+}
+
 // Whether a step of a tree has a listed step's sizes, and the same inputs in the same order.
 pub spec fn is_as_listed(step: Step, listed: Step, listed_at: [u32], listing: Listing) -> Bool {
   step.result == listed.result

@@ -62,6 +62,29 @@ proof fn inputs_are_kept(steps: [Step], by_step: [Branch], branches: [Branch], a
   prove steps_of(inputs_in(by_step, step)) == range_list(step.inputs_start, step.inputs_end)
 }
 
+proof fn counts_its_inputs(steps: [Step], by_step: [Branch], from: Int, to: Int) {
+  require is_breadth_first(steps), 0 <= from <= to <= by_step.size, by_step.size == steps.size
+  require every at in from..to { by_step[at].step == at and is_measured(steps, by_step[at]) }
+  decreases to - from
+
+  claim by_step[from..to].sum(input => Int(input.step_count)) == count_steps(steps, from, to)
+
+  if from < to { counts_its_inputs(steps, by_step, from + 1, to) }
+}
+
+proof fn is_only_moved(steps: [Step], by_step: [Branch], branches: [Branch], at: Int) {
+  require are_joined(steps, by_step, branches, 0), 0 <= at < steps.size, branches[0] == by_step[0]
+
+  claim branches[at].step < steps.size and branches[at] == by_step[branches[at].step]
+
+  if at > 0 {
+    has_a_consumer(steps, 1, steps.size, at)
+    consumer = consumer_of(steps, at)
+    inputs_are_kept(steps, by_step, branches, consumer)
+    prove inputs_in(branches, steps[consumer])[at - steps[consumer].inputs_start] == branches[at]
+  }
+}
+
 proof fn is_an_order(steps: [Step], by_step: [Branch], branches: [Branch]) {
   require are_joined(steps, by_step, branches, 0)
 

@@ -1,4 +1,4 @@
-// Why the search meets each listed step once.
+// Why the search meets each listed step once, and why the branches' steps add up to the tree's.
 part of tree
 
 // What the search has built when its queue runs out.
@@ -138,4 +138,25 @@ proof fn has_no_cycle(listing: Listing, steps: [Step], listed_at: [u32]) {
   }
 
   prove are_depths(listing, positions)
+}
+
+proof fn counts_add_up(steps: [Step], from: Int, middle: Int, to: Int) {
+  require is_breadth_first(steps), 0 <= from <= middle <= to <= steps.size
+  decreases middle - from
+
+  claim count_steps(steps, from, to)
+    == count_steps(steps, from, middle) + count_steps(steps, middle, to)
+
+  if from < middle { counts_add_up(steps, from + 1, middle, to) }
+}
+
+// When the search comes to `at`, the branches in its queue have all the steps that are left.
+pub proof fn queue_has_the_rest(steps: [Step], at: Int) {
+  require is_breadth_first(steps), 0 <= at < steps.size
+  decreases steps.size - at
+
+  claim count_steps(steps, at, steps[at].inputs_start) == steps.size - at
+
+  counts_add_up(steps, at + 1, steps[at].inputs_start, steps[at].inputs_end)
+  if at + 1 < steps.size { queue_has_the_rest(steps, at + 1) }
 }
