@@ -1,0 +1,101 @@
+// What it means for a list of rows to be right. None of this runs: it's what Schedule.of claims.
+import ./ordering { has_its_inputs, is_order, peak_in, peak_left }
+import ./tree {
+  Step, consumer_of, count_steps, has_a_consumer, inputs_in, is_breadth_first, queue_has_the_rest,
+}
+
+part proofs/layout
+
+// A Turn, with no limit on its numbers, since a poor order's offsets may not fit in an Int.
+pub spec data Row { step: Int, offset: Int, built_at: Int }
+
+// The rows of a step's branch, when it's run in this order on a stack that's `base` bytes high.
+pub spec fn rows_in(steps: [Step], order: [Int], at: Int, base: Int) -> [Row] {
+  if not 0 <= at < steps.size { return [] }
+  rows_left(steps, order, at, inputs_in(order, steps[at]), base, base)
+}
+
+// The same, when only these inputs are left to build, and the others lie from `base` to `top`.
+pub spec fn rows_left(
+  steps: [Step],
+  order: [Int],
+  at: Int,
+  inputs: [Int],
+  base: Int,
+  top: Int,
+) -> [Row] {
+  decreases (steps.size - at, inputs.size)
+
+  claim result.last() is some(own) and own.step == at and own.offset == base and own.built_at >= top
+
+  if inputs.size == 0 or not 0 <= at < inputs[0] < steps.size {
+    return [Row { step: at, offset: base, built_at: top }]
+  }
+
+  first = inputs[0]
+  rows_left(steps, order, first, inputs_in(order, steps[first]), top, top)
+    + rows_left(steps, order, at, inputs[1..], base, top + steps[first].result)
+}
+
+pub spec fn has_each_step_once(steps: [Step], rows: [Row]) -> Bool {
+  rows.size == steps.size
+    and rows.all_distinct(row => row.step)
+    and (every row in rows { 0 <= row.step < steps.size })
+    and every step in 0..steps.size {
+      any row in rows { row.step == step }
+    }
+}
+
+// Where a row's scratch ends. A row writes only from its `offset` up to here.
+pub spec fn top_of(steps: [Step], row: Row) -> Int {
+  step = steps.get(row.step) else return row.built_at
+  row.built_at + step.result + step.scratch
+}
+
+pub spec fn is_highest_top(steps: [Step], rows: [Row], peak: Int) -> Bool {
+  (every row in rows { top_of(steps, row) <= peak })
+    and any row in rows { top_of(steps, row) == peak }
+}
+
+// Whether one of these rows left the step's result between `low` and `high`, and all the rows after
+// it stayed above that result.
+pub spec fn is_intact(steps: [Step], rows: [Row], step: Int, low: Int, high: Int) -> Bool {
+  0 <= step < steps.size and any made in 0..rows.size {
+    rows[made].step == step
+      and low <= rows[made].offset
+      and rows[made].offset + steps[step].result <= high
+      and every later in made + 1..rows.size {
+        rows[made].offset + steps[step].result <= rows[later].offset
+      }
+  }
+}
+
+// Whether the earlier rows left all of this row's inputs intact, just where it reads them.
+pub spec fn finds_its_inputs(steps: [Step], earlier: [Row], row: Row) -> Bool {
+  step = steps.get(row.step) else return false
+  row.offset <= row.built_at and every input in Int(step.inputs_start)..step.inputs_end {
+    is_intact(steps, earlier, input, row.offset, row.built_at)
+  }
+}
+
+pub spec fn all_find_their_inputs(steps: [Step], rows: [Row]) -> Bool {
+  every at, row in rows { finds_its_inputs(steps, rows[..at], row) }
+}
+
+// Any order's rows are right, and `peak_in`, by which orders are compared, is their highest top.
+pub proof fn rows_are_right(steps: [Step], order: [Int]) {
+  require steps.size > 0, is_breadth_first(steps), is_order(steps, order)
+
+  spec rows = rows_in(steps, order, 0, 0)
+  claim has_each_step_once(steps, rows)
+  claim all_find_their_inputs(steps, rows)
+  claim is_highest_top(steps, rows, peak_in(steps, order, 0))
+
+  inputs = inputs_in(order, steps[0])
+  has_its_inputs(steps, order, 0)
+  reaches_its_peak(steps, order, 0, inputs, 0, 0)
+  inputs_are_found(steps, order, [], 0, inputs, 0, 0)
+  has_a_row_for_each_step(steps, order, 0, 0)
+  queue_has_the_rest(steps, 0)
+  none_is_repeated(steps, rows)
+}
