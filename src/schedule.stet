@@ -1,6 +1,11 @@
 // Lays the ordered branches out in time and in memory: when each step runs, and at which offsets.
-import ./ordering
-import ./tree { ByteCount, Step, Tree }
+import ./layout {
+  Row, all_find_their_inputs, has_each_step_once, is_highest_top, rows_in, rows_left,
+}
+import ./ordering { Branch, is_measured, is_order, never_fits, peak_in, steps_of }
+import ./tree { ByteCount, Step, Tree, inputs_in, is_breadth_first }
+
+part proofs/schedule
 
 // One step's turn. While it runs, the region holds these, from the bottom up:
 //
@@ -19,23 +24,85 @@ pub data Schedule { turns: List<Turn>, peak: ByteCount }
 // Where a branch begins, in the schedule and in the region.
 data Start { turn: u32, offset: ByteCount }
 
+pub spec fn row_of(turn: Turn) -> Row {
+  Row { step: turn.step, offset: turn.offset, built_at: turn.built_at }
+}
+
+pub spec fn Schedule.rows(self) -> [Row] { @turns.map(turn => row_of(turn)) }
+
 pub fn Schedule.of(tree: Tree) -> Schedule {
+  // Every step has exactly one turn.
+  claim if succeeds { has_each_step_once(tree.steps, result.rows()) }
+
+  // A step's inputs come before it, lie where it reads them, and aren't written over as they wait.
+  claim if succeeds { all_find_their_inputs(tree.steps, result.rows()) }
+
+  // The peak is the highest top of any turn.
+  claim if succeeds { is_highest_top(tree.steps, result.rows(), result.peak) }
+
+  // The turns finish one branch at a time, and no other order that does so has a lower peak.
+  claim if succeeds {
+    any order: List<Int> {
+      is_order(tree.steps, order) and result.rows() == rows_in(tree.steps, order, 0, 0)
+    }
+  }
+
+  claim if succeeds {
+    every other: List<Int> {
+      if is_order(tree.steps, other) { result.peak <= peak_in(tree.steps, other, 0) }
+    }
+  }
+
+  // Every tree gets a schedule, unless it's too large in every such order.
+  claim fails == never_fits(tree.steps, 0)
+  claim never panics
+  claim terminates
+
   branches = ordering.order_branches(tree)
   var turns = List.filled(branches.size, Turn { step: 0, offset: 0, built_at: 0 })
   var starts = List.filled(branches.size, Start { turn: 0, offset: 0 })
 
+  spec steps = tree.steps
+  spec order = steps_of(branches)
+  spec whole = rows_in(steps, order, 0, 0)
+  proof layout.rows_are_right(steps, order)
+
   // A step's first input starts where the step's own branch does, and each of the others starts
   // where the one before it ends. The step itself comes after them all.
   for at, step in tree.steps {
+    invariant turns.size == steps.size and starts.size == steps.size
+    invariant every known in 0..queue_end(steps, at) {
+      starts_at(steps, order, known, starts[known])
+    }
+
+    invariant every position, row in whole {
+      if row.step < at { row_of(turns[position]) == row }
+    }
+
     start = starts[at]
     var next = start
-    for input in branches[step.inputs_start..step.inputs_end] {
+    spec inputs = inputs_in(order, step)
+    proof ordering.has_its_inputs(steps, order, at)
+    for position, input in branches[step.inputs_start..step.inputs_end] {
+      invariant starts.size == steps.size
+      invariant every known in 0..Int(step.inputs_start) {
+        starts_at(steps, order, known, starts[known])
+      }
+
+      invariant every known in inputs[..position] { starts_at(steps, order, known, starts[known]) }
+      invariant goes_on_at(steps, order, at, inputs[position..], start.offset, next)
+
+      prove inputs[position] == input.step and is_measured(steps, input)
+      proof passes_one_input(steps, order, at, inputs[position..], start.offset, next, input)
+      prove inputs[position..][1..] == inputs[position + 1..]
       starts[input.step] = next
       next = Start { turn: next.turn + input.step_count, offset: next.offset + input.result }
     }
 
+    proof ends_with_the_step(steps, order, at, start.offset, next)
     turns[next.turn] = Turn { step: u32(at), offset: start.offset, built_at: next.offset }
   }
 
+  prove turns.map(turn => row_of(turn)) == whole
   Schedule { turns, peak: branches[0].peak }
 }
