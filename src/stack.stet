@@ -20,6 +20,17 @@ pub fn Stack.combine(
 ) {
   require inputs_size <= @top, scratch_size <= @bytes.size - @top - result_size
 
+  // The work is done once, on just the inputs' bytes, and with the room that it asked for.
+  claim do_work.calls.size == 1
+  claim before do_work(inputs, output, scratch, _) {
+    inputs == (old @bytes)[old @top - inputs_size..old @top]
+      and output.size == result_size
+      and scratch.size == scratch_size
+  }
+
+  // What's left where the inputs began is the result that the work wrote.
+  claim last do_work returned written and @bytes[old @top - inputs_size..@top] == written
+
   // The results that are waiting for later steps aren't disturbed.
   claim @bytes[..old @top - inputs_size] == (old @bytes)[..old @top - inputs_size]
 
@@ -34,9 +45,25 @@ pub fn Stack.combine(
   built_at = @top
   scratch_at = built_at + result_size
   end = scratch_at + scratch_size
-  work(@bytes[offset..built_at], edit @bytes[built_at..scratch_at], edit @bytes[scratch_at..end])
+  _ = do_work(
+    @bytes[offset..built_at],
+    edit @bytes[built_at..scratch_at],
+    edit @bytes[scratch_at..end],
+    work,
+  )
   slide_down(edit @bytes[offset..scratch_at], inputs_size)
   @top = offset + result_size
+}
+
+// Returns what the work wrote. A claim can't name a callback's calls, but it can name this one's.
+fn do_work(
+  inputs: [u8],
+  edit output: [u8],
+  edit scratch: [u8],
+  work: fn([u8], edit [u8], edit [u8]),
+) -> ProofOnly<List<u8>> {
+  work(inputs, edit output, edit scratch)
+  proof_only(output)
 }
 
 // Moves all but the first `distance` bytes to the front.
