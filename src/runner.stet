@@ -14,9 +14,22 @@ pub data Outcome {
 }
 
 // A result on the stack, waiting for its consumer.
-data Held { step: u32, offset: Size, size: Size, stamp: Stamp }
+data Held { step: u32, offset: Size, size: Size, stamp: Stamp, written: ProofOnly<List<u8>> }
+
+// `bytes` is what the region now has in this result's place.
+fn Held.read(self, bytes: [u8]) -> u64 { work.checksum(bytes, @stamp) }
 
 type Runner { stack: Stack, held: List<Held> = [], has_run: List<Bool> }
+  // Each waiting result is still just as its step wrote it.
+  claim every waiting in @held { is_unchanged(waiting, @stack) }
+  claim every at, upper in @held {
+    every lower in 0..at { @held[lower].offset + @held[lower].size <= upper.offset }
+  }
+
+spec fn is_unchanged(held: Held, stack: Stack) -> Bool {
+  end = held.offset + held.size
+  end <= stack.top and stack.bytes[held.offset..end] == held.written
+}
 
 pub fn run(tree: Tree, names: Names, schedule: Schedule) -> Outcome {
   var runner = Runner.new(schedule.peak, tree.steps.size)
@@ -35,11 +48,16 @@ fn Runner.new(region_size: ByteCount, step_count: Size) -> Runner {
 }
 
 fn Runner.checksum(self) -> u64 {
+  claim before Held.read(held, bytes) { bytes == held.written }
+
   [root] = @held else panic("the run didn't end with one result")
-  work.checksum(@stack.bytes[..@stack.top], root.stamp)
+  root.read(@stack.bytes[root.offset..root.offset + root.size])
 }
 
 fn Runner.run_step(edit self, turn: Turn, step: Step, name: [u8]) {
+  // What a step reads of an input is exactly what that input's step wrote.
+  claim before Held.read(input, bytes) { bytes == input.written }
+
   if replace(edit @has_run[turn.step], true) { panic("a step ran twice") }
 
   first_input = @held.size - step.input_count()
@@ -55,17 +73,21 @@ fn Runner.run_step(edit self, turn: Turn, step: Step, name: [u8]) {
   if turn.top(step) > @stack.bytes.size { panic("a step goes past the predicted peak") }
 
   inputs_size = @stack.top - offset
-  var stamp: Stamp = 0
+  var stamp: Stamp = 0, written = remember([])
   @stack.combine(inputs_size, step.result, step.scratch, (inputs, edit output, edit scratch) => {
     var inputs_sum = u64(0)
     for input in @held[first_input..] {
       start = input.offset - offset
-      inputs_sum = inputs_sum +% work.checksum(inputs[start..start + input.size], input.stamp)
+      inputs_sum = inputs_sum +% input.read(inputs[start..start + input.size])
     }
 
     stamp = work.perform(name, inputs_sum, edit output, edit scratch)
+    written = remember(output)
   })
 
   @held.truncate(first_input)
-  @held.push(Held { step: turn.step, offset, size: step.result, stamp })
+  @held.push(Held { step: turn.step, offset, size: step.result, stamp, written })
 }
+
+// A closure can't use `proof_only` itself.
+fn remember(bytes: [u8]) -> ProofOnly<List<u8>> { proof_only(bytes) }
