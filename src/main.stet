@@ -39,6 +39,11 @@ fn main() -> u8 {
 }
 
 fn plan_and_run(options: Options) {
+  // A dry run runs nothing. Any other runs the schedule once, after it has been printed.
+  claim if options.dry_run { runner.run never called }
+  claim if succeeds and not options.dry_run { runner.run.calls.size == 1 }
+  claim before runner.run(_, _, planned) { report.write_schedule(schedule: planned) returned _ }
+
   source = read_source(options.file) catch e { fail Failure.read_failed("{e}") }
   parser.Parsed { listing, names: listed_names } = parser.parse(source) catch problem {
     fail Failure.bad_steps(describe_problem(problem))

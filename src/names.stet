@@ -10,12 +10,26 @@ pub type Names { bytes: List<u8>, bounds: List<Size> }
 
 const prefetch_distance = 16
 
+spec fn has_name(bytes: [u8], bounds: [Size], at: Int, name: [u8]) -> Bool {
+  0 <= at < bounds.size - 1
+    and bounds[at] <= bounds[at + 1] <= bytes.size
+    and bytes[bounds[at]..bounds[at + 1]] == name
+}
+
 // `listed` is in the order of the listing.
 pub fn Names.in_run_order(listed: [[u8]], tree: Tree, schedule: Schedule) -> Names {
+  // Each turn gets its own step's name.
+  claim every at, turn in schedule.turns {
+    has_name(result.bytes, result.bounds, at, listed[tree.listed_at[turn.step]])
+  }
+
   scattered = schedule.turns.map(turn => listed[tree.listed_at[turn.step]])
   var bytes = List<u8>(), bounds: List<Size> = [0]
   bounds.reserve(scattered.size)
   for at, name in scattered {
+    invariant bounds.size == at + 1 and bounds[at] == bytes.size
+    invariant every done in 0..at { has_name(bytes, bounds, done, scattered[done]) }
+
     if scattered.get(at + prefetch_distance) is some(later) { later.prefetch(0) }
     bytes.extend(name)
     bounds.push(bytes.size)
@@ -24,4 +38,8 @@ pub fn Names.in_run_order(listed: [[u8]], tree: Tree, schedule: Schedule) -> Nam
   Names { bytes, bounds }
 }
 
-pub fn Names.of_turn(self, at: Size) -> [u8] { @bytes[@bounds[at]..@bounds[at + 1]] }
+pub fn Names.of_turn(self, at: Size) -> [u8] {
+  claim has_name(@bytes, @bounds, at, result)
+
+  @bytes[@bounds[at]..@bounds[at + 1]]
+}
