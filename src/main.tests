@@ -1,4 +1,5 @@
 // These tests run the real main on a simulated machine.
+import random
 import server/scenarios { CommandResult, run_command, start_command }
 import ./samples { Sketches, checksum_of, inputs_of, name_of, peak_of }
 
@@ -60,6 +61,16 @@ test "the output is what the model gives for the order that's printed" (sketches
     checksum = checksum_of(sketches, 0)
     expected.add("peak {peak}\nused {peak}\nchecksum {checksum.hex(16)}\n")
     expect outcome == CommandResult { stdout: expected }
+  })
+}
+
+test "the order of the lines changes nothing that's printed" (sketches: Sketches, seed: u64)
+    with scenarios {
+  text = text_of(sketches)
+  var lines = text.lines(), rng = random.new(seed)
+  rng.shuffle(edit lines)
+  with_tool(() => {
+    expect run_command("", input: lines.join("\n")) == run_command("", input: text)
   })
 }
 
@@ -139,10 +150,11 @@ test "a tree that fits in just one order is planned, and with a byte more it's r
   })
 }
 
-test "a missing file, and help" with scenarios {
+test "a missing file, a bad option, and help" with scenarios {
   with_tool(() => {
     expect run_command("x")
       == CommandResult { exit_code: 2, stderr: "lowpeak: \"x\": no such file or folder\n" }
+    expect run_command("--wet-run app.steps") is CommandResult { exit_code: 2, stdout: "", .. }
     expect run_command("--help").stdout.contains("NAME RESULT-BYTES SCRATCH-BYTES INPUT...")
   })
 }

@@ -49,13 +49,14 @@ fn checksum_after_damage(sketches: [Sketch], damaged: Int?) -> u64 {
   runner.checksum()
 }
 
-table Mistake   | message: Str {
-  repeated_step | "a step ran twice"
-  missing_step  | "a step never ran"
-  early_step    | "a step's inputs aren't on top of the stack"
-  wrong_offset  | "a step isn't at its predicted offsets"
-  peak_too_high | "the run didn't reach the predicted peak"
-  peak_too_low  | "a step goes past the predicted peak"
+table Mistake    | message: Str {
+  repeated_step  | "a step ran twice"
+  missing_step   | "a step never ran"
+  early_step     | "a step's inputs aren't on top of the stack"
+  wrong_built_at | "a step isn't at its predicted offsets"
+  wrong_offset   | "a step isn't at its predicted offsets"
+  peak_too_high  | "the run didn't reach the predicted peak"
+  peak_too_low   | "a step goes past the predicted peak"
 }
 
 test "a wrong schedule doesn't get past the runner" {
@@ -71,6 +72,7 @@ test "a wrong schedule doesn't get past the runner" {
     :repeated_step => schedule.turns[1] = schedule.turns[0]
     :missing_step => schedule.turns.truncate(2)
     :early_step => schedule.turns.swap(1, 2)
+    :wrong_built_at => schedule.turns[1].built_at += 1
     :wrong_offset => schedule.turns[1].offset += 1
     :peak_too_high => schedule.peak += 1
     :peak_too_low => schedule.peak -= 1
@@ -79,4 +81,18 @@ test "a wrong schedule doesn't get past the runner" {
   sim.allow_panics(1)
   expect tasks.isolated(() => run_sketches(sketches, schedule)) fails _
   expect runtime.last_stop() is some(stop) and stop.message.contains(mistake.message)
+}
+
+test "another step's result isn't taken for an input, even if it has the same size" {
+  sketches = [
+    Sketch { result: 4, scratch: 0 },
+    Sketch { result: 4, scratch: 0 },
+    Sketch { result: 4, scratch: 0, consumer: 1 },
+  ]
+
+  var schedule = Schedule.of(tree_of(sketches))
+  schedule.turns.swap(1, 2)
+  sim.allow_panics(1)
+  expect tasks.isolated(() => run_sketches(sketches, schedule)) fails _
+  expect runtime.last_stop() is some(stop) and stop.message.contains(Mistake.early_step.message)
 }

@@ -30,6 +30,17 @@ expect_exit 102 "$PROGRAM" huge
 expect_text out 'peak 9000000000000000000'
 expect_text err 'ran out of memory'
 
+# Names that aren't UTF-8 are told apart, and printed as they are.
+printf '\377 1 0 \376\n\376 2 0\n' > raw
+expect_exit 0 "$PROGRAM" --dry-run raw
+printf 'base\tresult\tscratch\ttop\tstep\n0\t0\t2\t2\t\376\n0\t2\t3\t3\t\377\npeak 3\n' | cmp - out
+
+# A cycle of a million steps is refused, and nothing is printed.
+awk 'BEGIN { print "all 1 1"; for (i = 0; i < 1e6; i++) print "s" i, 1, 1, "s" (i + 1) % 1e6 }' > ring
+expect_exit 1 "$PROGRAM" ring
+expect_text err "step 's0' depends on itself"
+cmp /dev/null out
+
 if [ -w /dev/full ]; then
   expect_exit 3 sh -c '"$PROGRAM" large > /dev/full'
   expect_text err 'the output is incomplete'
