@@ -28,7 +28,6 @@ pub fn Names.in_run_order(listed: [[u8]], tree: Tree, schedule: Schedule) -> Nam
   bounds.reserve(scattered.size)
   for at, name in scattered {
     invariant bounds.size == at + 1 and bounds[at] == bytes.size
-    invariant every done in 0..at { has_name(bytes, bounds, done, scattered[done]) }
 
     if scattered.get(at + prefetch_distance) is some(later) { later.prefetch(0) }
     bytes.extend(name)

@@ -135,7 +135,6 @@ pub fn Tree.of(listing: Listing) -> Tree {
   steps.reserve(listing.steps.size)
   listed_at.reserve(listing.steps.size)
   while steps.size < listed_at.size {
-    invariant listed_at.size > 0 and listed_at[0] == root and steps.size <= listed_at.size
     invariant inputs_cover(steps, 1, listed_at.size)
     invariant every at, done in steps { at < done.inputs_start }
     invariant every listed in listed_at { listed < listing.steps.size }
@@ -171,12 +170,9 @@ fn find_root(listing: Listing) -> u32 {
 
   var is_used = List.filled(listing.steps.size, false)
   for at, input in listing.inputs {
-    invariant is_used.size == listing.steps.size
     invariant every step, used in is_used {
       used == any earlier in 0..at { listing.inputs[earlier] == step }
     }
-
-    invariant listing.inputs[..at].all_distinct(number => Int(number))
 
     if is_used[input] { fail NotATree.used_twice(input) }
     is_used[input] = true

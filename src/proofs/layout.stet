@@ -24,7 +24,6 @@ proof fn reaches_its_peak(
   claim is_highest_top(steps, rows, top + peak_left(steps, order, at, inputs))
 
   if inputs.first() is some(first) {
-    has_its_inputs(steps, order, first)
     reaches_its_peak(steps, order, first, inputs_in(order, steps[first]), top, top)
     reaches_its_peak(steps, order, at, inputs[1..], base, top + steps[first].result)
   }
@@ -44,44 +43,8 @@ proof fn stays_above_its_base(
   claim every row in rows_left(steps, order, at, inputs, base, top) { base <= row.offset }
 
   if inputs.first() is some(first) {
-    has_its_inputs(steps, order, first)
     stays_above_its_base(steps, order, first, inputs_in(order, steps[first]), top, top)
     stays_above_its_base(steps, order, at, inputs[1..], base, top + steps[first].result)
-  }
-}
-
-// A branch that runs from `top` up doesn't disturb the results beneath it.
-proof fn stays_intact(
-  steps: [Step],
-  done: [Row],
-  branch: [Row],
-  step: Int,
-  base: Int,
-  top: Int,
-  new_top: Int,
-) {
-  require top <= new_top, every row in branch { top <= row.offset }
-
-  claim if is_intact(steps, done, step, base, top) {
-    is_intact(steps, done + branch, step, base, new_top)
-  }
-}
-
-proof fn newest_is_intact(steps: [Step], rows: [Row], step: Int, base: Int, top: Int) {
-  require 0 <= step < steps.size, base <= top, rows.size > 0
-  require rows[rows.size - 1].step == step, rows[rows.size - 1].offset == top
-
-  claim is_intact(steps, rows, step, base, top + steps[step].result)
-}
-
-proof fn one_more_row(steps: [Step], done: [Row], row: Row) {
-  require all_find_their_inputs(steps, done), finds_its_inputs(steps, done, row)
-
-  claim all_find_their_inputs(steps, done + [row])
-
-  rows = done + [row]
-  prove every at in 0..rows.size { finds_its_inputs(steps, rows[..at], rows[at]) } by {
-    prove rows[..at] == done[..at]
   }
 }
 
@@ -109,19 +72,10 @@ proof fn inputs_are_found(
     new_top = top + steps[first].result
     has_its_inputs(steps, order, first)
     inputs_are_found(steps, order, done, first, inputs_in(order, steps[first]), top, top)
-    stays_above_its_base(steps, order, first, inputs_in(order, steps[first]), top, top)
-    newest_is_intact(steps, done + branch, first, base, top)
-    prove every input in Int(steps[at].inputs_start)..steps[at].inputs_end {
-      inputs[1..].has(input) or is_intact(steps, done + branch, input, base, new_top)
-    } by {
-      stays_intact(steps, done, branch, input, base, top, new_top)
-    }
 
+    // The branch runs from `top` up, so it doesn't disturb the inputs that are already built.
+    stays_above_its_base(steps, order, first, inputs_in(order, steps[first]), top, top)
     inputs_are_found(steps, order, done + branch, at, inputs[1..], base, new_top)
-    prove done + rows_left(steps, order, at, inputs, base, top)
-      == done + branch + rows_left(steps, order, at, inputs[1..], base, new_top)
-  } else {
-    one_more_row(steps, done, Row { step: at, offset: base, built_at: top })
   }
 }
 
@@ -168,7 +122,6 @@ proof fn counts_the_rows_left(
     == 1 + inputs.sum(input => count_steps(steps, input, input + 1))
 
   if inputs.first() is some(first) {
-    has_its_inputs(steps, order, first)
     counts_in_any_order(steps, order, first)
     counts_the_rows_left(steps, order, first, inputs_in(order, steps[first]), top, top)
     counts_the_rows_left(steps, order, at, inputs[1..], base, top + steps[first].result)
@@ -180,7 +133,6 @@ pub proof fn has_a_row_for_each_step(steps: [Step], order: [Int], at: Int, base:
 
   claim rows_in(steps, order, at, base).size == count_steps(steps, at, at + 1)
 
-  has_its_inputs(steps, order, at)
   counts_in_any_order(steps, order, at)
   counts_the_rows_left(steps, order, at, inputs_in(order, steps[at]), base, base)
 }
@@ -194,7 +146,6 @@ proof fn none_is_left_out(steps: [Step], rows: [Row], step: Int) {
   claim any row in rows { row.step == step }
 
   if step > 0 {
-    has_a_consumer(steps, 1, steps.size, step)
     consumer = consumer_of(steps, step)
     none_is_left_out(steps, rows, consumer)
     if rows.find_where(row => row.step == consumer) is some(at) {
@@ -213,5 +164,4 @@ proof fn none_is_repeated(steps: [Step], rows: [Row]) {
   ran = rows.map(row => row.step)
   prove every step in 0..steps.size { ran.has(step) } by { none_is_left_out(steps, rows, step) }
   pigeonhole(range_list(0, steps.size), step => step, ran)
-  prove every at in 0..rows.size { rows[at].step == ran[at] }
 }

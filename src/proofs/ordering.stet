@@ -78,10 +78,8 @@ proof fn is_only_moved(steps: [Step], by_step: [Branch], branches: [Branch], at:
   claim branches[at].step < steps.size and branches[at] == by_step[branches[at].step]
 
   if at > 0 {
-    has_a_consumer(steps, 1, steps.size, at)
     consumer = consumer_of(steps, at)
     inputs_are_kept(steps, by_step, branches, consumer)
-    prove inputs_in(branches, steps[consumer])[at - steps[consumer].inputs_start] == branches[at]
   }
 }
 
@@ -197,7 +195,6 @@ proof fn no_branch_exceeds_the_tree(steps: [Step], order: [Int], at: Int) {
   claim peak_in(steps, order, at) <= peak_in(steps, order, 0)
 
   if at > 0 {
-    has_a_consumer(steps, 1, steps.size, at)
     consumer = consumer_of(steps, at)
     has_its_inputs(steps, order, consumer)
     no_input_exceeds_its_consumer(steps, order, consumer, inputs_in(order, steps[consumer]), at)

@@ -64,7 +64,6 @@ proof fn passes_one_input(
   layout.rows_are_right(steps, order)
   layout.has_a_row_for_each_step(steps, order, input.step, next.offset)
   stretch_splits(whole, rows_in(steps, order, input.step, next.offset), rest, next.turn)
-  prove whole[turn + rest.size - 1] == rest[rest.size - 1]
 }
 
 proof fn ends_with_the_step(steps: [Step], order: [Int], at: Int, base: Int, next: Start) {

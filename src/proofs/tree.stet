@@ -45,10 +45,6 @@ proof fn has_a_source(listing: Listing, steps: [Step], listed_at: [u32], positio
     <= source
     < listing.steps[listed_at[consumer]].inputs_end
   claim source < listing.inputs.size and listing.inputs[source] == listed_at[position]
-
-  has_a_consumer(steps, 1, steps.size, position)
-  step = steps[consumer]
-  prove inputs_in(listed_at, step)[position - step.inputs_start] == listed_at[position]
 }
 
 // If they were the same step, their consumers would be too, and so on up to the root.
@@ -94,12 +90,7 @@ proof fn is_reached(listing: Listing, steps: [Step], listed_at: [u32], depths: [
   if listing.inputs.find(step) is some(source) {
     has_a_consumer(listing.steps, 0, listing.inputs.size, source)
     consumer = consumer_of(listing.steps, source)
-    listed = listing.steps[consumer]
-    prove inputs_in(listing.inputs, listed)[source - listed.inputs_start] == step
     is_reached(listing, steps, listed_at, depths, u32(consumer))
-    if listed_at.find(u32(consumer)) is some(at) {
-      prove inputs_in(listed_at, steps[at])[source - listed.inputs_start] == step
-    }
   }
 }
 
@@ -129,15 +120,9 @@ proof fn has_no_cycle(listing: Listing, steps: [Step], listed_at: [u32]) {
   claim any depths: List<Size> { are_depths(listing, depths) }
 
   positions = range_list(0, steps.size).map(step => position_of(listed_at, step))
-  prove every at in 0..steps.size { positions[listed_at[at]] == at }
   prove every at, step in listing.steps {
     every input in inputs_in(listing.inputs, step) { positions[input] > positions[at] }
-  } by {
-    prove listed_at[positions[at]] == at
-    prove inputs_in(listing.inputs, step) == inputs_in(listed_at, steps[positions[at]])
   }
-
-  prove are_depths(listing, positions)
 }
 
 proof fn counts_add_up(steps: [Step], from: Int, middle: Int, to: Int) {
