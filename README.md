@@ -31,18 +31,34 @@ The rows are in the order that the steps run, and the numbers are offsets in the
 A run of a million shuffled steps, with sizes of up to 255 bytes, takes 0.5 to 0.75 s and 125 to 240 MB, depending on the shape. Nothing recurses.
 
 ## How sure it is
-**Proved**
-- No other order that finishes one branch at a time has a lower peak than the predicted one, and the chosen order of branches has exactly that peak. A tree is only refused as too large if one of its branches needs 2^63 bytes or more in every order. Reading the tree from the file, and turning the order into rows, are only tested.
-- Running a step leaves every byte below its inputs, and every byte above its scratch, as it was. A slide moves bytes without changing them, even where the two places overlap. A step's work gets its inputs read-only, so they stay intact until it finishes. That the slide is given just the step's result is only tested.
+An *order* here is one that finishes one branch at a time. Nothing is claimed of others.
+
+**Proved of the schedule,** so of a dry run too
+- The parsed steps are accepted if they're one tree, and refused if they aren't. The tree has each of them once, with its own sizes and inputs. The lookup of inputs never takes one name for another.
+- Every step has exactly one row, after the rows of all its inputs.
+- Each input lies between its consumer's `base` and `result`, and every row that runs while it waits stays above it.
+- `peak` is the highest `top` of any row. The rows are an order, and no other order has a lower peak.
+- A tree is refused as too large just when the whole of it needs 2^63 bytes or more in every order. Any other tree is scheduled, with no panic, overflow or recursion, if there's memory to do so.
+
+These start at the steps that the parser returns, and stop at the rows and names that go to be printed. The first is about calls that return: that building the tree doesn't panic or recurse is only tested.
+
+**Proved of a run,** as far as it gets
+- A step's work is done once, with just the room that it asked for. It gets its inputs read-only.
+- The bytes that are then left at its `base` are the result that it wrote. Those below its inputs, and above its scratch, are as they were.
+- A result stays just as its step wrote it for as long as it waits, and those are the bytes that its consumer reads.
+- A schedule is only run after it has been printed, and never in a dry run.
 
 **Checked on every run,** apart from a dry one, with a panic if it's false
-- Every step runs exactly once, with its own inputs on top of the stack, at the offsets that were planned.
-- The predicted peak equals the highest byte actually used.
+- The run follows the schedule: every step runs exactly once, with its own inputs on top of the stack, at the offsets that were planned.
+- The predicted peak equals the highest byte actually used. That's measured as the highest byte that isn't zero.
 
 **Only tested**
-- Parsing, refusing what isn't one tree, and printing.
+- Splitting the text into names and sizes, finding every name that's there, refusing a repeated one, the reason that a refusal gives, and printing.
+- That the stand-in work reads every input, and writes every byte that it's given with something other than zero.
+- That the checksum changes with any name, size, input or damaged byte, even beneath a result of size 0, and not with the order of lines or inputs. It has 64 bits and isn't cryptographic, so two trees can share one.
+- That branches which tie keep their listed order.
 - On generated trees, the whole output matches a plain model that gives each buffer its own memory. On trees of up to seven steps, the peak is also compared with that of every order.
-- test/million.py runs a million steps as a chain, a star, a comb and a random tree, and replays each printed row.
+- test/million.py runs a million steps as a chain, a star, a comb and a random tree. It replays each printed row, and compares the dry run and the checksum. The expected checksums come from slow/checksums.py, a model that shares no code with the program. That takes about three minutes, so run it by hand if the work or the shapes change.
 
 ## The code
-In src/, a run goes through parser, tree, ordering, schedule, report and runner, in that order. The allocator is stack.stet, and the stand-in work is work.stet.
+In src/, a run goes through parser, tree, ordering, schedule, report and runner, in that order. The allocator is stack.stet, and the stand-in work is work.stet. layout.stet defines what the schedule claims of its rows, and src/proofs/ has the lemmas.
