@@ -28,7 +28,7 @@ The rows are in the order that the steps run, and the numbers are offsets in the
 
 `--dry-run` stops after `peak`, and doesn't allocate the region. The exit code is 1 for steps that are malformed, too large or not one tree, 2 for a bad option or unreadable input, 3 if output was lost, and 102 if the region can't be allocated.
 
-A run of a million shuffled steps, with sizes of up to 255 bytes, takes 0.5 to 0.75 s and 125 to 240 MB, depending on the shape. Nothing recurses.
+A run of a million shuffled steps, with sizes of up to 255 bytes, takes 0.5 to 0.75 s and 125 to 250 MB, depending on the shape. Nothing recurses.
 
 ## How sure it is
 An *order* here is one that finishes one branch at a time. Nothing is claimed of others.
