@@ -1,6 +1,6 @@
 // These tests run the real main on a simulated machine.
 import random
-import server/scenarios { CommandResult, run_command, start_command }
+import server/scenarios { CommandResult, run_command, start_command, write_file }
 import ./samples { Sketches, checksum_of, inputs_of, name_of, peak_of }
 
 const app: [u8] = embed "../examples/app.steps"
@@ -124,6 +124,26 @@ test "bad steps are refused before anything is printed or run" with scenarios {
   with_tool(() => {
     expect run_command("", input: bad.input)
       == CommandResult { exit_code: 1, stderr: "lowpeak: {bad.message}\n" }
+  })
+}
+
+test "a refusal shows each byte of a word that isn't UTF-8" with scenarios {
+  // Each ? stands for the byte.
+  (steps, words) = each(
+    ("a 1 2?", "'2?'"),
+    ("é? 1 1\né? 1 1", "'é?'"),
+    ("a 1 1 b?", "'b?'"),
+    ("a 1 1 ? ?\n? 1 1", "'?'"),
+    ("?a 1 1\n?b 1 1", "'?a' or '?b'"),
+    ("?? 1 1 ??", "'??'"),
+  )
+
+  byte = u8(each(0x80, 0xe9, 0xff))
+  with_tool(() => {
+    write_file("raw.steps", steps.bytes.replace("?", [byte]))
+    outcome = run_command("raw.steps")
+    expect outcome.exit_code == 1
+    expect outcome.stderr.contains(words.replace("?", "\\x\{{byte.hex(2)}}"))
   })
 }
 
