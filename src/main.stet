@@ -93,7 +93,7 @@ fn describe_flaw(flaw: NotATree, names: [[u8]]) -> Text {
   }
 }
 
-fn quoted(name: [u8]) -> Text { "'{name.utf8_lossy()}'" }
+fn quoted(name: [u8]) -> Text { "'{parser.shown(name)}'" }
 
 // Prints the message on standard error, with any control characters escaped, and returns the code.
 fn report_error(exit_code: u8, message: Str) -> u8 {

@@ -3,6 +3,7 @@
 //     NAME RESULT SCRATCH INPUT...
 //
 // A word that begins with # starts a comment.
+import system
 import ./name_table { HashKey, NameTable, are_positions }
 import ./tree { ByteCount, Listing, Step, inputs_cover, is_well_formed }
 
@@ -40,13 +41,16 @@ pub fn parse(source: [u8]) -> Parsed {
   Parsed { listing: Listing { steps, inputs }, names }
 }
 
+// Returns a word as text for a message. A log shows each byte that isn't UTF-8 like this: \x{ff}.
+pub fn shown(word: [u8]) -> Text { system.decode_file_name(word) }
+
 fn uncommented(word: [u8]?) -> [u8]? {
   if (try word).starts_with("#") { none } else { word }
 }
 
 fn parse_size(word: [u8]?, line: Int) -> ByteCount {
   digits = word else fail Problem.missing_size(line)
-  digits.parse_digits(10) else fail Problem.bad_size(line, digits.utf8_lossy())
+  digits.parse_digits(10) else fail Problem.bad_size(line, shown(digits))
 }
 
 // Steps are numbered in 32 bits.
@@ -62,10 +66,10 @@ fn resolve(names: [[u8]], input_names: [[u8]]) -> List<u32> {
   var key: HashKey = [0; 16]
   key.copy_from(Random.bytes(key.size))
   known = NameTable.of(names, key) catch repeated {
-    fail Problem.defined_twice(names[repeated.at].utf8_lossy())
+    fail Problem.defined_twice(shown(names[repeated.at]))
   }
 
   known.find_all(input_names) catch missing {
-    fail Problem.unknown_input(input_names[missing.at].utf8_lossy())
+    fail Problem.unknown_input(shown(input_names[missing.at]))
   }
 }
