@@ -170,6 +170,18 @@ test "a tree that fits in just one order is planned, and with a byte more it's r
   })
 }
 
+// Running x, y, a, b and then all would fit, even on a stack, but it leaves a's branch unfinished.
+test "a refusal as too large speaks only of the orders that were considered" with scenarios {
+  most = Int.max_value()
+  with_tool(() => {
+    expect run_command("-n", input: "all 0 0 a b\na 1 0 x\nb 1 0 y\nx 0 {most}\ny 0 {most}")
+      == CommandResult {
+        exit_code: 1,
+        stderr: "lowpeak: finishing one branch at a time needs more than {most} bytes\n",
+      }
+  })
+}
+
 test "a missing file, a bad option, and help" with scenarios {
   with_tool(() => {
     expect run_command("x")
