@@ -19,6 +19,5 @@
 - The checksum depends on the steps' names, sizes and inputs, even beneath a result of size 0, and not on the order of lines or inputs.
 - A name is any run of bytes without ASCII whitespace, and is compared and printed as it is. A refusal escapes its control characters and any bytes that aren't UTF-8, as in `\x1b` and `\x{ff}`. A word that begins with # starts a comment.
 - A size is plain decimal digits, from 0 to 2^63 - 1. There can be up to 2^32 - 1 steps.
-- In the refusal "every order needs more than … bytes", the orders are those that finish one branch at a time.
 - The schedule is printed before the run starts, so it's there even if memory runs out.
 - If the reader of the output goes away, as `head` does, the command stops quietly with 141.

@@ -51,7 +51,7 @@ fn plan_and_run(options: Options) {
 
   tree = Tree.of(listing) catch flaw { fail Failure.bad_steps(describe_flaw(flaw, listed_names)) }
   schedule = Schedule.of(tree) catch ordering.TooLarge {} {
-    fail Failure.bad_steps("every order needs more than {Int.max_value()} bytes")
+    fail Failure.bad_steps("finishing one branch at a time needs more than {Int.max_value()} bytes")
   }
 
   names = Names.in_run_order(listed_names, tree, schedule)

@@ -116,7 +116,7 @@ table BadSteps | input: Str                | message: Str {
   reused       | "a 1 1 b b\nb 1 1"        | "step 'b' is an input twice, so the steps aren't a tree"
   forest       | "a 1 1\nb 1 1"            | "nothing uses 'a' or 'b', but a tree has one final step"
   circular     | "a 1 1\nb 1 1 c\nc 1 1 b" | "step 'b' depends on itself"
-  enormous     | "a 9223372036854775807 1" | "every order needs more than 9223372036854775807 bytes"
+  enormous     | "a 9223372036854775807 1" | "finishing one branch at a time needs more than 9223372036854775807 bytes"
 }
 
 test "bad steps are refused before anything is printed or run" with scenarios {
