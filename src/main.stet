@@ -44,6 +44,11 @@ fn plan_and_run(options: Options) {
   claim if succeeds and not options.dry_run { runner.run.calls.size == 1 }
   claim before runner.run(_, _, planned) { report.write_schedule(schedule: planned) returned _ }
 
+  // Lost output never passes for success.
+  claim if succeeds {
+    report.write_schedule returned _ and io.write_stdout never failed
+  }
+
   source = read_source(options.file) catch e { fail Failure.read_failed("{e}") }
   parser.Parsed { listing, names: listed_names } = parser.parse(source) catch problem {
     fail Failure.bad_steps(describe_problem(problem))
@@ -57,20 +62,18 @@ fn plan_and_run(options: Options) {
   names = Names.in_run_order(listed_names, tree, schedule)
 
   // The schedule goes out first, so that it's there even if the machine can't spare the region.
-  report.write_schedule(tree, names, schedule, bytes => print(bytes))
+  report.write_schedule(tree, names, schedule) catch e { fail output_failure(e) }
   if not options.dry_run {
-    print(report.outcome_text(runner.run(tree, names, schedule)))
+    outcome = runner.run(tree, names, schedule)
+    io.write_stdout(report.outcome_text(outcome)) catch e { fail output_failure(e) }
   }
 }
 
 fn read_source(file: cli.FileOrDash?) -> List<u8> { io.reader_or_stdin(file?.path()).read_all() }
 
-fn print(bytes: [u8]) {
-  io.write_stdout(bytes) catch e {
-    // A reader such as `head` has seen all that it wants.
-    if e.reason is :closed { fail Failure.output_closed }
-    fail Failure.write_failed("the output is incomplete: {e}")
-  }
+fn output_failure(e: io.Error) -> Failure {
+  // A reader such as `head` has seen all that it wants.
+  if e.reason is :closed { :output_closed } else { :write_failed("the output is incomplete: {e}") }
 }
 
 fn describe_problem(problem: Problem) -> Text {

@@ -148,9 +148,12 @@ test "a refusal shows each byte of a word that isn't UTF-8" with scenarios {
 }
 
 test "a dry run can plan for more memory than the machine has" with scenarios {
+  result = each(1, Int.max_value() - 1)
   with_tool(() => {
-    outcome = run_command("-n", input: "a 9223372036854775806 1")
-    expect outcome.exit_code == 0 and outcome.stdout.ends_with("\npeak 9223372036854775807\n")
+    most = Int.max_value()
+    expect run_command("-n", input: "a {result} {most - result}") == CommandResult {
+      stdout: "base\tresult\tscratch\ttop\tstep\n0\t0\t{result}\t{most}\ta\npeak {most}\n",
+    }
   })
 }
 

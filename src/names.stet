@@ -37,8 +37,17 @@ pub fn Names.in_run_order(listed: [[u8]], tree: Tree, schedule: Schedule) -> Nam
   Names { bytes, bounds }
 }
 
+// What `of_turn` returns, for other modules' specs.
+pub spec fn Names.name_at(self, at: Int) -> [u8] {
+  if 0 <= at < @bounds.size - 1 and @bounds[at] <= @bounds[at + 1] <= @bytes.size {
+    @bytes[@bounds[at]..@bounds[at + 1]]
+  } else {
+    []
+  }
+}
+
 pub fn Names.of_turn(self, at: Size) -> [u8] {
-  claim has_name(@bytes, @bounds, at, result)
+  claim has_name(@bytes, @bounds, at, result) and result == @name_at(at)
 
   @bytes[@bounds[at]..@bounds[at + 1]]
 }

@@ -1,31 +1,72 @@
 // Writes what the command prints.
+import io
+import ./layout { top_of }
 import ./names { Names }
 import ./runner { Outcome }
-import ./schedule { Schedule }
+import ./schedule { Schedule, Turn, row_of }
 import ./tree { Tree }
 
 const piece_size = 64 * 1024
 
-// Passes `write` a row of offsets for each step, in the order that they run, and then the peak.
-pub fn write_schedule<E>(tree: Tree, names: Names, schedule: Schedule, write: fn([u8]) fails E) {
-  var piece = copy "base\tresult\tscratch\ttop\tstep\n".bytes
-  for at, turn in schedule.turns {
-    step = tree.steps[turn.step]
-    for offset in [turn.offset, turn.built_at, turn.scratch_at(step), turn.top(step)] {
-      piece.extend_number(offset, 10)
-      piece.push('\t')
-    }
+const heading = "base\tresult\tscratch\ttop\tstep\n"
 
-    piece.extend(names.of_turn(at))
-    piece.push('\n')
+spec fn cell(offset: Int) -> [u8] { signed_decimal(offset) + ['\t'] }
+
+spec fn cells_of(tree: Tree, turn: Turn) -> [u8] {
+  step = tree.steps.get(turn.step) else return []
+  top = top_of(tree.steps, row_of(turn))
+  cell(turn.offset) + cell(turn.built_at) + cell(top - step.scratch) + cell(top)
+}
+
+// The heading, and the rows of the first `count` turns.
+spec fn table_of(tree: Tree, names: Names, turns: [Turn], count: Int) -> [u8] {
+  decreases count
+
+  if not 0 < count <= turns.size { return heading.bytes }
+  at = count - 1
+  table_of(tree, names, turns, at) + (cells_of(tree, turns[at]) + names.name_at(at) + ['\n'])
+}
+
+// Prints a row of offsets for each step, in the order that they run, and then the peak.
+pub fn write_schedule(tree: Tree, names: Names, schedule: Schedule) {
+  // All of it has been written out, with no row lost or repeated between two pieces.
+  claim if succeeds {
+    io.printed()
+      == table_of(tree, names, schedule.turns, schedule.turns.size) + "peak {schedule.peak}\n".bytes
+  }
+
+  var piece = copy heading.bytes
+  for at, turn in schedule.turns {
+    invariant io.printed() is some(out) and out + piece == table_of(tree, names, schedule.turns, at)
+
+    add_row(edit piece, tree, turn, names.of_turn(at))
     if piece.size >= piece_size {
-      write(piece)
+      io.write_stdout(piece)
       piece.clear()
     }
   }
 
   piece.extend("peak {schedule.peak}\n")
-  write(piece)
+  io.write_stdout(piece)
+}
+
+fn add_row(edit piece: List<u8>, tree: Tree, turn: Turn, name: [u8]) {
+  claim piece == old piece + (cells_of(tree, turn) + name + ['\n'])
+
+  step = tree.steps[turn.step]
+  add_cell(edit piece, turn.offset)
+  add_cell(edit piece, turn.built_at)
+  add_cell(edit piece, turn.scratch_at(step))
+  add_cell(edit piece, turn.top(step))
+  piece.extend(name)
+  piece.push('\n')
+}
+
+fn add_cell(edit piece: List<u8>, offset: Int) {
+  claim piece == old piece + cell(offset)
+
+  piece.extend_number(offset, 10)
+  piece.push('\t')
 }
 
 pub fn outcome_text(outcome: Outcome) -> Text {
