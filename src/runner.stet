@@ -26,12 +26,27 @@ type Runner { stack: Stack, held: List<Held> = [], has_run: List<Bool> }
     every lower in 0..at { @held[lower].offset + @held[lower].size <= upper.offset }
   }
 
+  // They're the results of different steps, which have all run.
+  claim every waiting in @held { @has_run.get(waiting.step) == true }
+  claim @held.all_distinct(waiting => Int(waiting.step))
+
 spec fn is_unchanged(held: Held, stack: Stack) -> Bool {
   end = held.offset + held.size
   end <= stack.top and stack.bytes[held.offset..end] == held.written
 }
 
 pub fn run(tree: Tree, names: Names, schedule: Schedule) -> Outcome {
+  // The turns are run in order, each with its own step and name, and no other work is done.
+  claim before Runner.run_step(_, turn, step, name) {
+    at = Runner.run_step.calls.size
+    schedule.turns.get(at) == turn
+      and tree.steps.get(turn.step) == step
+      and name == names.name_at(at)
+  }
+
+  claim Runner.run_step.calls.size == schedule.turns.size
+  claim never uses work.perform except [Runner.run_step]
+
   var runner = Runner.new(schedule.peak, tree.steps.size)
   for at, turn in schedule.turns {
     runner.run_step(turn, tree.steps[turn.step], names.of_turn(at))
@@ -57,6 +72,29 @@ fn Runner.checksum(self) -> u64 {
 fn Runner.run_step(edit self, turn: Turn, step: Step, name: [u8]) {
   // What a step reads of an input is exactly what that input's step wrote.
   claim before Held.read(input, bytes) { bytes == input.written }
+
+  // It reads only its own inputs, and none of them twice.
+  claim before Held.read(input, _) {
+    step.inputs_start <= input.step < step.inputs_end
+      and every Held.read(earlier, _) returned _ { earlier.step != input.step }
+  }
+
+  // Its work is done once, after it has read them all, with just the room that it asked for.
+  claim work.perform.calls.size == 1
+  claim before work.perform(performed, _, output, scratch) {
+    Held.read.calls.size == step.inputs_end - step.inputs_start
+      and performed == name
+      and output.size == step.result
+      and scratch.size == step.scratch
+  }
+
+  // What then waits for its consumer is the result that the work wrote.
+  claim every work.perform(_, _, output, _) returned _ {
+    @held.last() is some(own)
+      and own.step == turn.step
+      and own.offset == turn.offset
+      and own.written == output
+  }
 
   if replace(edit @has_run[turn.step], true) { panic("a step ran twice") }
 
