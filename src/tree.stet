@@ -117,6 +117,8 @@ pub fn Tree.of(listing: Listing) -> Tree {
 
   // Every tree is accepted, and nothing else is.
   claim succeeds == is_one_tree(listing)
+  claim never panics
+  claim terminates
 
   // The tree has each listed step once, with its own sizes and inputs.
   claim if succeeds { result.steps.size == listing.steps.size }
@@ -135,6 +137,8 @@ pub fn Tree.of(listing: Listing) -> Tree {
   steps.reserve(listing.steps.size)
   listed_at.reserve(listing.steps.size)
   while steps.size < listed_at.size {
+    decreases listing.steps.size - steps.size
+    invariant listed_at.all_distinct(number => Int(number)) and listed_at.size <= listing.steps.size
     invariant inputs_cover(steps, 1, listed_at.size)
     invariant every at, done in steps { at < done.inputs_start }
     invariant every listed in listed_at { listed < listing.steps.size }
@@ -142,13 +146,13 @@ pub fn Tree.of(listing: Listing) -> Tree {
       is_as_listed(done, listing.steps[listed_at[at]], listed_at, listing)
     }
 
+    proof inputs_are_new(listing, steps, listed_at)
     step = listing.steps[listed_at[steps.size]]
     inputs_start = u32(listed_at.size)
     for input in listing.inputs[step.inputs_start..step.inputs_end] { listed_at.push(input) }
     steps.push(Step { ..step, inputs_start, inputs_end: u32(listed_at.size) })
   }
 
-  proof none_is_reached_twice(listing, steps, listed_at)
   proof pigeonhole_in_range(listed_at, number => Int(number), 0, listing.steps.size)
   prove every depths: List<Size> {
     if are_depths(listing, depths) { steps.size >= listing.steps.size }
@@ -163,6 +167,8 @@ pub fn Tree.of(listing: Listing) -> Tree {
 
 // Returns the only step that isn't an input, after checking that no step is an input twice.
 fn find_root(listing: Listing) -> u32 {
+  proved require is_well_formed(listing), listing.steps.size > 0
+
   claim if succeeds { is_root(listing, result) }
   claim if fails {
     every step in 0..listing.steps.size { not is_root(listing, step) }
@@ -189,15 +195,28 @@ fn find_root(listing: Listing) -> u32 {
 // Returns a step that depends on itself. Every step that the root doesn't reach has a consumer that
 // it doesn't reach either, so following consumers from one of them has to come round in a circle.
 fn find_cycle(listing: Listing, reached: [u32]) -> u32 {
+  proved require is_well_formed(listing), reached.size < listing.steps.size
+  proved require every at in reached { at < listing.steps.size }
+
+  claim never panics
+  claim terminates
+
   var consumer = List.filled(listing.steps.size, u32(0))
   for at, step in listing.steps {
     for input in listing.inputs[step.inputs_start..step.inputs_end] { consumer[input] = u32(at) }
   }
 
   var is_seen = List.filled(listing.steps.size, false)
-  for at in reached { is_seen[at] = true }
+  for done, at in reached {
+    invariant is_seen.count(seen => not seen) >= listing.steps.size - done
+
+    is_seen[at] = true
+  }
+
   var at = u32(is_seen.find(false) else panic("some step wasn't reached"))
   while not is_seen[at] {
+    decreases is_seen.count(seen => not seen)
+
     is_seen[at] = true
     at = consumer[at]
   }

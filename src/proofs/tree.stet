@@ -1,17 +1,23 @@
 // Why the search meets each listed step once, and why the branches' steps add up to the tree's.
 part of tree
 
-// What the search has built when its queue runs out.
-spec fn is_searched(listing: Listing, steps: [Step], listed_at: [u32]) -> Bool {
+// What the search has built so far. The steps that are only in `listed_at` are in its queue.
+spec fn is_searching(listing: Listing, steps: [Step], listed_at: [u32]) -> Bool {
   is_well_formed(listing)
-    and 0 < steps.size
-    and steps.size == listed_at.size
-    and is_breadth_first(steps)
+    and 0 < listed_at.size
+    and steps.size <= listed_at.size
+    and inputs_cover(steps, 1, listed_at.size)
     and is_root(listing, listed_at[0])
+    and (every listed in listed_at { listed < listing.steps.size })
     and every at, step in steps {
-      listed_at[at] < listing.steps.size
+      at < step.inputs_start
         and is_as_listed(step, listing.steps[listed_at[at]], listed_at, listing)
     }
+}
+
+// What it has built when its queue runs out.
+spec fn is_searched(listing: Listing, steps: [Step], listed_at: [u32]) -> Bool {
+  is_searching(listing, steps, listed_at) and steps.size == listed_at.size
 }
 
 // The step whose range of inputs has this position.
@@ -29,14 +35,14 @@ pub proof fn has_a_consumer(steps: [Step], first: Int, end: Int, position: Int) 
 
 // Where the listing has the input that put this position in the queue.
 spec fn source_of(listing: Listing, steps: [Step], listed_at: [u32], position: Int) -> Int {
-  require is_searched(listing, steps, listed_at)
+  require is_searching(listing, steps, listed_at), steps.size > 0
 
   consumer = consumer_of(steps, position)
   listing.steps[listed_at[consumer]].inputs_start + position - steps[consumer].inputs_start
 }
 
 proof fn has_a_source(listing: Listing, steps: [Step], listed_at: [u32], position: Int) {
-  require is_searched(listing, steps, listed_at), 0 < position < steps.size
+  require is_searching(listing, steps, listed_at), 0 < position < listed_at.size
 
   spec consumer = consumer_of(steps, position)
   spec source = source_of(listing, steps, listed_at, position)
@@ -47,36 +53,25 @@ proof fn has_a_source(listing: Listing, steps: [Step], listed_at: [u32], positio
   claim source < listing.inputs.size and listing.inputs[source] == listed_at[position]
 }
 
-// If they were the same step, their consumers would be too, and so on up to the root.
-proof fn are_different(listing: Listing, steps: [Step], listed_at: [u32], early: Int, late: Int) {
-  require is_searched(listing, steps, listed_at), 0 <= early < late < steps.size
-  decreases late
+// A step has just one consumer, so the next step's inputs haven't joined the queue yet.
+proof fn inputs_are_new(listing: Listing, steps: [Step], listed_at: [u32]) {
+  require is_searching(listing, steps, listed_at), steps.size < listed_at.size
+  require listed_at.all_distinct(number => Int(number))
 
-  claim listed_at[early] != listed_at[late]
+  spec step = listing.steps[listed_at[steps.size]]
+  spec reached = listed_at + inputs_in(listing.inputs, step)
+  claim reached.all_distinct(number => Int(number)) and reached.size <= listing.steps.size
 
-  has_a_source(listing, steps, listed_at, late)
-  if early > 0 {
-    has_a_source(listing, steps, listed_at, early)
-    first = consumer_of(steps, early)
-    second = consumer_of(steps, late)
-    if first != second {
-      are_different(listing, steps, listed_at, min(first, second), max(first, second))
+  prove every position in 1..listed_at.size {
+    every source in Int(step.inputs_start)..step.inputs_end {
+      listing.inputs[source] != listed_at[position]
     }
-
-    prove source_of(listing, steps, listed_at, early) != source_of(listing, steps, listed_at, late)
-  }
-}
-
-proof fn none_is_reached_twice(listing: Listing, steps: [Step], listed_at: [u32]) {
-  require is_searched(listing, steps, listed_at)
-
-  claim listed_at.all_distinct(number => Int(number))
-
-  prove every late in 0..steps.size {
-    every early in 0..late { listed_at[early] != listed_at[late] }
   } by {
-    are_different(listing, steps, listed_at, early, late)
+    has_a_source(listing, steps, listed_at, position)
+    prove source_of(listing, steps, listed_at, position) != source
   }
+
+  pigeonhole_in_range(reached, number => Int(number), 0, listing.steps.size)
 }
 
 // With no cycle, a step's consumers lead up to the root, and the search follows them back down.
