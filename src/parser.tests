@@ -13,6 +13,43 @@ test "comments, blank lines, tabs, CR LF and a byte-order mark make no differenc
   expect parse("\u{feff}# a 9 9\r\n\r\n  a\t1  2 #b c\r\n \nb 3 4 a\r\n") == parse("a 1 2\nb 3 4 a")
 }
 
+// One step, and how it's written. Each of `inputs` chooses a line by its remainder.
+data Line {
+  name_suffix: List<u8>,
+  result: ByteCount,
+  scratch: ByteCount,
+  inputs: List<u8>,
+  style: Style,
+}
+
+table Style | gap: Str | ending: Str {
+  plain     | " "      | "\n"
+  tabbed    | "\t"     | "\r\n"
+  spaced    | " \t "   | " \n\n"
+  commented | " "      | " #a 1 2\n# b 3 4\n"
+}
+
+test "any names, sizes and inputs are read back as they were written" (lines: List<Line>) {
+  names = List.filled_by(lines.size, at => {
+    concat(["{at}:", lines[at].name_suffix.filter(byte => not byte.is_space())])
+  })
+
+  var source = List<u8>()
+  for at, line in lines {
+    gap = line.style.gap
+    source.extend(concat([names[at], "{gap}{line.result}{gap}{line.scratch}"]))
+    for input in line.inputs { source.extend(concat([gap, names[Int(input) % lines.size]])) }
+    source.extend(line.style.ending)
+  }
+
+  parsed = parse(source)
+  expect parsed.names == names.map(name => name[..])
+  expect parsed.listing.steps.map(step => (step.result, step.scratch, step.input_count()))
+    == lines.map(line => (line.result, line.scratch, line.inputs.size))
+  expect parsed.listing.inputs
+    == lines.flat_map(line => line.inputs.map(input => u32(Int(input) % lines.size)))
+}
+
 test "a size is any whole number that fits in an Int" {
   expect parse("a 9223372036854775807 0").listing.steps[0].result == Int.max_value()
   word = each("9223372036854775808", "-1", "+1", "1.5", "4K", "b")
