@@ -138,13 +138,10 @@ pub fn Tree.of(listing: Listing) -> Tree {
   listed_at.reserve(listing.steps.size)
   while steps.size < listed_at.size {
     decreases listing.steps.size - steps.size
+
+    // The steps so far are as they were listed, and their inputs have all joined the queue.
+    invariant is_searching(listing, steps, listed_at)
     invariant listed_at.all_distinct(number => Int(number)) and listed_at.size <= listing.steps.size
-    invariant inputs_cover(steps, 1, listed_at.size)
-    invariant every at, done in steps { at < done.inputs_start }
-    invariant every listed in listed_at { listed < listing.steps.size }
-    invariant every at, done in steps {
-      is_as_listed(done, listing.steps[listed_at[at]], listed_at, listing)
-    }
 
     proof inputs_are_new(listing, steps, listed_at)
     step = listing.steps[listed_at[steps.size]]

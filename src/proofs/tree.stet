@@ -68,7 +68,6 @@ proof fn inputs_are_new(listing: Listing, steps: [Step], listed_at: [u32]) {
     }
   } by {
     has_a_source(listing, steps, listed_at, position)
-    prove source_of(listing, steps, listed_at, position) != source
   }
 
   pigeonhole_in_range(reached, number => Int(number), 0, listing.steps.size)
@@ -83,7 +82,6 @@ proof fn is_reached(listing: Listing, steps: [Step], listed_at: [u32], depths: [
   claim listed_at.has(step)
 
   if listing.inputs.find(step) is some(source) {
-    has_a_consumer(listing.steps, 0, listing.inputs.size, source)
     consumer = consumer_of(listing.steps, source)
     is_reached(listing, steps, listed_at, depths, u32(consumer))
   }
