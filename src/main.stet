@@ -42,7 +42,16 @@ fn plan_and_run(options: Options) {
   // A dry run runs nothing. Any other runs the schedule once, after it has been printed.
   claim if options.dry_run { runner.run never called }
   claim if succeeds and not options.dry_run { runner.run.calls.size == 1 }
-  claim before runner.run(_, _, planned) { report.write_schedule(schedule: planned) returned _ }
+  claim before runner.run(tree, names, schedule) {
+    report.write_schedule(tree, names, schedule) returned _
+  }
+
+  // What's printed is just what was planned for the tree.
+  claim before report.write_schedule(tree, names, schedule) {
+    Tree.of returned tree
+      and Schedule.of(tree) returned schedule
+      and Names.in_run_order(_, tree, schedule) returned names
+  }
 
   // Lost output never passes for success.
   claim if succeeds {
