@@ -26,7 +26,7 @@ Taking each step's inputs as they're listed would have needed 1,400 bytes.
 
 The rows are in the order that the steps run, and the numbers are offsets in the region. A step's inputs start at `base`, its result is built at `result`, and its scratch runs from `scratch` up to `top`. Then the result slides down to `base`. `peak` is the prediction, `used` is measured from the region's bytes after the run, and `checksum` is of the final result and of every byte that a step read on the way to it. A step's work is a stand-in that reads or writes every byte that it's given.
 
-`--dry-run` stops after `peak`, and doesn't allocate the region. The exit code is 1 for steps that are malformed, too large or not one tree, 2 for a bad option or unreadable input, 3 if output was lost, and 102 if the region can't be allocated.
+`--dry-run` stops after `peak`, and doesn't allocate the region. The exit code is 1 for steps that are malformed, too large or not one tree, 2 for a bad option or unreadable input, 3 if output was lost, and 102 if the region can't be allocated. A system that grants more memory than it has free may kill the run instead.
 
 A run of a million shuffled steps, with sizes of up to 255 bytes, takes 0.5 to 0.75 s and 125 to 250 MB, depending on the shape. Nothing recurses.
 
@@ -34,27 +34,29 @@ A run of a million shuffled steps, with sizes of up to 255 bytes, takes 0.5 to 0
 An *order* here is one that finishes one branch at a time. Nothing is claimed of others.
 
 **Proved of the schedule,** so of a dry run too
-- The parsed steps are accepted if they're one tree, and refused if they aren't. The tree has each of them once, with its own sizes and inputs. The lookup of inputs never takes one name for another.
+- The parsed steps are accepted if they're one tree, and refused if they aren't. The tree has each of them once, with its own sizes and inputs. The lookup of inputs never takes one name for another. Building the tree never panics, hangs or recurses.
 - Every step has exactly one row, after the rows of all its inputs.
 - Each input lies between its consumer's `base` and `result`, and every row that runs while it waits stays above it.
 - `peak` is the highest `top` of any row. The rows are an order, and no other order has a lower peak.
 - A tree is refused as too large just when the whole of it needs 2^63 bytes or more in every order. Any other tree is scheduled, with no panic, overflow or recursion, if there's memory to do so.
+- What's printed is those rows, each with its step's name, and then the peak. If any write fails, the work ends in failure.
 
-These start at the steps that the parser returns, and stop at the rows and names that go to be printed. The first is about calls that return: that building the tree doesn't panic or recurse is only tested.
+These start at the steps that the parser returns. The last is about calls that return: that printing doesn't panic is only tested.
 
 **Proved of a run,** as far as it gets
-- A step's work is done once, with just the room that it asked for. It gets its inputs read-only.
+- The steps run in the order of the rows, and a run that finishes has run them all.
+- A step reads each of its inputs once, and can't change them. Then its work is done once, with just the room that it asked for.
 - The bytes that are then left at its `base` are the result that it wrote. Those below its inputs, and above its scratch, are as they were.
 - A result stays just as its step wrote it for as long as it waits, and those are the bytes that its consumer reads.
 - A schedule is only run after it has been printed, and never in a dry run.
 
 **Checked on every run,** apart from a dry one, with a panic if it's false
-- The run follows the schedule: every step runs exactly once, with its own inputs on top of the stack, at the offsets that were planned.
+- The run follows the schedule: every step finds its own inputs on top of the stack, at the offsets that were planned.
 - The predicted peak equals the highest byte actually used. That's measured as the highest byte that isn't zero.
 
 **Only tested**
-- Splitting the text into names and sizes, finding every name that's there, refusing a repeated one, the reason that a refusal gives, and printing.
-- That the stand-in work reads every input, and writes every byte that it's given with something other than zero.
+- Splitting the text into names and sizes, finding every name that's there, refusing a repeated one, the reason that a refusal gives, the `used` and `checksum` lines, and the exit codes.
+- That the stand-in work hashes every byte of an input, and writes every byte that it's given with something other than zero.
 - That the checksum changes with any name, size, input or damaged byte, even beneath a result of size 0, and not with the order of lines or inputs. It has 64 bits and isn't cryptographic, so two trees can share one.
 - That branches which tie keep their listed order.
 - On generated trees, the whole output matches a plain model that gives each buffer its own memory. On trees of up to seven steps, the peak is also compared with that of every order.
