@@ -39,7 +39,7 @@ An *order* here is one that finishes one branch at a time. Nothing is claimed of
 - Each input lies between its consumer's `base` and `result`, and every row that runs while it waits stays above it.
 - `peak` is the highest `top` of any row. The rows are an order, and no other order has a lower peak.
 - A tree is refused as too large just when the whole of it needs 2^63 bytes or more in every order. Any other tree is scheduled, with no panic, overflow or recursion, if there's memory to do so.
-- What's printed is those rows, each with its step's name, and then the peak. If any write fails, the work ends in failure.
+- What's printed is those rows, each with its step's name, and then the peak. A write that fails is always passed on to the code that chooses the exit code.
 
 These start at the steps that the parser returns. The last is about calls that return: that printing doesn't panic is only tested.
 
