@@ -1,28 +1,30 @@
 # Notes
 
 ## Open questions about the spec
-- **What does a step do when it runs?** SPEC.md gives only sizes. So each step does stand-in work on real bytes: it reads all of its inputs, writes and reads all of its scratch, and writes all of its result. No other program is started.
-- **May a result be built on top of its inputs?** Taken as no, since they stay intact until their consumer finishes. So a running step holds its inputs, its result and its scratch all at once.
-- **Are sizes aligned?** Taken as no. The peak is "under the stated sizes", so nothing is padded.
-- **Is more than one final step allowed?** Taken as no, since the spec says a tree, and a second one is likely to be a forgotten input. To plan several, list them as the inputs of a step of size 0.
-- **Should the region have a cap?** Taken as no, since the spec gives none. So one short line can ask for all of the machine's memory. The alternative is an option that refuses to run above a given peak.
-- **Does a lone CR end a line?** Taken as no: only LF does. So in a file whose lines end with CR alone, the first comment hides all the steps after it, and what's left may run with no warning. The alternative is to end a line there, or to refuse the file.
-- **Should input that was cut short be noticed?** Taken as no, since the format has no end mark. If a pipe's writer dies and what it wrote is a tree, that tree runs. The alternative is to require a count of the steps.
-- **Should the rows escape control characters in names?** Taken as no, so that a script gets each name exactly. A name can then send codes to a terminal. The alternative is to escape or refuse such names.
+None.
 
 ## Rules that must always hold
-1. No other order that finishes one branch at a time has a lower peak.
-2. A step's inputs stay intact until it finishes.
+1. No other order that finishes one branch at a time, and runs each step after its inputs, has a lower peak.
+2. A result stays intact and in place until its keeper finishes, so each of its users reads exactly the bytes that its step wrote.
 3. The predicted peak equals the highest byte actually used.
-4. Every step runs exactly once, after all of its inputs.
-5. A million steps work in any shape, even as one chain. Nothing recurses.
-6. A list of steps that isn't one tree is refused, and none of it runs.
+4. Every step runs exactly once, after all of its inputs, however many steps use it.
+5. A million small steps with three million inputs take seconds in any shape, even as one chain. Nothing recurses.
+6. A list of steps is refused, and none of it runs, unless it has one final step, no cycle, and no step that lists an input twice.
 
 ## Other rules
-- Branches that tie run in the order that their consumer lists them.
-- The checksum depends on the steps' names, sizes and inputs, even beneath a result of size 0, and not on the order of lines or inputs.
-- A name is any run of bytes without a space, tab, CR, LF or form feed, and is compared and printed as it is. A refusal escapes its control characters and any bytes that aren't UTF-8, as in `\x1b` and `\x{ff}`. A word that begins with # starts a comment.
+- A step's keeper is the nearest later step that all paths from it to the final step pass through. A step's branch is the step and the branches of all that it keeps.
+- A keeper's branches are settled from last to first. Of those whose result isn't used anywhere in another unsettled branch, the one whose peak exceeds its result least goes last. Of those that tie, it's the latest in the keeper's list of inputs. Kept steps that it doesn't list count as listed before the rest, in byte order of their names. A branch's peak leaves out the shared results below it.
+- A step does stand-in work on real bytes: it reads all of the inputs that it lists, writes and reads all of its scratch, and writes all of its result. It doesn't read a result that it only keeps. No other program is started.
+- A result is never built on top of its inputs. So a running step holds its inputs, all that it keeps, its result and its scratch at once.
+- Sizes aren't aligned, and nothing is padded.
+- To plan several final steps, list them as the inputs of a step of size 0.
+- The region has no cap, so one short line can ask for all of the machine's memory.
+- Only LF ends a line. So in a file whose lines end with CR alone, the first comment hides all the steps after it.
+- Input that was cut short isn't noticed. If what arrived is a valid list of steps, it runs.
+- The order of the lines changes nothing on standard output.
+- The checksum depends on the steps' names, sizes and inputs, even beneath a result of size 0, and not on the order of lines or inputs. It's the same as if each user had its own copy of a shared step, under the same name.
+- A name is any run of bytes without a space, tab, CR, LF or form feed, and is compared and printed as it is, even if it has control characters. A refusal escapes those and any bytes that aren't UTF-8, as in `\x1b` and `\x{ff}`. A word that begins with # starts a comment.
 - A byte-order mark at the start of the input is skipped.
-- A size is plain decimal digits, from 0 to 2^63 - 1. There can be up to 2^32 - 1 steps.
+- A size is plain decimal digits, from 0 to 2^63 - 1. There can be up to 2^32 - 1 steps, and as many inputs in all.
 - The schedule is printed before the run starts, so it's there even if memory runs out.
 - If the reader of the output goes away, as `head` does, the command stops quietly with 141.
