@@ -1,7 +1,7 @@
 // What it means for a list of rows to be right. None of this runs: it's what Schedule.of claims.
-import ./ordering { has_its_inputs, is_order, peak_in, peak_left }
+import ./ordering { has_all_it_keeps, is_order, peak_in, peak_left }
 import ./tree {
-  Step, consumer_of, count_steps, has_a_consumer, inputs_in, is_breadth_first, queue_has_the_rest,
+  Step, keeper_of, count_steps, has_a_keeper, kept_in, is_breadth_first, queue_has_the_rest,
 }
 
 part proofs/layout
@@ -12,29 +12,29 @@ pub spec data Row { step: Int, offset: Int, built_at: Int }
 // The rows of a step's branch, when it's run in this order on a stack that's `base` bytes high.
 pub spec fn rows_in(steps: [Step], order: [Int], at: Int, base: Int) -> [Row] {
   if not 0 <= at < steps.size { return [] }
-  rows_left(steps, order, at, inputs_in(order, steps[at]), base, base)
+  rows_left(steps, order, at, kept_in(order, steps[at]), base, base)
 }
 
-// The same, when only these inputs are left to build, and the others lie from `base` to `top`.
+// The same, when only these children are left to build, and the others lie from `base` to `top`.
 pub spec fn rows_left(
   steps: [Step],
   order: [Int],
   at: Int,
-  inputs: [Int],
+  kept: [Int],
   base: Int,
   top: Int,
 ) -> [Row] {
-  decreases (steps.size - at, inputs.size)
+  decreases (steps.size - at, kept.size)
 
   claim result.last() is some(own) and own.step == at and own.offset == base and own.built_at >= top
 
-  if inputs.size == 0 or not 0 <= at < inputs[0] < steps.size {
+  if kept.size == 0 or not 0 <= at < kept[0] < steps.size {
     return [Row { step: at, offset: base, built_at: top }]
   }
 
-  first = inputs[0]
-  rows_left(steps, order, first, inputs_in(order, steps[first]), top, top)
-    + rows_left(steps, order, at, inputs[1..], base, top + steps[first].result)
+  first = kept[0]
+  rows_left(steps, order, first, kept_in(order, steps[first]), top, top)
+    + rows_left(steps, order, at, kept[1..], base, top + steps[first].result)
 }
 
 pub spec fn has_each_step_once(steps: [Step], rows: [Row]) -> Bool {
@@ -73,8 +73,8 @@ pub spec fn is_intact(steps: [Step], rows: [Row], step: Int, low: Int, high: Int
 // Whether the earlier rows left all of this row's inputs intact, just where it reads them.
 pub spec fn finds_its_inputs(steps: [Step], earlier: [Row], row: Row) -> Bool {
   step = steps.get(row.step) else return false
-  row.offset <= row.built_at and every input in Int(step.inputs_start)..step.inputs_end {
-    is_intact(steps, earlier, input, row.offset, row.built_at)
+  row.offset <= row.built_at and every child in Int(step.kept_start)..step.kept_end {
+    is_intact(steps, earlier, child, row.offset, row.built_at)
   }
 }
 
@@ -91,10 +91,10 @@ pub proof fn rows_are_right(steps: [Step], order: [Int]) {
   claim all_find_their_inputs(steps, rows)
   claim is_highest_top(steps, rows, peak_in(steps, order, 0))
 
-  inputs = inputs_in(order, steps[0])
-  has_its_inputs(steps, order, 0)
-  reaches_its_peak(steps, order, 0, inputs, 0, 0)
-  inputs_are_found(steps, order, [], 0, inputs, 0, 0)
+  kept = kept_in(order, steps[0])
+  has_all_it_keeps(steps, order, 0)
+  reaches_its_peak(steps, order, 0, kept, 0, 0)
+  inputs_are_found(steps, order, [], 0, kept, 0, 0)
   has_a_row_for_each_step(steps, order, 0, 0)
   queue_has_the_rest(steps, 0)
   none_is_repeated(steps, rows)

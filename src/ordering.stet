@@ -1,10 +1,11 @@
-// Chooses the order in which each step's inputs are built, so that the peak is as low as it can be.
+// Chooses the order in which each step's children are built, so that the peak is as low as it can
+// be.
 //
 // While a branch runs, the results of its earlier siblings lie beneath it. So the branches go in
 // order of how far their peak exceeds the result that they leave behind, the largest first.
+import ./listing { ByteCount }
 import ./tree {
-  ByteCount, Step, Tree, consumer_of, count_steps, has_a_consumer, inputs_in, is_breadth_first,
-  queue_has_the_rest,
+  Step, Tree, keeper_of, count_steps, has_a_keeper, kept_in, is_breadth_first, queue_has_the_rest,
 }
 
 part proofs/ordering
@@ -21,29 +22,29 @@ pub data Branch {
 pub data TooLarge {}
 
 // An order that finishes one branch at a time is a choice, for each step, of how to arrange its
-// inputs. It's written as a list of steps, in which each step's range of inputs is rearranged.
+// children. It's written as a list of steps, in which each step's range of children is rearranged.
 pub spec fn is_order(steps: [Step], order: [Int]) -> Bool {
   order.size == steps.size and every step in steps {
-    is_permutation(inputs_in(order, step), range_list(step.inputs_start, step.inputs_end))
+    is_permutation(kept_in(order, step), range_list(step.kept_start, step.kept_end))
   }
 }
 
 // The most bytes that a step's branch holds at once, when it's run in this order.
 pub spec fn peak_in(steps: [Step], order: [Int], at: Int) -> Int {
-  if 0 <= at < steps.size { peak_left(steps, order, at, inputs_in(order, steps[at])) } else { 0 }
+  if 0 <= at < steps.size { peak_left(steps, order, at, kept_in(order, steps[at])) } else { 0 }
 }
 
-// The same, when only these inputs are left to build, and not counting those that are built. The
+// The same, when only these children are left to build, and not counting those that are built. The
 // first is built, and then its result lies beneath all the rest.
-pub spec fn peak_left(steps: [Step], order: [Int], at: Int, inputs: [Int]) -> Int {
-  decreases (steps.size - at, inputs.size)
+pub spec fn peak_left(steps: [Step], order: [Int], at: Int, kept: [Int]) -> Int {
+  decreases (steps.size - at, kept.size)
 
   if not 0 <= at < steps.size { return 0 }
-  first = inputs.first() else return steps[at].result + steps[at].scratch
+  first = kept.first() else return steps[at].result + steps[at].scratch
   if not at < first < steps.size { return 0 }
   max(
-    peak_left(steps, order, first, inputs_in(order, steps[first])),
-    steps[first].result + peak_left(steps, order, at, inputs[1..]),
+    peak_left(steps, order, first, kept_in(order, steps[first])),
+    steps[first].result + peak_left(steps, order, at, kept[1..]),
   )
 }
 
@@ -63,7 +64,7 @@ pub spec fn is_measured(steps: [Step], branch: Branch) -> Bool {
 }
 
 // Returns a branch for each step. They're arranged as the tree's steps are, except that each step's
-// range of inputs is in the order that they should run. So the first is the whole tree.
+// range of children is in the order that they should run. So the first is the whole tree.
 pub fn order_branches(tree: Tree) -> List<Branch> {
   // The result is an order, and its first branch has that order's peak.
   claim if succeeds { is_order(tree.steps, steps_of(result)) }
@@ -90,30 +91,30 @@ pub fn order_branches(tree: Tree) -> List<Branch> {
     invariant branches.size == steps.size and by_step.size == steps.size
     invariant every done in at..steps.size { is_joined(steps[done], done, by_step, branches) }
     invariant every done in at..steps.size {
-      if done < steps[at].inputs_start { branches[done] == by_step[done] }
+      if done < steps[at].kept_start { branches[done] == by_step[done] }
     }
 
     invariant every done in at..steps.size { is_measured(steps, by_step[done]) }
 
     proof queue_has_the_rest(steps, at)
-    proof counts_its_inputs(steps, by_step, step.inputs_start, step.inputs_end)
+    proof counts_all_it_keeps(steps, by_step, step.kept_start, step.kept_end)
     spec before = branches
     spec by_step_before = by_step
-    prove inputs_in(branches, step) == inputs_in(by_step, step)
-    joined = join_branches(u32(at), step, edit branches[step.inputs_start..step.inputs_end])
+    prove kept_in(branches, step) == kept_in(by_step, step)
+    joined = join_branches(u32(at), step, edit branches[step.kept_start..step.kept_end])
     prove every done in at + 1..steps.size { is_joined(steps[done], done, by_step, branches) } by {
-      prove inputs_in(branches, steps[done]) == inputs_in(before, steps[done])
+      prove kept_in(branches, steps[done]) == kept_in(before, steps[done])
     }
 
     prove if joined is none { never_fits(steps, 0) } by { cannot_fit(steps, by_step, branches, at) }
 
     branches[at] = joined else fail TooLarge {}
     spec by_step = by_step.with_item_at(at, branches[at])
-    prove inputs_in(by_step, step) == inputs_in(by_step_before, step)
+    prove kept_in(by_step, step) == kept_in(by_step_before, step)
     prove is_joined(step, at, by_step, branches)
     prove every done in at + 1..steps.size { is_joined(steps[done], done, by_step, branches) } by {
-      prove inputs_in(branches, steps[done]) == inputs_in(before, steps[done])
-      prove inputs_in(by_step, steps[done]) == inputs_in(by_step_before, steps[done])
+      prove kept_in(branches, steps[done]) == kept_in(before, steps[done])
+      prove kept_in(by_step, steps[done]) == kept_in(by_step_before, steps[done])
     }
   }
 
@@ -132,41 +133,41 @@ pub fn order_branches(tree: Tree) -> List<Branch> {
   branches
 }
 
-// Puts a step's inputs in their best order, and returns the branch that the step ends, or none if
+// Puts a step's children in their best order, and returns the branch that the step ends, or none if
 // its peak doesn't fit in an Int.
-fn join_branches(at: u32, step: Step, edit inputs: [Branch]) -> Branch? {
-  proved require inputs.sum(input => Int(input.step_count)) < u32.max_value()
+fn join_branches(at: u32, step: Step, edit kept: [Branch]) -> Branch? {
+  proved require kept.sum(child => Int(child.step_count)) < u32.max_value()
 
   claim never panics
   claim if result is some(branch) {
-    branch.step_count == 1 + (old inputs).sum(input => Int(input.step_count))
+    branch.step_count == 1 + (old kept).sum(child => Int(child.step_count))
   }
 
-  claim is_permutation(inputs, old inputs) and is_best_first(inputs)
-  claim (result is none) == (stacked_peak(inputs, step) > Int.max_value())
+  claim is_permutation(kept, old kept) and is_best_first(kept)
+  claim (result is none) == (stacked_peak(kept, step) > Int.max_value())
   claim if result is some(branch) {
-    branch.step == at and branch.result == step.result and branch.peak == stacked_peak(inputs, step)
+    branch.step == at and branch.result == step.result and branch.peak == stacked_peak(kept, step)
   }
 
-  // A step is never short of room for its inputs, its result and its scratch, all at once.
+  // A step is never short of room for all that it keeps, its result and its scratch, all at once.
   claim if result is some(branch) {
-    branch.peak >= inputs.sum(input => Int(input.result)) + step.result + step.scratch
+    branch.peak >= kept.sum(child => Int(child.result)) + step.result + step.scratch
   }
 
-  if inputs.size > 1 { inputs.sort_by_int(input => input.result - input.peak) }
+  if kept.size > 1 { kept.sort_by_int(child => child.result - child.peak) }
 
-  proof stacked_peak_only_grows(inputs, step)
+  proof stacked_peak_only_grows(kept, step)
 
-  // Works backward from the step itself. Each input's result lies beneath all that follows it.
+  // Works backward from the step itself. Each child's result lies beneath all that follows it.
   var peak = try step.result.checked_add(step.scratch), step_count = u32(1)
-  for position, input in reverse inputs {
-    // So far, it's the peak of running the inputs from here on, and then the step.
-    invariant peak == stacked_peak(inputs[position..], step)
-    invariant step_count == 1 + inputs[position..].sum(later => Int(later.step_count))
+  for position, child in reverse kept {
+    // So far, it's the peak of running the children from here on, and then the step.
+    invariant peak == stacked_peak(kept[position..], step)
+    invariant step_count == 1 + kept[position..].sum(later => Int(later.step_count))
 
-    peak = max(input.peak, try peak.checked_add(input.result))
-    proof sum_join(inputs[..position], inputs[position..], branch => Int(branch.step_count))
-    step_count += input.step_count
+    peak = max(child.peak, try peak.checked_add(child.result))
+    proof sum_join(kept[..position], kept[position..], branch => Int(branch.step_count))
+    step_count += child.step_count
   }
 
   Branch { step: at, step_count, result: step.result, peak }

@@ -1,5 +1,5 @@
+import ./listing { ListedStep, Listing }
 import ./samples { Sketch, Sketches, all_orders, peak_of, tree_of }
-import ./tree { Listing }
 
 test "the branch that exceeds its result by most goes first, even if its peak isn't the highest" {
   branches = order_branches(tree_of([
@@ -30,8 +30,8 @@ test "the peak is the lowest of all the orders that finish one branch at a time"
 
 fn peak_of_pair(input: ByteCount, result: ByteCount, scratch: ByteCount) -> Int {
   steps = [
-    Step { result, scratch, inputs_start: 0, inputs_end: 1 },
-    Step { result: input, scratch: 0, inputs_start: 1, inputs_end: 1 },
+    ListedStep { result, scratch, inputs_start: 0, inputs_end: 1 },
+    ListedStep { result: input, scratch: 0, inputs_start: 1, inputs_end: 1 },
   ]
 
   order_branches(Tree.of(Listing { steps: steps.list(), inputs: [1] }))[0].peak

@@ -4,8 +4,8 @@
 //
 // A word that begins with # starts a comment.
 import system
+import ./listing { ByteCount, ListedStep, Listing, inputs_cover, is_well_formed }
 import ./name_table { HashKey, NameTable, are_positions }
-import ./tree { ByteCount, Listing, Step, inputs_cover, is_well_formed }
 
 // `names` has each step's name, borrowed from the source.
 pub data Parsed { listing: Listing, names: List<[u8]> }
@@ -22,9 +22,9 @@ const byte_order_mark: [u8; 3] = [0xef, 0xbb, 0xbf]
 pub fn parse(source: [u8]) -> Parsed {
   claim if succeeds { is_well_formed(result.listing) }
 
-  var steps = List<Step>(), names = List<[u8]>(), input_names = List<[u8]>(), line_number = 0
+  var steps = List<ListedStep>(), names = List<[u8]>(), input_names = List<[u8]>(), line_number = 0
   for line in (source.strip_prefix(byte_order_mark) else source).split('\n') {
-    invariant names.size == steps.size and inputs_cover(steps, 0, input_names.size)
+    invariant names.size == steps.size and inputs_cover(steps, input_names.size)
 
     line_number += 1
     var words = line.words()
@@ -33,7 +33,7 @@ pub fn parse(source: [u8]) -> Parsed {
     scratch = parse_size(uncommented(words.next()), line_number)
     inputs_start = count_of(input_names)
     while uncommented(words.next()) is some(input) { input_names.push(input) }
-    steps.push(Step { result, scratch, inputs_start, inputs_end: count_of(input_names) })
+    steps.push(ListedStep { result, scratch, inputs_start, inputs_end: count_of(input_names) })
     names.push(name)
   }
 

@@ -3,9 +3,9 @@ test "a step may name inputs that come before it or after it" {
   expect parsed.names.map(name => name.utf8_lossy()) == ["a.o", "app", "b#2"]
   expect parsed.listing.inputs == [2, 0]
   expect parsed.listing.steps == [
-    Step { result: 1, scratch: 2, inputs_start: 0, inputs_end: 0 },
-    Step { result: 30, scratch: 0, inputs_start: 0, inputs_end: 2 },
-    Step { result: 7, scratch: 6, inputs_start: 2, inputs_end: 2 },
+    ListedStep { result: 1, scratch: 2, inputs_start: 0, inputs_end: 0 },
+    ListedStep { result: 30, scratch: 0, inputs_start: 0, inputs_end: 2 },
+    ListedStep { result: 7, scratch: 6, inputs_start: 2, inputs_end: 2 },
   ]
 }
 
@@ -44,8 +44,9 @@ test "any names, sizes and inputs are read back as they were written" (lines: Li
 
   parsed = parse(source)
   expect parsed.names == names.map(name => name[..])
-  expect parsed.listing.steps.map(step => (step.result, step.scratch, step.input_count()))
-    == lines.map(line => (line.result, line.scratch, line.inputs.size))
+  expect parsed.listing.steps.map(
+    step => (step.result, step.scratch, Int(step.inputs_end - step.inputs_start))
+  ) == lines.map(line => (line.result, line.scratch, line.inputs.size))
   expect parsed.listing.inputs
     == lines.flat_map(line => line.inputs.map(input => u32(Int(input) % lines.size)))
 }

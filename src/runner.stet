@@ -2,10 +2,11 @@
 //
 // The runner keeps its own stack, and only compares the schedule's offsets with it. A schedule that
 // disagrees is a bug in this program, so it panics.
+import ./listing { ByteCount }
 import ./names { Names }
 import ./schedule { Schedule, Turn }
 import ./stack { Stack }
-import ./tree { ByteCount, Step, Tree }
+import ./tree { Step, Tree }
 import ./work { Stamp }
 
 pub data Outcome {
@@ -75,14 +76,14 @@ fn Runner.run_step(edit self, turn: Turn, step: Step, name: [u8]) {
 
   // It reads only its own inputs, and none of them twice.
   claim before Held.read(input, _) {
-    step.inputs_start <= input.step < step.inputs_end
+    step.kept_start <= input.step < step.kept_end
       and every Held.read(earlier, _) returned _ { earlier.step != input.step }
   }
 
   // Its work is done once, after it has read them all, with just the room that it asked for.
   claim work.perform.calls.size == 1
   claim before work.perform(performed, _, output, scratch) {
-    Held.read.calls.size == step.inputs_end - step.inputs_start
+    Held.read.calls.size == step.kept_end - step.kept_start
       and performed == name
       and output.size == step.result
       and scratch.size == step.scratch
@@ -98,8 +99,8 @@ fn Runner.run_step(edit self, turn: Turn, step: Step, name: [u8]) {
 
   if replace(edit @has_run[turn.step], true) { panic("a step ran twice") }
 
-  first_input = @held.size - step.input_count()
-  if first_input < 0 or @held[first_input..].any(input => not step.consumes(input.step)) {
+  first_input = @held.size - step.kept_count()
+  if first_input < 0 or @held[first_input..].any(input => not step.keeps(input.step)) {
     panic("a step's inputs aren't on top of the stack")
   }
 

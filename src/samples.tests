@@ -1,6 +1,7 @@
 // Trees for tests, and a slow, plain model of what they need, which shares only the steps'
 // work with the real code.
-import ./tree { Listing, Step, Tree }
+import ./listing { ListedStep, Listing }
+import ./tree { Tree }
 import ./work
 
 // Sizes run from nothing to a few words, so that ties and unaligned offsets are common.
@@ -26,7 +27,7 @@ pub fn tree_of(sketches: [Sketch]) -> Tree {
     inputs_start = u32(listing.inputs.size)
     for input in inputs_of(sketches, at) { listing.inputs.push(u32(input)) }
     inputs_end = u32(listing.inputs.size)
-    listing.steps.push(Step {
+    listing.steps.push(ListedStep {
       result: sketch.result,
       scratch: sketch.scratch,
       inputs_start,

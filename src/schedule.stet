@@ -2,8 +2,9 @@
 import ./layout {
   Row, all_find_their_inputs, has_each_step_once, is_highest_top, rows_in, rows_left,
 }
+import ./listing { ByteCount }
 import ./ordering { Branch, is_measured, is_order, never_fits, peak_in, steps_of }
-import ./tree { ByteCount, Step, Tree, inputs_in, is_breadth_first }
+import ./tree { Step, Tree, kept_in, is_breadth_first }
 
 part proofs/schedule
 
@@ -67,7 +68,7 @@ pub fn Schedule.of(tree: Tree) -> Schedule {
   spec whole = rows_in(steps, order, 0, 0)
   proof layout.rows_are_right(steps, order)
 
-  // A step's first input starts where the step's own branch does, and each of the others starts
+  // A step's first child starts where the step's own branch does, and each of the others starts
   // where the one before it ends. The step itself comes after them all.
   for at, step in tree.steps {
     invariant turns.size == steps.size and starts.size == steps.size
@@ -81,22 +82,22 @@ pub fn Schedule.of(tree: Tree) -> Schedule {
 
     start = starts[at]
     var next = start
-    spec inputs = inputs_in(order, step)
-    proof ordering.has_its_inputs(steps, order, at)
-    for position, input in branches[step.inputs_start..step.inputs_end] {
+    spec kept = kept_in(order, step)
+    proof ordering.has_all_it_keeps(steps, order, at)
+    for position, child in branches[step.kept_start..step.kept_end] {
       invariant starts.size == steps.size
-      invariant every known in 0..Int(step.inputs_start) {
+      invariant every known in 0..Int(step.kept_start) {
         starts_at(steps, order, known, starts[known])
       }
 
-      invariant every known in inputs[..position] { starts_at(steps, order, known, starts[known]) }
-      invariant goes_on_at(steps, order, at, inputs[position..], start.offset, next)
+      invariant every known in kept[..position] { starts_at(steps, order, known, starts[known]) }
+      invariant goes_on_at(steps, order, at, kept[position..], start.offset, next)
 
-      prove inputs[position] == input.step and is_measured(steps, input)
-      proof passes_one_input(steps, order, at, inputs[position..], start.offset, next, input)
-      prove inputs[position..][1..] == inputs[position + 1..]
-      starts[input.step] = next
-      next = Start { turn: next.turn + input.step_count, offset: next.offset + input.result }
+      prove kept[position] == child.step and is_measured(steps, child)
+      proof passes_one_child(steps, order, at, kept[position..], start.offset, next, child)
+      prove kept[position..][1..] == kept[position + 1..]
+      starts[child.step] = next
+      next = Start { turn: next.turn + child.step_count, offset: next.offset + child.result }
     }
 
     proof ends_with_the_step(steps, order, at, start.offset, next)

@@ -1,5 +1,5 @@
 // A stack allocator in one region of a fixed size, which slides each result down over its inputs.
-import ./tree { ByteCount }
+import ./listing { ByteCount }
 
 pub type Stack {
   pub readonly bytes: List<u8>,

@@ -1,47 +1,38 @@
 // Checks that a list of steps is one tree, and renumbers it so that later passes need no recursion.
+import ./listing { ByteCount, ListedStep, Listing, inputs_in, is_well_formed }
 
 part proofs/tree
 
-pub type ByteCount = Int where it >= 0
-
+// A step keeps its children's results in place until it finishes, and then slides its own over
+// them.
 pub data Step {
   result: ByteCount,
   scratch: ByteCount,
-  // The step's inputs are a range: of `inputs` in a Listing, and of `steps` in a Tree.
-  inputs_start: u32,
-  inputs_end: u32,
+  // Its children are a range of the tree's steps.
+  kept_start: u32,
+  kept_end: u32,
 }
 
-pub fn Step.input_count(self) -> Int { Int(@inputs_end) - Int(@inputs_start) }
+pub fn Step.kept_count(self) -> Int { Int(@kept_end) - Int(@kept_start) }
 
-// Whether a step of a Tree has the one at this position as an input.
-pub fn Step.consumes(self, other: u32) -> Bool { @inputs_start <= other < @inputs_end }
+pub fn Step.keeps(self, other: u32) -> Bool { @kept_start <= other < @kept_end }
 
-pub spec fn inputs_in<T: Exact>(items: [T], step: Step) -> [T] {
-  if step.inputs_start <= step.inputs_end <= items.size {
-    items[step.inputs_start..step.inputs_end]
+pub spec fn kept_in<T: Exact>(items: [T], step: Step) -> [T] {
+  if step.kept_start <= step.kept_end <= items.size {
+    items[step.kept_start..step.kept_end]
   } else {
     []
   }
 }
 
-// The steps' ranges of inputs follow one another from `first` to `end`, with no gap or overlap.
-pub spec fn inputs_cover(steps: [Step], first: Int, end: Int) -> Bool {
-  last = steps.last() else return first == end
-  steps[0].inputs_start == first and last.inputs_end == end and every at, step in steps {
-    first <= step.inputs_start <= step.inputs_end <= end
-      and (at == 0 or step.inputs_start == steps[at - 1].inputs_end)
-      and every earlier in 0..at { steps[earlier].inputs_end <= step.inputs_start }
+// The steps' ranges of children follow one another from 1 to `end`, with no gap or overlap.
+pub spec fn kept_cover(steps: [Step], end: Int) -> Bool {
+  last = steps.last() else return end == 1
+  steps[0].kept_start == 1 and last.kept_end == end and every at, step in steps {
+    1 <= step.kept_start <= step.kept_end <= end
+      and (at == 0 or step.kept_start == steps[at - 1].kept_end)
+      and every earlier in 0..at { steps[earlier].kept_end <= step.kept_start }
   }
-}
-
-// Steps in the order that the user wrote them. Each item of `inputs` is a position in `steps`.
-pub data Listing { steps: List<Step> = [], inputs: List<u32> = [] }
-
-pub spec fn is_well_formed(listing: Listing) -> Bool {
-  listing.steps.size <= u32.max_value()
-    and inputs_cover(listing.steps, 0, listing.inputs.size)
-    and every input in listing.inputs { input < listing.steps.size }
 }
 
 // Each number is a step's position in the listing.
@@ -81,7 +72,7 @@ pub type Tree {
 
 // Each step but the first is an input of exactly one step, which comes before it.
 pub spec fn is_breadth_first(steps: [Step]) -> Bool {
-  inputs_cover(steps, 1, steps.size) and every at, step in steps { at < step.inputs_start }
+  kept_cover(steps, steps.size) and every at, step in steps { at < step.kept_start }
 }
 
 // How many steps there are in the branches that end at `from..to`.
@@ -90,16 +81,21 @@ pub spec fn count_steps(steps: [Step], from: Int, to: Int) -> Int {
 
   claim result >= 0
 
-  if not 0 <= from < to <= steps.size or steps[from].inputs_start <= from { return 0 }
-  beneath = count_steps(steps, steps[from].inputs_start, steps[from].inputs_end)
+  if not 0 <= from < to <= steps.size or steps[from].kept_start <= from { return 0 }
+  beneath = count_steps(steps, steps[from].kept_start, steps[from].kept_end)
   1 + beneath + count_steps(steps, from + 1, to)
 }
 
 // Whether a step of a tree has a listed step's sizes, and the same inputs in the same order.
-pub spec fn is_as_listed(step: Step, listed: Step, listed_at: [u32], listing: Listing) -> Bool {
+pub spec fn is_as_listed(
+  step: Step,
+  listed: ListedStep,
+  listed_at: [u32],
+  listing: Listing,
+) -> Bool {
   step.result == listed.result
     and step.scratch == listed.scratch
-    and inputs_in(listed_at, step) == inputs_in(listing.inputs, listed)
+    and kept_in(listed_at, step) == inputs_in(listing.inputs, listed)
 }
 
 // Whether these are the numbers in `0..count`, in any order.
@@ -145,9 +141,14 @@ pub fn Tree.of(listing: Listing) -> Tree {
 
     proof inputs_are_new(listing, steps, listed_at)
     step = listing.steps[listed_at[steps.size]]
-    inputs_start = u32(listed_at.size)
+    kept_start = u32(listed_at.size)
     for input in listing.inputs[step.inputs_start..step.inputs_end] { listed_at.push(input) }
-    steps.push(Step { ..step, inputs_start, inputs_end: u32(listed_at.size) })
+    steps.push(Step {
+      result: step.result,
+      scratch: step.scratch,
+      kept_start,
+      kept_end: u32(listed_at.size),
+    })
   }
 
   proof pigeonhole_in_range(listed_at, number => Int(number), 0, listing.steps.size)

@@ -5,7 +5,7 @@ fn listing_of(rows: [List<u32>]) -> Listing {
     inputs_start = u32(listing.inputs.size)
     listing.inputs.extend(inputs)
     inputs_end = u32(listing.inputs.size)
-    listing.steps.push(Step { result: at, scratch: 0, inputs_start, inputs_end })
+    listing.steps.push(ListedStep { result: at, scratch: 0, inputs_start, inputs_end })
   }
 
   listing
@@ -14,7 +14,7 @@ fn listing_of(rows: [List<u32>]) -> Listing {
 test "steps are renumbered breadth first, from the root" {
   tree = Tree.of(listing_of([[], [0], [3, 1], []]))
   expect tree.listed_at == [2, 3, 1, 0]
-  expect tree.steps.map(step => (step.inputs_start, step.inputs_end))
+  expect tree.steps.map(step => (step.kept_start, step.kept_end))
     == [(1, 3), (3, 3), (3, 4), (4, 4)]
 }
 
@@ -78,7 +78,7 @@ test "of all graphs of three steps, exactly the trees are accepted, with their e
     tree_count += 1
     for at, step in tree.steps {
       expect step.result == tree.listed_at[at]
-      expect tree.listed_at[step.inputs_start..step.inputs_end] == rows[step.result]
+      expect tree.listed_at[step.kept_start..step.kept_end] == rows[step.result]
     }
   }
 

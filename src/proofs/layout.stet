@@ -1,31 +1,24 @@
 // Why any order's rows are right. Most of these follow the recursion of `rows_left`.
 part of layout
 
-// Whether these may be the inputs that a step has left to build.
-spec fn may_be_left(steps: [Step], order: [Int], at: Int, inputs: [Int]) -> Bool {
+// Whether these may be the children that a step has left to build.
+spec fn may_be_left(steps: [Step], order: [Int], at: Int, kept: [Int]) -> Bool {
   is_breadth_first(steps)
     and is_order(steps, order)
     and 0 <= at < steps.size
-    and every input in inputs { at < input < steps.size }
+    and every child in kept { at < child < steps.size }
 }
 
-proof fn reaches_its_peak(
-  steps: [Step],
-  order: [Int],
-  at: Int,
-  inputs: [Int],
-  base: Int,
-  top: Int,
-) {
-  require may_be_left(steps, order, at, inputs)
-  decreases (steps.size - at, inputs.size)
+proof fn reaches_its_peak(steps: [Step], order: [Int], at: Int, kept: [Int], base: Int, top: Int) {
+  require may_be_left(steps, order, at, kept)
+  decreases (steps.size - at, kept.size)
 
-  spec rows = rows_left(steps, order, at, inputs, base, top)
-  claim is_highest_top(steps, rows, top + peak_left(steps, order, at, inputs))
+  spec rows = rows_left(steps, order, at, kept, base, top)
+  claim is_highest_top(steps, rows, top + peak_left(steps, order, at, kept))
 
-  if inputs.first() is some(first) {
-    reaches_its_peak(steps, order, first, inputs_in(order, steps[first]), top, top)
-    reaches_its_peak(steps, order, at, inputs[1..], base, top + steps[first].result)
+  if kept.first() is some(first) {
+    reaches_its_peak(steps, order, first, kept_in(order, steps[first]), top, top)
+    reaches_its_peak(steps, order, at, kept[1..], base, top + steps[first].result)
   }
 }
 
@@ -33,18 +26,18 @@ proof fn stays_above_its_base(
   steps: [Step],
   order: [Int],
   at: Int,
-  inputs: [Int],
+  kept: [Int],
   base: Int,
   top: Int,
 ) {
-  require may_be_left(steps, order, at, inputs), base <= top
-  decreases (steps.size - at, inputs.size)
+  require may_be_left(steps, order, at, kept), base <= top
+  decreases (steps.size - at, kept.size)
 
-  claim every row in rows_left(steps, order, at, inputs, base, top) { base <= row.offset }
+  claim every row in rows_left(steps, order, at, kept, base, top) { base <= row.offset }
 
-  if inputs.first() is some(first) {
-    stays_above_its_base(steps, order, first, inputs_in(order, steps[first]), top, top)
-    stays_above_its_base(steps, order, at, inputs[1..], base, top + steps[first].result)
+  if kept.first() is some(first) {
+    stays_above_its_base(steps, order, first, kept_in(order, steps[first]), top, top)
+    stays_above_its_base(steps, order, at, kept[1..], base, top + steps[first].result)
   }
 }
 
@@ -54,28 +47,28 @@ proof fn inputs_are_found(
   order: [Int],
   done: [Row],
   at: Int,
-  inputs: [Int],
+  kept: [Int],
   base: Int,
   top: Int,
 ) {
-  require may_be_left(steps, order, at, inputs), base <= top, all_find_their_inputs(steps, done)
-  require every input in Int(steps[at].inputs_start)..steps[at].inputs_end {
-    inputs.has(input) or is_intact(steps, done, input, base, top)
+  require may_be_left(steps, order, at, kept), base <= top, all_find_their_inputs(steps, done)
+  require every child in Int(steps[at].kept_start)..steps[at].kept_end {
+    kept.has(child) or is_intact(steps, done, child, base, top)
   }
 
-  decreases (steps.size - at, inputs.size)
+  decreases (steps.size - at, kept.size)
 
-  claim all_find_their_inputs(steps, done + rows_left(steps, order, at, inputs, base, top))
+  claim all_find_their_inputs(steps, done + rows_left(steps, order, at, kept, base, top))
 
-  if inputs.first() is some(first) {
+  if kept.first() is some(first) {
     branch = rows_in(steps, order, first, top)
     new_top = top + steps[first].result
-    has_its_inputs(steps, order, first)
-    inputs_are_found(steps, order, done, first, inputs_in(order, steps[first]), top, top)
+    has_all_it_keeps(steps, order, first)
+    inputs_are_found(steps, order, done, first, kept_in(order, steps[first]), top, top)
 
     // The branch runs from `top` up, so it doesn't disturb the inputs that are already built.
-    stays_above_its_base(steps, order, first, inputs_in(order, steps[first]), top, top)
-    inputs_are_found(steps, order, done + branch, at, inputs[1..], base, new_top)
+    stays_above_its_base(steps, order, first, kept_in(order, steps[first]), top, top)
+    inputs_are_found(steps, order, done + branch, at, kept[1..], base, new_top)
   }
 }
 
@@ -96,14 +89,14 @@ proof fn counts_in_any_order(steps: [Step], order: [Int], at: Int) {
   require is_breadth_first(steps), is_order(steps, order), 0 <= at < steps.size
 
   claim count_steps(steps, at, at + 1)
-    == 1 + inputs_in(order, steps[at]).sum(input => count_steps(steps, input, input + 1))
+    == 1 + kept_in(order, steps[at]).sum(child => count_steps(steps, child, child + 1))
 
   step = steps[at]
-  counts_each_branch(steps, step.inputs_start, step.inputs_end)
+  counts_each_branch(steps, step.kept_start, step.kept_end)
   permutation_sum(
-    inputs_in(order, step),
-    range_list(step.inputs_start, step.inputs_end),
-    input => count_steps(steps, input, input + 1),
+    kept_in(order, step),
+    range_list(step.kept_start, step.kept_end),
+    child => count_steps(steps, child, child + 1),
   )
 }
 
@@ -111,20 +104,20 @@ proof fn counts_the_rows_left(
   steps: [Step],
   order: [Int],
   at: Int,
-  inputs: [Int],
+  kept: [Int],
   base: Int,
   top: Int,
 ) {
-  require may_be_left(steps, order, at, inputs)
-  decreases (steps.size - at, inputs.size)
+  require may_be_left(steps, order, at, kept)
+  decreases (steps.size - at, kept.size)
 
-  claim rows_left(steps, order, at, inputs, base, top).size
-    == 1 + inputs.sum(input => count_steps(steps, input, input + 1))
+  claim rows_left(steps, order, at, kept, base, top).size
+    == 1 + kept.sum(child => count_steps(steps, child, child + 1))
 
-  if inputs.first() is some(first) {
+  if kept.first() is some(first) {
     counts_in_any_order(steps, order, first)
-    counts_the_rows_left(steps, order, first, inputs_in(order, steps[first]), top, top)
-    counts_the_rows_left(steps, order, at, inputs[1..], base, top + steps[first].result)
+    counts_the_rows_left(steps, order, first, kept_in(order, steps[first]), top, top)
+    counts_the_rows_left(steps, order, at, kept[1..], base, top + steps[first].result)
   }
 }
 
@@ -134,7 +127,7 @@ pub proof fn has_a_row_for_each_step(steps: [Step], order: [Int], at: Int, base:
   claim rows_in(steps, order, at, base).size == count_steps(steps, at, at + 1)
 
   counts_in_any_order(steps, order, at)
-  counts_the_rows_left(steps, order, at, inputs_in(order, steps[at]), base, base)
+  counts_the_rows_left(steps, order, at, kept_in(order, steps[at]), base, base)
 }
 
 // The root has a row, and any other step has one before its consumer's.
@@ -146,9 +139,9 @@ proof fn none_is_left_out(steps: [Step], rows: [Row], step: Int) {
   claim any row in rows { row.step == step }
 
   if step > 0 {
-    consumer = consumer_of(steps, step)
-    none_is_left_out(steps, rows, consumer)
-    if rows.find_where(row => row.step == consumer) is some(at) {
+    keeper = keeper_of(steps, step)
+    none_is_left_out(steps, rows, keeper)
+    if rows.find_where(row => row.step == keeper) is some(at) {
       prove is_intact(steps, rows[..at], step, rows[at].offset, rows[at].built_at)
     }
   }

@@ -1,33 +1,33 @@
-// Why the order has the lowest peak. For one step it's an exchange argument: moving any input ahead
+// Why the order has the lowest peak. For one step it's an exchange argument: moving any child ahead
 // of those that exceed their results by more can't help. Induction carries that up the tree.
 part of ordering
 
-// The peak of running these branches in turn, and then the step that consumes them.
-spec fn stacked_peak(inputs: [Branch], step: Step) -> Int {
-  first = inputs.first() else return step.result + step.scratch
-  max(Int(first.peak), first.result + stacked_peak(inputs[1..], step))
+// The peak of running these branches in turn, and then the step that keeps them.
+spec fn stacked_peak(kept: [Branch], step: Step) -> Int {
+  first = kept.first() else return step.result + step.scratch
+  max(Int(first.peak), first.result + stacked_peak(kept[1..], step))
 }
 
-spec fn is_best_first(inputs: [Branch]) -> Bool {
-  every later in 0..inputs.size {
+spec fn is_best_first(kept: [Branch]) -> Bool {
+  every later in 0..kept.size {
     every earlier in 0..later {
-      inputs[earlier].peak - inputs[earlier].result >= inputs[later].peak - inputs[later].result
+      kept[earlier].peak - kept[earlier].result >= kept[later].peak - kept[later].result
     }
   }
 }
 
 spec fn is_arranged(step: Step, by_step: [Branch], branches: [Branch]) -> Bool {
-  inputs = inputs_in(branches, step)
-  is_permutation(inputs, inputs_in(by_step, step)) and is_best_first(inputs)
+  kept = kept_in(branches, step)
+  is_permutation(kept, kept_in(by_step, step)) and is_best_first(kept)
 }
 
 // What `join_branches` has established for one step.
 spec fn is_joined(step: Step, at: Int, by_step: [Branch], branches: [Branch]) -> Bool {
-  inputs = inputs_in(branches, step)
+  kept = kept_in(branches, step)
   0 <= at < by_step.size
     and by_step[at].step == at
     and by_step[at].result == step.result
-    and by_step[at].peak == stacked_peak(inputs, step)
+    and by_step[at].peak == stacked_peak(kept, step)
     and is_arranged(step, by_step, branches)
 }
 
@@ -41,35 +41,35 @@ spec fn are_joined(steps: [Step], by_step: [Branch], branches: [Branch], first: 
 }
 
 // Whether each of these is the branch of a step that comes after `at`.
-spec fn are_below(inputs: [Branch], at: Int, by_step: [Branch]) -> Bool {
-  every input in inputs {
-    at < input.step < by_step.size and input == by_step[input.step]
+spec fn are_below(kept: [Branch], at: Int, by_step: [Branch]) -> Bool {
+  every child in kept {
+    at < child.step < by_step.size and child == by_step[child.step]
   }
 }
 
-proof fn inputs_are_kept(steps: [Step], by_step: [Branch], branches: [Branch], at: Int) {
+proof fn keeps_the_same_steps(steps: [Step], by_step: [Branch], branches: [Branch], at: Int) {
   require 0 <= at < steps.size, are_joined(steps, by_step, branches, at + 1)
   require is_arranged(steps[at], by_step, branches)
 
-  claim are_below(inputs_in(branches, steps[at]), at, by_step)
-  claim inputs_in(steps_of(branches), steps[at]) == steps_of(inputs_in(branches, steps[at]))
+  claim are_below(kept_in(branches, steps[at]), at, by_step)
+  claim kept_in(steps_of(branches), steps[at]) == steps_of(kept_in(branches, steps[at]))
   claim is_permutation(
-    steps_of(inputs_in(branches, steps[at])),
-    range_list(steps[at].inputs_start, steps[at].inputs_end),
+    steps_of(kept_in(branches, steps[at])),
+    range_list(steps[at].kept_start, steps[at].kept_end),
   )
 
   step = steps[at]
-  prove steps_of(inputs_in(by_step, step)) == range_list(step.inputs_start, step.inputs_end)
+  prove steps_of(kept_in(by_step, step)) == range_list(step.kept_start, step.kept_end)
 }
 
-proof fn counts_its_inputs(steps: [Step], by_step: [Branch], from: Int, to: Int) {
+proof fn counts_all_it_keeps(steps: [Step], by_step: [Branch], from: Int, to: Int) {
   require is_breadth_first(steps), 0 <= from <= to <= by_step.size, by_step.size == steps.size
   require every at in from..to { by_step[at].step == at and is_measured(steps, by_step[at]) }
   decreases to - from
 
-  claim by_step[from..to].sum(input => Int(input.step_count)) == count_steps(steps, from, to)
+  claim by_step[from..to].sum(child => Int(child.step_count)) == count_steps(steps, from, to)
 
-  if from < to { counts_its_inputs(steps, by_step, from + 1, to) }
+  if from < to { counts_all_it_keeps(steps, by_step, from + 1, to) }
 }
 
 proof fn is_only_moved(steps: [Step], by_step: [Branch], branches: [Branch], at: Int) {
@@ -78,8 +78,8 @@ proof fn is_only_moved(steps: [Step], by_step: [Branch], branches: [Branch], at:
   claim branches[at].step < steps.size and branches[at] == by_step[branches[at].step]
 
   if at > 0 {
-    consumer = consumer_of(steps, at)
-    inputs_are_kept(steps, by_step, branches, consumer)
+    keeper = keeper_of(steps, at)
+    keeps_the_same_steps(steps, by_step, branches, keeper)
   }
 }
 
@@ -90,11 +90,11 @@ proof fn is_an_order(steps: [Step], by_step: [Branch], branches: [Branch]) {
 
   prove every at in 0..steps.size {
     is_permutation(
-      inputs_in(steps_of(branches), steps[at]),
-      range_list(steps[at].inputs_start, steps[at].inputs_end),
+      kept_in(steps_of(branches), steps[at]),
+      range_list(steps[at].kept_start, steps[at].kept_end),
     )
   } by {
-    inputs_are_kept(steps, by_step, branches, at)
+    keeps_the_same_steps(steps, by_step, branches, at)
   }
 }
 
@@ -104,29 +104,29 @@ proof fn has_its_peak(steps: [Step], by_step: [Branch], branches: [Branch], at: 
 
   claim by_step[at].peak == peak_in(steps, steps_of(branches), at)
 
-  inputs = inputs_in(branches, steps[at])
-  inputs_are_kept(steps, by_step, branches, at)
-  prove every input in inputs {
-    input.result == steps[input.step].result
-      and input.peak == peak_in(steps, steps_of(branches), input.step)
+  kept = kept_in(branches, steps[at])
+  keeps_the_same_steps(steps, by_step, branches, at)
+  prove every child in kept {
+    child.result == steps[child.step].result
+      and child.peak == peak_in(steps, steps_of(branches), child.step)
   } by {
-    has_its_peak(steps, by_step, branches, input.step)
+    has_its_peak(steps, by_step, branches, child.step)
   }
 
-  same_order_same_peak(steps, steps_of(branches), at, inputs)
+  same_order_same_peak(steps, steps_of(branches), at, kept)
 }
 
-proof fn same_order_same_peak(steps: [Step], order: [Int], at: Int, inputs: [Branch]) {
+proof fn same_order_same_peak(steps: [Step], order: [Int], at: Int, kept: [Branch]) {
   require 0 <= at < steps.size
-  require every input in inputs {
-    at < input.step < steps.size
-      and input.result == steps[input.step].result
-      and input.peak == peak_in(steps, order, input.step)
+  require every child in kept {
+    at < child.step < steps.size
+      and child.result == steps[child.step].result
+      and child.peak == peak_in(steps, order, child.step)
   }
 
-  claim stacked_peak(inputs, steps[at]) == peak_left(steps, order, at, steps_of(inputs))
+  claim stacked_peak(kept, steps[at]) == peak_left(steps, order, at, steps_of(kept))
 
-  if inputs.size > 0 { same_order_same_peak(steps, order, at, inputs[1..]) }
+  if kept.size > 0 { same_order_same_peak(steps, order, at, kept[1..]) }
 }
 
 proof fn is_lowest(steps: [Step], by_step: [Branch], branches: [Branch], other: [Int], at: Int) {
@@ -134,17 +134,17 @@ proof fn is_lowest(steps: [Step], by_step: [Branch], branches: [Branch], other: 
   require is_arranged(steps[at], by_step, branches), is_order(steps, other)
   decreases steps.size - at
 
-  claim stacked_peak(inputs_in(branches, steps[at]), steps[at]) <= peak_in(steps, other, at)
+  claim stacked_peak(kept_in(branches, steps[at]), steps[at]) <= peak_in(steps, other, at)
 
-  inputs = inputs_in(branches, steps[at])
-  inputs_are_kept(steps, by_step, branches, at)
-  prove every input in inputs {
-    input.result == steps[input.step].result and input.peak <= peak_in(steps, other, input.step)
+  kept = kept_in(branches, steps[at])
+  keeps_the_same_steps(steps, by_step, branches, at)
+  prove every child in kept {
+    child.result == steps[child.step].result and child.peak <= peak_in(steps, other, child.step)
   } by {
-    is_lowest(steps, by_step, branches, other, input.step)
+    is_lowest(steps, by_step, branches, other, child.step)
   }
 
-  beats_any_arrangement(steps, other, at, inputs, inputs_in(other, steps[at]))
+  beats_any_arrangement(steps, other, at, kept, kept_in(other, steps[at]))
 }
 
 proof fn beats_any_arrangement(
@@ -155,10 +155,10 @@ proof fn beats_any_arrangement(
   theirs: [Int],
 ) {
   require 0 <= at < steps.size, is_best_first(ours), is_permutation(steps_of(ours), theirs)
-  require every input in ours {
-    at < input.step < steps.size
-      and input.result == steps[input.step].result
-      and input.peak <= peak_in(steps, other, input.step)
+  require every child in ours {
+    at < child.step < steps.size
+      and child.result == steps[child.step].result
+      and child.peak <= peak_in(steps, other, child.step)
   }
 
   decreases theirs.size
@@ -176,7 +176,7 @@ proof fn beats_any_arrangement(
 proof fn cannot_fit(steps: [Step], by_step: [Branch], branches: [Branch], at: Int) {
   require 0 <= at < steps.size, are_joined(steps, by_step, branches, at + 1)
   require is_arranged(steps[at], by_step, branches)
-  require stacked_peak(inputs_in(branches, steps[at]), steps[at]) > Int.max_value()
+  require stacked_peak(kept_in(branches, steps[at]), steps[at]) > Int.max_value()
 
   claim never_fits(steps, 0)
 
@@ -195,62 +195,58 @@ proof fn no_branch_exceeds_the_tree(steps: [Step], order: [Int], at: Int) {
   claim peak_in(steps, order, at) <= peak_in(steps, order, 0)
 
   if at > 0 {
-    consumer = consumer_of(steps, at)
-    has_its_inputs(steps, order, consumer)
-    no_input_exceeds_its_consumer(steps, order, consumer, inputs_in(order, steps[consumer]), at)
-    no_branch_exceeds_the_tree(steps, order, consumer)
+    keeper = keeper_of(steps, at)
+    has_all_it_keeps(steps, order, keeper)
+    no_child_exceeds_its_keeper(steps, order, keeper, kept_in(order, steps[keeper]), at)
+    no_branch_exceeds_the_tree(steps, order, keeper)
   }
 }
 
-pub proof fn has_its_inputs(steps: [Step], order: [Int], at: Int) {
+pub proof fn has_all_it_keeps(steps: [Step], order: [Int], at: Int) {
   require is_breadth_first(steps), is_order(steps, order), 0 <= at < steps.size
 
-  spec inputs = inputs_in(order, steps[at])
-  claim every input in inputs { steps[at].inputs_start <= input < steps[at].inputs_end }
-  claim every input in inputs { at < input < steps.size }
-  claim every input in Int(steps[at].inputs_start)..steps[at].inputs_end { inputs.has(input) }
+  spec kept = kept_in(order, steps[at])
+  claim every child in kept { steps[at].kept_start <= child < steps[at].kept_end }
+  claim every child in kept { at < child < steps.size }
+  claim every child in Int(steps[at].kept_start)..steps[at].kept_end { kept.has(child) }
 
-  listed = range_list(steps[at].inputs_start, steps[at].inputs_end)
-  prove every input in Int(steps[at].inputs_start)..steps[at].inputs_end { inputs.has(input) } by {
-    prove listed[input - steps[at].inputs_start] == input
+  listed = range_list(steps[at].kept_start, steps[at].kept_end)
+  prove every child in Int(steps[at].kept_start)..steps[at].kept_end { kept.has(child) } by {
+    prove listed[child - steps[at].kept_start] == child
   }
 }
 
-proof fn no_input_exceeds_its_consumer(
+proof fn no_child_exceeds_its_keeper(
   steps: [Step],
   order: [Int],
   at: Int,
-  inputs: [Int],
+  kept: [Int],
   chosen: Int,
 ) {
-  require 0 <= at < steps.size, inputs.has(chosen)
-  require every input in inputs { at < input < steps.size }
+  require 0 <= at < steps.size, kept.has(chosen)
+  require every child in kept { at < child < steps.size }
 
-  claim peak_in(steps, order, chosen) <= peak_left(steps, order, at, inputs)
+  claim peak_in(steps, order, chosen) <= peak_left(steps, order, at, kept)
 
-  if inputs[0] != chosen {
-    no_input_exceeds_its_consumer(steps, order, at, inputs[1..], chosen)
+  if kept[0] != chosen {
+    no_child_exceeds_its_keeper(steps, order, at, kept[1..], chosen)
   }
 }
 
-proof fn stacked_peak_only_grows(inputs: [Branch], step: Step) {
-  claim stacked_peak(inputs, step)
-    >= inputs.sum(input => Int(input.result)) + step.result + step.scratch
-  claim every i in 0..inputs.size + 1 {
-    stacked_peak(inputs[i..], step) <= stacked_peak(inputs, step)
-  }
+proof fn stacked_peak_only_grows(kept: [Branch], step: Step) {
+  claim stacked_peak(kept, step)
+    >= kept.sum(child => Int(child.result)) + step.result + step.scratch
+  claim every i in 0..kept.size + 1 { stacked_peak(kept[i..], step) <= stacked_peak(kept, step) }
 
-  if inputs.size > 0 { stacked_peak_only_grows(inputs[1..], step) }
+  if kept.size > 0 { stacked_peak_only_grows(kept[1..], step) }
 }
 
 // The exchange argument.
-proof fn going_first_is_no_better(inputs: [Branch], step: Step, chosen: Int) {
-  require is_best_first(inputs), 0 <= chosen < inputs.size
+proof fn going_first_is_no_better(kept: [Branch], step: Step, chosen: Int) {
+  require is_best_first(kept), 0 <= chosen < kept.size
 
-  claim stacked_peak(inputs, step) <= max(
-    Int(inputs[chosen].peak),
-    inputs[chosen].result + stacked_peak(inputs.without(chosen), step),
-  )
+  claim stacked_peak(kept, step)
+    <= max(Int(kept[chosen].peak), kept[chosen].result + stacked_peak(kept.without(chosen), step))
 
-  if chosen > 0 { going_first_is_no_better(inputs[1..], step, chosen - 1) }
+  if chosen > 0 { going_first_is_no_better(kept[1..], step, chosen - 1) }
 }

@@ -5,31 +5,31 @@ part of schedule
 // The steps before this one are the root, and the inputs of the steps before `at`.
 spec fn queue_end(steps: [Step], at: Int) -> Int {
   step = steps.get(at) else return steps.size
-  step.inputs_start
+  step.kept_start
 }
 
 spec fn has_stretch(whole: [Row], stretch: [Row], from: Int) -> Bool {
   0 <= from <= whole.size - stretch.size and whole[from..from + stretch.size] == stretch
 }
 
-// Whether the rest of a step's branch is at `next`, when only these inputs are left to build.
+// Whether the rest of a step's branch is at `next`, when only these children are left to build.
 spec fn goes_on_at(
   steps: [Step],
   order: [Int],
   at: Int,
-  inputs: [Int],
+  kept: [Int],
   base: Int,
   next: Start,
 ) -> Bool {
   opaque
 
-  rest = rows_left(steps, order, at, inputs, base, next.offset)
+  rest = rows_left(steps, order, at, kept, base, next.offset)
   has_stretch(rows_in(steps, order, 0, 0), rest, next.turn)
 }
 
 spec fn starts_at(steps: [Step], order: [Int], at: Int, start: Start) -> Bool {
   0 <= at < steps.size
-    and goes_on_at(steps, order, at, inputs_in(order, steps[at]), start.offset, start)
+    and goes_on_at(steps, order, at, kept_in(order, steps[at]), start.offset, start)
 }
 
 proof fn stretch_splits(whole: [Row], front: [Row], back: [Row], from: Int) {
@@ -38,32 +38,32 @@ proof fn stretch_splits(whole: [Row], front: [Row], back: [Row], from: Int) {
   claim has_stretch(whole, front, from) and has_stretch(whole, back, from + front.size)
 }
 
-proof fn passes_one_input(
+proof fn passes_one_child(
   steps: [Step],
   order: [Int],
   at: Int,
-  inputs: [Int],
+  kept: [Int],
   base: Int,
   next: Start,
-  input: Branch,
+  child: Branch,
 ) {
   require steps.size <= u32.max_value(), is_breadth_first(steps), is_order(steps, order)
   require peak_in(steps, order, 0) <= Int.max_value()
-  require inputs.size > 0, inputs[0] == input.step, 0 <= at < input.step, is_measured(steps, input)
-  require goes_on_at(steps, order, at, inputs, base, next)
+  require kept.size > 0, kept[0] == child.step, 0 <= at < child.step, is_measured(steps, child)
+  require goes_on_at(steps, order, at, kept, base, next)
 
-  spec turn = next.turn + input.step_count
-  spec offset = next.offset + input.result
-  claim starts_at(steps, order, input.step, next)
+  spec turn = next.turn + child.step_count
+  spec offset = next.offset + child.result
+  claim starts_at(steps, order, child.step, next)
   claim turn <= u32.max_value()
     and offset <= Int.max_value()
-    and goes_on_at(steps, order, at, inputs[1..], base, Start { turn: u32(turn), offset })
+    and goes_on_at(steps, order, at, kept[1..], base, Start { turn: u32(turn), offset })
 
   whole = rows_in(steps, order, 0, 0)
-  rest = rows_left(steps, order, at, inputs[1..], base, offset)
+  rest = rows_left(steps, order, at, kept[1..], base, offset)
   layout.rows_are_right(steps, order)
-  layout.has_a_row_for_each_step(steps, order, input.step, next.offset)
-  stretch_splits(whole, rows_in(steps, order, input.step, next.offset), rest, next.turn)
+  layout.has_a_row_for_each_step(steps, order, child.step, next.offset)
+  stretch_splits(whole, rows_in(steps, order, child.step, next.offset), rest, next.turn)
 }
 
 proof fn ends_with_the_step(steps: [Step], order: [Int], at: Int, base: Int, next: Start) {

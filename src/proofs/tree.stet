@@ -6,12 +6,11 @@ spec fn is_searching(listing: Listing, steps: [Step], listed_at: [u32]) -> Bool 
   is_well_formed(listing)
     and 0 < listed_at.size
     and steps.size <= listed_at.size
-    and inputs_cover(steps, 1, listed_at.size)
+    and kept_cover(steps, listed_at.size)
     and is_root(listing, listed_at[0])
     and (every listed in listed_at { listed < listing.steps.size })
     and every at, step in steps {
-      at < step.inputs_start
-        and is_as_listed(step, listing.steps[listed_at[at]], listed_at, listing)
+      at < step.kept_start and is_as_listed(step, listing.steps[listed_at[at]], listed_at, listing)
     }
 }
 
@@ -20,31 +19,31 @@ spec fn is_searched(listing: Listing, steps: [Step], listed_at: [u32]) -> Bool {
   is_searching(listing, steps, listed_at) and steps.size == listed_at.size
 }
 
-// The step whose range of inputs has this position.
-pub spec fn consumer_of(steps: [Step], position: Int) -> Int {
-  steps.find_where(step => position < step.inputs_end) else 0
+// The step whose range of children has this position.
+pub spec fn keeper_of(steps: [Step], position: Int) -> Int {
+  steps.find_where(step => position < step.kept_end) else 0
 }
 
-pub proof fn has_a_consumer(steps: [Step], first: Int, end: Int, position: Int) {
-  require inputs_cover(steps, first, end), first <= position < end
+pub proof fn has_a_keeper(steps: [Step], end: Int, position: Int) {
+  require kept_cover(steps, end), 1 <= position < end
 
-  spec consumer = consumer_of(steps, position)
+  spec consumer = keeper_of(steps, position)
   claim 0 <= consumer < steps.size
-  claim steps[consumer].inputs_start <= position < steps[consumer].inputs_end
+  claim steps[consumer].kept_start <= position < steps[consumer].kept_end
 }
 
 // Where the listing has the input that put this position in the queue.
 spec fn source_of(listing: Listing, steps: [Step], listed_at: [u32], position: Int) -> Int {
   require is_searching(listing, steps, listed_at), steps.size > 0
 
-  consumer = consumer_of(steps, position)
-  listing.steps[listed_at[consumer]].inputs_start + position - steps[consumer].inputs_start
+  consumer = keeper_of(steps, position)
+  listing.steps[listed_at[consumer]].inputs_start + position - steps[consumer].kept_start
 }
 
 proof fn has_a_source(listing: Listing, steps: [Step], listed_at: [u32], position: Int) {
   require is_searching(listing, steps, listed_at), 0 < position < listed_at.size
 
-  spec consumer = consumer_of(steps, position)
+  spec consumer = keeper_of(steps, position)
   spec source = source_of(listing, steps, listed_at, position)
   claim 0 <= consumer < position
   claim listing.steps[listed_at[consumer]].inputs_start
@@ -82,7 +81,7 @@ proof fn is_reached(listing: Listing, steps: [Step], listed_at: [u32], depths: [
   claim listed_at.has(step)
 
   if listing.inputs.find(step) is some(source) {
-    consumer = consumer_of(listing.steps, source)
+    consumer = listing.steps.find_where(user => source < user.inputs_end) else 0
     is_reached(listing, steps, listed_at, depths, u32(consumer))
   }
 }
@@ -133,8 +132,8 @@ pub proof fn queue_has_the_rest(steps: [Step], at: Int) {
   require is_breadth_first(steps), 0 <= at < steps.size
   decreases steps.size - at
 
-  claim count_steps(steps, at, steps[at].inputs_start) == steps.size - at
+  claim count_steps(steps, at, steps[at].kept_start) == steps.size - at
 
-  counts_add_up(steps, at + 1, steps[at].inputs_start, steps[at].inputs_end)
+  counts_add_up(steps, at + 1, steps[at].kept_start, steps[at].kept_end)
   if at + 1 < steps.size { queue_has_the_rest(steps, at + 1) }
 }
