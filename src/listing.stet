@@ -5,6 +5,8 @@ pub type ByteCount = Int where it >= 0
 // The step's inputs are a range of a list that has all the steps' inputs.
 pub data ListedStep { result: ByteCount, scratch: ByteCount, inputs_start: u32, inputs_end: u32 }
 
+pub fn ListedStep.inputs(self, all: [u32]) -> [u32] { all[@inputs_start..@inputs_end] }
+
 // Steps in the order that the user wrote them. Each item of `inputs` is a position in `steps`.
 pub data Listing { steps: List<ListedStep> = [], inputs: List<u32> = [] }
 

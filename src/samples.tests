@@ -21,6 +21,19 @@ pub fn inputs_of(sketches: [Sketch], step: Int) -> List<Int> {
   inputs
 }
 
+// Each row has one step's inputs. A step's result size is its position, to tell it apart.
+pub fn listing_of(rows: [List<u32>]) -> Listing {
+  var listing = Listing {}
+  for at, inputs in rows {
+    inputs_start = u32(listing.inputs.size)
+    listing.inputs.extend(inputs)
+    inputs_end = u32(listing.inputs.size)
+    listing.steps.push(ListedStep { result: at, scratch: 0, inputs_start, inputs_end })
+  }
+
+  listing
+}
+
 pub fn tree_of(sketches: [Sketch]) -> Tree {
   var listing = Listing {}
   for at, sketch in sketches {

@@ -1,15 +1,4 @@
-// Each row has one step's inputs. A step's result size is its position, to tell it apart.
-fn listing_of(rows: [List<u32>]) -> Listing {
-  var listing = Listing {}
-  for at, inputs in rows {
-    inputs_start = u32(listing.inputs.size)
-    listing.inputs.extend(inputs)
-    inputs_end = u32(listing.inputs.size)
-    listing.steps.push(ListedStep { result: at, scratch: 0, inputs_start, inputs_end })
-  }
-
-  listing
-}
+import ./samples { listing_of }
 
 test "steps are renumbered breadth first, from the root" {
   tree = Tree.of(listing_of([[], [0], [3, 1], []]))
