@@ -4,13 +4,14 @@
 import cli
 import io
 import system
+import ./graph { Flaw, Graph }
 import ./names { Names }
 import ./ordering
 import ./parser { Problem }
 import ./report
 import ./runner
 import ./schedule { Schedule }
-import ./tree { NotATree, Tree }
+import ./tree { Tree }
 
 // Orders a tree of build steps for the lowest peak of memory, and runs them in one region.
 // FILE, or standard input, has a line for each step: NAME RESULT-BYTES SCRATCH-BYTES INPUT...
@@ -63,7 +64,9 @@ fn plan_and_run(options: Options) {
     fail Failure.bad_steps(describe_problem(problem))
   }
 
-  tree = Tree.of(listing) catch flaw { fail Failure.bad_steps(describe_flaw(flaw, listed_names)) }
+  graph = Graph.of(listing) catch flaw { fail Failure.bad_steps(describe_flaw(flaw, listed_names)) }
+  if graph.inputs.size >= graph.steps.size { fail Failure.bad_steps("a result has several users") }
+  tree = Tree.of(graph, listed_names)
   schedule = Schedule.of(tree) catch ordering.TooLarge {} {
     fail Failure.bad_steps("finishing one branch at a time needs more than {Int.max_value()} bytes")
   }
@@ -95,10 +98,10 @@ fn describe_problem(problem: Problem) -> Text {
   }
 }
 
-fn describe_flaw(flaw: NotATree, names: [[u8]]) -> Text {
+fn describe_flaw(flaw: Flaw, names: [[u8]]) -> Text {
   match flaw {
     :empty => "there are no steps"
-    :used_twice(at) => "step {quoted(names[at])} is an input twice, so the steps aren't a tree"
+    :listed_twice(user, input) => "step {quoted(names[user])} lists {quoted(names[input])} twice"
     :two_roots(a, b) =>
       "nothing uses {quoted(names[a])} or {quoted(names[b])}, but a tree has one final step"
     :cycle(at) => "step {quoted(names[at])} depends on itself"

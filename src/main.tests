@@ -113,7 +113,7 @@ table BadSteps | input: Str                | message: Str {
   negative     | "\na 1 -2"                | "line 2: '-2' isn't a size from 0 to 9223372036854775807"
   repeated     | "a 1 1\na 1 1"            | "step 'a' is defined twice"
   unknown      | "a 1 1 b"                 | "input 'b' isn't a step"
-  reused       | "a 1 1 b b\nb 1 1"        | "step 'b' is an input twice, so the steps aren't a tree"
+  reused       | "a 1 1 b b\nb 1 1"        | "step 'a' lists 'b' twice"
   forest       | "a 1 1\nb 1 1"            | "nothing uses 'a' or 'b', but a tree has one final step"
   circular     | "a 1 1\nb 1 1 c\nc 1 1 b" | "step 'b' depends on itself"
   enormous     | "a 9223372036854775807 1" | "finishing one branch at a time needs more than 9223372036854775807 bytes"

@@ -1,5 +1,5 @@
 import ./listing { ListedStep, Listing }
-import ./samples { Sketch, Sketches, all_orders, peak_of, tree_of }
+import ./samples { Sketch, Sketches, all_orders, peak_of, tree_of, tree_of_listing }
 
 test "the branch that exceeds its result by most goes first, even if its peak isn't the highest" {
   branches = order_branches(tree_of([
@@ -34,7 +34,7 @@ fn peak_of_pair(input: ByteCount, result: ByteCount, scratch: ByteCount) -> Int 
     ListedStep { result: input, scratch: 0, inputs_start: 1, inputs_end: 1 },
   ]
 
-  order_branches(Tree.of(Listing { steps: steps.list(), inputs: [1] }))[0].peak
+  order_branches(tree_of_listing(Listing { steps: steps.list(), inputs: [1] }))[0].peak
 }
 
 test "a peak is refused only when it's too large for an Int" {

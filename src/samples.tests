@@ -1,5 +1,6 @@
 // Trees for tests, and a slow, plain model of what they need, which shares only the steps'
 // work with the real code.
+import ./graph { Graph }
 import ./listing { ListedStep, Listing }
 import ./tree { Tree }
 import ./work
@@ -48,7 +49,14 @@ pub fn tree_of(sketches: [Sketch]) -> Tree {
     })
   }
 
-  Tree.of(listing) catch _ { panic("sketches always make a tree") }
+  tree_of_listing(listing)
+}
+
+// Each step is named for its position.
+pub fn tree_of_listing(listing: Listing) -> Tree {
+  names = List.filled_by(listing.steps.size, at => name_of(at))
+  graph = Graph.of(listing) catch _ { panic("samples have no flaws") }
+  Tree.of(graph, names.map(name => name.bytes))
 }
 
 // Returns every order that finishes these branches one at a time.
