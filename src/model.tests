@@ -61,3 +61,47 @@ pub fn Build.keepers(self) -> List<Int?> {
     List.filled_by(step, at => at).find_last_where(later => not @can_avoid(step, later))
   })
 }
+
+// A build, with what each step keeps and all the steps in its branch.
+pub data Model { steps: List<BuildStep>, kept: List<List<Int>>, branches: List<List<Int>> }
+
+pub fn Model.of(build: Build) -> Model {
+  keepers = build.keepers()
+  numbers = List.filled_by(keepers.size, at => at)
+  kept = numbers.map(keeper => numbers.filter(step => keepers[step] == keeper))
+  var branches = numbers.map(step => [step].list())
+  for step in reverse numbers {
+    branches[step] += kept[step].flat_map(child => branches[child])
+  }
+
+  Model { steps: build.steps, kept, branches }
+}
+
+fn Model.kept_size(self, step: Int) -> Int { @kept[step].sum(child => @steps[child].result) }
+
+// Returns the most bytes that these steps hold at once, if they run in this order.
+pub fn Model.peak_of(self, order: [Int]) -> Int {
+  var alive = 0, peak = 0
+  for step in order {
+    alive += @steps[step].result
+    peak = max(peak, alive + @steps[step].scratch)
+    alive -= @kept_size(step)
+  }
+
+  peak
+}
+
+// Returns every order that begins with `done`, runs each step after its inputs, and has the steps
+// of each branch together.
+pub fn Model.all_orders(self, done: List<Int>) -> List<List<Int>> {
+  if done.last() is some(last)
+      and done.last_items(@branches[last].size).sorted() != @branches[last].sorted() {
+    return []
+  }
+
+  if done.size == @steps.size { return [done] }
+  List
+    .filled_by(@steps.size, at => at)
+    .filter(step => not done.has(step) and @steps[step].inputs.all(input => done.has(input)))
+    .flat_map(step => @all_orders(done + [step]))
+}

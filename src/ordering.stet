@@ -2,15 +2,18 @@
 // be.
 //
 // While a branch runs, the results of its earlier siblings lie beneath it. So the branches go in
-// order of how far their peak exceeds the result that they leave behind, the largest first.
+// order of how far their peak exceeds the result that they leave behind, the largest first. Where
+// some must wait for others, settling.stet keeps as close to that order as it can.
 import ./listing { ByteCount }
+import ./settling { settle }
 import ./tree {
   Step, Tree, keeper_of, count_steps, has_a_keeper, kept_in, is_breadth_first, queue_has_the_rest,
 }
+import ./waits { find_waits }
 
 part proofs/ordering
 
-// A step, with all the steps that it depends on.
+// A step, with the branches of all that it keeps.
 pub data Branch {
   step: u32,
   step_count: u32,
@@ -85,6 +88,7 @@ pub fn order_branches(tree: Tree) -> List<Branch> {
   claim never panics
 
   steps = tree.steps
+  waits = find_waits(tree)
   var branches = List.filled(steps.size, Branch { step: 0, step_count: 0, result: 0, peak: 0 })
   spec var by_step = branches  // The same branches, as they were before any sorting.
   for at, step in reverse steps {
@@ -101,7 +105,8 @@ pub fn order_branches(tree: Tree) -> List<Branch> {
     spec before = branches
     spec by_step_before = by_step
     prove kept_in(branches, step) == kept_in(by_step, step)
-    joined = join_branches(u32(at), step, edit branches[step.kept_start..step.kept_end])
+    arrange(edit branches[step.kept_start..step.kept_end], waits[step.kept_start..step.kept_end])
+    joined = join_branches(u32(at), step, branches[step.kept_start..step.kept_end])
     prove every done in at + 1..steps.size { is_joined(steps[done], done, by_step, branches) } by {
       prove kept_in(branches, steps[done]) == kept_in(before, steps[done])
     }
@@ -133,17 +138,28 @@ pub fn order_branches(tree: Tree) -> List<Branch> {
   branches
 }
 
-// Puts a step's children in their best order, and returns the branch that the step ends, or none if
-// its peak doesn't fit in an Int.
-fn join_branches(at: u32, step: Step, edit kept: [Branch]) -> Branch? {
+// Puts a step's children in their best order.
+fn arrange(edit kept: [Branch], waits: [List<u32>]) {
+  claim is_permutation(kept, old kept)
+
+  if waits.any(awaited => not awaited.is_empty()) {
+    places = settle(kept.map(child => child.peak - child.result), waits)
+    kept.copy_from(places.map(place => kept[place]))
+  } else if kept.size > 1 {
+    // This is the order that `settle` would give, found faster.
+    kept.sort_by_int(child => child.result - child.peak)
+  }
+}
+
+// Returns the branch that a step ends, or none if its peak doesn't fit in an Int.
+fn join_branches(at: u32, step: Step, kept: [Branch]) -> Branch? {
   proved require kept.sum(child => Int(child.step_count)) < u32.max_value()
 
   claim never panics
   claim if result is some(branch) {
-    branch.step_count == 1 + (old kept).sum(child => Int(child.step_count))
+    branch.step_count == 1 + kept.sum(child => Int(child.step_count))
   }
 
-  claim is_permutation(kept, old kept) and is_best_first(kept)
   claim (result is none) == (stacked_peak(kept, step) > Int.max_value())
   claim if result is some(branch) {
     branch.step == at and branch.result == step.result and branch.peak == stacked_peak(kept, step)
@@ -153,8 +169,6 @@ fn join_branches(at: u32, step: Step, edit kept: [Branch]) -> Branch? {
   claim if result is some(branch) {
     branch.peak >= kept.sum(child => Int(child.result)) + step.result + step.scratch
   }
-
-  if kept.size > 1 { kept.sort_by_int(child => child.result - child.peak) }
 
   proof stacked_peak_only_grows(kept, step)
 

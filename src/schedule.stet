@@ -10,8 +10,8 @@ part proofs/schedule
 
 // One step's turn. While it runs, the region holds these, from the bottom up:
 //
-//     results for later steps | its inputs | its result | its scratch
-//                             ^ offset     ^ built_at
+//     results for later steps | what it keeps | its result | its scratch
+//                             ^ offset        ^ built_at
 //
 // When it finishes, its result slides down to `offset`.
 pub data Turn { step: u32, offset: ByteCount, built_at: ByteCount }

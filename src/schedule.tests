@@ -1,4 +1,5 @@
-import ./samples { Sketch, Sketches, inputs_of, peak_of, tree_of }
+import ./model { Build, Draft, Model }
+import ./samples { Sketch, Sketches, inputs_of, peak_of, tree_of, tree_of_listing }
 
 test "offsets, worked by hand" {
   schedule = Schedule.of(tree_of([
@@ -31,4 +32,18 @@ test "every step has one turn, and finds just its own inputs on top of the stack
 
   expect peak_of(sketches, order) == schedule.peak
   expect schedule.turns.map(turn => turn.top(tree.steps[turn.step])).max() == schedule.peak
+}
+
+test "with shared results, the turns are one of the allowed orders, and none has a lower peak" (
+  draft: Draft,
+) {
+  // Seven steps have at most 720 orders.
+  build = Build.of(Draft { ..draft, sketches: draft.sketches.first_items(7).list() })
+  tree = tree_of_listing(build.listing())
+  schedule = Schedule.of(tree)
+
+  model = Model.of(build)
+  orders = model.all_orders([])
+  expect orders.has(schedule.turns.map(turn => Int(tree.listed_at[turn.step])))
+  expect orders.map(order => model.peak_of(order)).min() == schedule.peak
 }
