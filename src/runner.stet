@@ -14,13 +14,18 @@ pub data Outcome {
   checksum: u64,  // Of the root's result, and through its stamp, of all that any step read.
 }
 
-// A result on the stack, waiting for its consumer.
+// A result on the stack, waiting for its keeper.
 data Held { step: u32, offset: Size, size: Size, stamp: Stamp, written: ProofOnly<List<u8>> }
 
 // `bytes` is what the region now has in this result's place.
 fn Held.read(self, bytes: [u8]) -> u64 { work.checksum(bytes, @stamp) }
 
-type Runner { stack: Stack, held: List<Held> = [], has_run: List<Bool> }
+type Runner {
+  stack: Stack,
+  held: List<Held> = [],
+  held_at: List<u32>,  // Where in `held` each step's result was put.
+  has_run: List<Bool>,
+}
   // Each waiting result is still just as its step wrote it.
   claim every waiting in @held { is_unchanged(waiting, @stack) }
   claim every at, upper in @held {
@@ -37,11 +42,12 @@ spec fn is_unchanged(held: Held, stack: Stack) -> Bool {
 }
 
 pub fn run(tree: Tree, names: Names, schedule: Schedule) -> Outcome {
-  // The turns are run in order, each with its own step and name, and no other work is done.
-  claim before Runner.run_step(_, turn, step, name) {
+  // The turns are run in order, each with its own step, inputs and name, and no other work is done.
+  claim before Runner.run_step(_, turn, step, inputs, name) {
     at = Runner.run_step.calls.size
     schedule.turns.get(at) == turn
       and tree.steps.get(turn.step) == step
+      and inputs == step.inputs(tree.inputs)
       and name == names.name_at(at)
   }
 
@@ -50,7 +56,8 @@ pub fn run(tree: Tree, names: Names, schedule: Schedule) -> Outcome {
 
   var runner = Runner.new(schedule.peak, tree.steps.size)
   for at, turn in schedule.turns {
-    runner.run_step(turn, tree.steps[turn.step], names.of_turn(at))
+    step = tree.steps[turn.step]
+    runner.run_step(turn, step, step.inputs(tree.inputs), names.of_turn(at))
   }
 
   if runner.has_run.has(false) { panic("a step never ran") }
@@ -60,7 +67,11 @@ pub fn run(tree: Tree, names: Names, schedule: Schedule) -> Outcome {
 }
 
 fn Runner.new(region_size: ByteCount, step_count: Size) -> Runner {
-  Runner { stack: Stack.new(region_size), has_run: List.filled(step_count, false) }
+  Runner {
+    stack: Stack.new(region_size),
+    held_at: List.filled(step_count, u32(0)),
+    has_run: List.filled(step_count, false),
+  }
 }
 
 fn Runner.checksum(self) -> u64 {
@@ -70,26 +81,23 @@ fn Runner.checksum(self) -> u64 {
   root.read(@stack.bytes[root.offset..root.offset + root.size])
 }
 
-fn Runner.run_step(edit self, turn: Turn, step: Step, name: [u8]) {
+fn Runner.run_step(edit self, turn: Turn, step: Step, inputs: [u32], name: [u8]) {
   // What a step reads of an input is exactly what that input's step wrote.
   claim before Held.read(input, bytes) { bytes == input.written }
 
-  // It reads only its own inputs, and none of them twice.
-  claim before Held.read(input, _) {
-    step.kept_start <= input.step < step.kept_end
-      and every Held.read(earlier, _) returned _ { earlier.step != input.step }
-  }
+  // It reads only the inputs that it lists, one after another.
+  claim before Held.read(input, _) { inputs.get(Held.read.calls.size) == input.step }
 
   // Its work is done once, after it has read them all, with just the room that it asked for.
   claim work.perform.calls.size == 1
   claim before work.perform(performed, _, output, scratch) {
-    Held.read.calls.size == step.kept_end - step.kept_start
+    Held.read.calls.size == inputs.size
       and performed == name
       and output.size == step.result
       and scratch.size == step.scratch
   }
 
-  // What then waits for its consumer is the result that the work wrote.
+  // What then waits for its keeper is the result that the work wrote.
   claim every work.perform(_, _, output, _) returned _ {
     @held.last() is some(own)
       and own.step == turn.step
@@ -99,34 +107,38 @@ fn Runner.run_step(edit self, turn: Turn, step: Step, name: [u8]) {
 
   if replace(edit @has_run[turn.step], true) { panic("a step ran twice") }
 
-  first_input = @held.size - step.kept_count()
-  if first_input < 0 or @held[first_input..].any(input => not step.keeps(input.step)) {
-    panic("a step's inputs aren't on top of the stack")
+  first_kept = @held.size - step.kept_count()
+  if first_kept < 0 or @held[first_kept..].any(kept => not step.keeps(kept.step)) {
+    panic("what a step keeps isn't on top of the stack")
   }
 
-  offset = if @held.get(first_input) is some(lowest) { lowest.offset } else { @stack.top }
+  offset = if @held.get(first_kept) is some(lowest) { lowest.offset } else { @stack.top }
   if turn.offset != offset or turn.built_at != @stack.top {
     panic("a step isn't at its predicted offsets")
   }
 
   if turn.top(step) > @stack.bytes.size { panic("a step goes past the predicted peak") }
 
-  inputs_size = @stack.top - offset
+  kept_size = @stack.top - offset
   var stamp: Stamp = 0, written = remember([])
-  @stack.combine(inputs_size, step.result, step.scratch, (inputs, edit output, edit scratch) => {
+  @stack.combine(kept_size, step.result, step.scratch, (results, edit output, edit scratch) => {
     var inputs_sum = u64(0)
-    for input in @held[first_input..] {
-      start = input.offset - offset
-      inputs_sum = inputs_sum +% input.read(inputs[start..start + input.size])
+    for wanted in inputs {
+      input = @held.get(@held_at[wanted]) else missing_input()
+      if input.step != wanted { missing_input() }
+      inputs_sum = inputs_sum +% input.read(results[input.offset..input.offset + input.size])
     }
 
     stamp = work.perform(name, inputs_sum, edit output, edit scratch)
     written = remember(output)
   })
 
-  @held.truncate(first_input)
+  @held.truncate(first_kept)
+  @held_at[turn.step] = u32(first_kept)
   @held.push(Held { step: turn.step, offset, size: step.result, stamp, written })
 }
+
+fn missing_input() -> never { panic("a step's input isn't on the stack") }
 
 // A closure can't use `proof_only` itself.
 fn remember(bytes: [u8]) -> ProofOnly<List<u8>> { proof_only(bytes) }

@@ -1,11 +1,16 @@
 import runtime
 import sim
 import tasks
-import ./samples { Sketch, Sketches, checksum_of, name_of, peak_of, tree_of }
+import ./samples {
+  Sketch, Sketches, checksum_of, listing_of, name_of, peak_of, tree_of, tree_of_listing,
+}
 
 fn run_sketches(sketches: [Sketch], schedule: Schedule) -> Outcome {
-  names = List.filled_by(sketches.size, at => name_of(at))
-  tree = tree_of(sketches)
+  run_tree(tree_of(sketches), schedule)
+}
+
+fn run_tree(tree: Tree, schedule: Schedule) -> Outcome {
+  names = List.filled_by(tree.steps.size, at => name_of(at))
   run(tree, Names.in_run_order(names.map(name => name.bytes), tree, schedule), schedule)
 }
 
@@ -36,7 +41,8 @@ fn checksum_after_damage(sketches: [Sketch], damaged: Int?) -> u64 {
   schedule = Schedule.of(tree)
   var runner = Runner.new(schedule.peak, tree.steps.size)
   for at, turn in schedule.turns {
-    runner.run_step(turn, tree.steps[turn.step], name_of(at))
+    step = tree.steps[turn.step]
+    runner.run_step(turn, step, step.inputs(tree.inputs), name_of(at))
     if at == 0 and damaged is some(byte) {
       size = runner.stack.top
       runner.stack.combine(size, size, 0, (inputs, edit output, edit _scratch) => {
@@ -52,7 +58,7 @@ fn checksum_after_damage(sketches: [Sketch], damaged: Int?) -> u64 {
 table Mistake    | message: Str {
   repeated_step  | "a step ran twice"
   missing_step   | "a step never ran"
-  early_step     | "a step's inputs aren't on top of the stack"
+  early_step     | "what a step keeps isn't on top of the stack"
   wrong_built_at | "a step isn't at its predicted offsets"
   wrong_offset   | "a step isn't at its predicted offsets"
   peak_too_high  | "the run didn't reach the predicted peak"
@@ -95,4 +101,17 @@ test "another step's result isn't taken for an input, even if it has the same si
   sim.allow_panics(1)
   expect tasks.isolated(() => run_sketches(sketches, schedule)) fails _
   expect runtime.last_stop() is some(stop) and stop.message.contains(Mistake.early_step.message)
+}
+
+test "a step can't run before a shared input, even if no offset gives that away" {
+  var listing = listing_of([[1, 2, 3], [], [], [2]])
+  for edit step in listing.steps { step.result = 0 }
+  tree = tree_of_listing(listing)
+
+  // The user then finds an empty stack, or one with another step's result.
+  var schedule = Schedule.of(tree)
+  schedule.turns.swap(each(0, 1), 2)
+  sim.allow_panics(1)
+  expect tasks.isolated(() => run_tree(tree, schedule)) fails _
+  expect runtime.last_stop() is some(stop) and stop.message.contains("input isn't on the stack")
 }

@@ -1,68 +1,68 @@
-// A stack allocator in one region of a fixed size, which slides each result down over its inputs.
+// A stack allocator in one region of a fixed size, which slides each result down over others.
 import ./listing { ByteCount }
 
 pub type Stack {
   pub readonly bytes: List<u8>,
-  pub readonly top: Size,  // The bytes below this are results that haven't been consumed.
+  pub readonly top: Size,  // The bytes below this are results that are still kept.
 } where top <= bytes.size
 
 // The region starts as all zeros.
 pub fn Stack.new(size: ByteCount) -> Stack { Stack { bytes: List.filled(size, u8(0)), top: 0 } }
 
-// Replaces the top `inputs_size` bytes with a result. `work` gets the inputs, which it can't
-// change, then room for the result, and then its scratch.
+// Replaces the top `kept_size` bytes with a result. `work` gets all the results on the stack, which
+// it can't change, then room for its own, and then its scratch.
 pub fn Stack.combine(
   edit self,
-  inputs_size: Size,
+  kept_size: Size,
   result_size: ByteCount,
   scratch_size: ByteCount,
   work: fn([u8], edit [u8], edit [u8]),
 ) {
-  require inputs_size <= @top, scratch_size <= @bytes.size - @top - result_size
+  require kept_size <= @top, scratch_size <= @bytes.size - @top - result_size
 
-  // The work is done once, on just the inputs' bytes, and with the room that it asked for.
+  // The work is done once, on just the results' bytes, and with the room that it asked for.
   claim do_work.calls.size == 1
-  claim before do_work(inputs, output, scratch, _) {
-    inputs == (old @bytes)[old @top - inputs_size..old @top]
+  claim before do_work(results, output, scratch, _) {
+    results == (old @bytes)[..old @top]
       and output.size == result_size
       and scratch.size == scratch_size
   }
 
-  // What's left where the inputs began is the result that the work wrote.
-  claim last do_work returned written and @bytes[old @top - inputs_size..@top] == written
+  // What's left where the kept results began is the result that the work wrote.
+  claim last do_work returned written and @bytes[old @top - kept_size..@top] == written
 
   // The results that are waiting for later steps aren't disturbed.
-  claim @bytes[..old @top - inputs_size] == (old @bytes)[..old @top - inputs_size]
+  claim @bytes[..old @top - kept_size] == (old @bytes)[..old @top - kept_size]
 
   // Nothing past the scratch is written, and the region doesn't grow.
   spec limit = (old @top) + result_size + scratch_size
   claim @bytes.size == old @bytes.size and @bytes[limit..] == (old @bytes)[limit..]
 
-  // The inputs and the scratch are freed.
-  claim @top == old @top - inputs_size + result_size
+  // The kept results and the scratch are freed.
+  claim @top == old @top - kept_size + result_size
 
-  offset = @top - inputs_size
+  offset = @top - kept_size
   built_at = @top
   scratch_at = built_at + result_size
   end = scratch_at + scratch_size
   _ = do_work(
-    @bytes[offset..built_at],
+    @bytes[..built_at],
     edit @bytes[built_at..scratch_at],
     edit @bytes[scratch_at..end],
     work,
   )
-  slide_down(edit @bytes[offset..scratch_at], inputs_size)
+  slide_down(edit @bytes[offset..scratch_at], kept_size)
   @top = offset + result_size
 }
 
 // Returns what the work wrote. A claim can't name a callback's calls, but it can name this one's.
 fn do_work(
-  inputs: [u8],
+  results: [u8],
   edit output: [u8],
   edit scratch: [u8],
   work: fn([u8], edit [u8], edit [u8]),
 ) -> ProofOnly<List<u8>> {
-  work(inputs, edit output, edit scratch)
+  work(results, edit output, edit scratch)
   proof_only(output)
 }
 
