@@ -1,6 +1,6 @@
 // lowpeak [--dry-run] [FILE]
 //
-// Reads a tree of build steps, prints the schedule with the lowest peak, and then runs it.
+// Reads a list of build steps, prints the schedule with the lowest peak, and then runs it.
 import cli
 import io
 import system
@@ -13,7 +13,7 @@ import ./runner
 import ./schedule { Schedule }
 import ./tree { Tree }
 
-// Orders a tree of build steps for the lowest peak of memory, and runs them in one region.
+// Orders build steps for the lowest peak of memory, and runs them in one region.
 // FILE, or standard input, has a line for each step: NAME RESULT-BYTES SCRATCH-BYTES INPUT...
 data Options {
   file: cli.FileOrDash?,
@@ -65,7 +65,6 @@ fn plan_and_run(options: Options) {
   }
 
   graph = Graph.of(listing) catch flaw { fail Failure.bad_steps(describe_flaw(flaw, listed_names)) }
-  if graph.inputs.size >= graph.steps.size { fail Failure.bad_steps("a result has several users") }
   tree = Tree.of(graph, listed_names)
   schedule = Schedule.of(tree) catch ordering.TooLarge {} {
     fail Failure.bad_steps("finishing one branch at a time needs more than {Int.max_value()} bytes")

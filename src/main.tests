@@ -30,6 +30,164 @@ test "the example" with scenarios {
   })
 }
 
+test "a shared header is built once, and kept until its users come together" with scenarios {
+  steps = """
+    app 300 100 assets code
+    assets 400 50
+    code 100 20 parser.o main.o
+    parser.o 60 200 config.h
+    main.o 40 900 config.h
+    config.h 30 10
+
+    """
+
+  stdout = """
+    base\tresult\tscratch\ttop\tstep
+    0\t0\t30\t40\tconfig.h
+    30\t30\t70\t970\tmain.o
+    70\t70\t130\t330\tparser.o
+    0\t130\t230\t250\tcode
+    100\t100\t500\t550\tassets
+    0\t500\t800\t900\tapp
+    keep config.h until code
+    peak 970
+    used 970
+    checksum bbe013415a577df4
+
+    """
+
+  with_tool(() => {
+    expect run_command("", input: steps) == CommandResult { stdout }
+  })
+}
+
+test "a shared result isn't always built first" with scenarios {
+  steps = """
+    all 1 0 docs a b big
+    docs 100 500
+    a 10 1000 h
+    b 10 0 h
+    h 5 0
+    big 1 1012
+
+    """
+
+  stdout = """
+    base\tresult\tscratch\ttop\tstep
+    0\t0\t1\t1013\tbig
+    1\t1\t6\t6\th
+    6\t6\t16\t1016\ta
+    16\t16\t116\t616\tdocs
+    116\t116\t126\t126\tb
+    0\t126\t127\t127\tall
+    keep h until all
+    peak 1016
+
+    """
+
+  with_tool(() => {
+    expect run_command("-n", input: steps) == CommandResult { stdout }
+  })
+}
+
+test "shared results have keepers at different depths, and one of those is also a user"
+    with scenarios {
+  steps = """
+    dist 8 4 tool tests lib
+    tool 20 30 lib gen.h
+    tests 0 90 lib
+    lib 50 10 x.o y.o
+    x.o 16 70 gen.h private.h
+    y.o 24 40 private.h
+    private.h 6 2
+    gen.h 12 5
+
+    """
+
+  stdout = """
+    base\tresult\tscratch\ttop\tstep
+    0\t0\t12\t17\tgen.h
+    12\t12\t18\t20\tprivate.h
+    18\t18\t34\t104\tx.o
+    34\t34\t58\t98\ty.o
+    12\t58\t108\t118\tlib
+    62\t62\t62\t152\ttests
+    62\t62\t82\t112\ttool
+    0\t82\t90\t94\tdist
+    keep gen.h until dist
+    keep private.h until lib
+    keep lib until dist
+    peak 152
+    used 152
+    checksum 88d5cbb4434ca9d2
+
+    """
+
+  with_tool(() => {
+    expect run_command("", input: steps) == CommandResult { stdout }
+  })
+}
+
+test "in a tie, steps that their keeper doesn't list go first, by name" with scenarios {
+  steps = """
+    top 1 0 q p m
+    p 1 0 z a m
+    q 1 0 z m a
+    z 1 0
+    m 1 0
+    a 1 0
+
+    """
+
+  stdout = """
+    base\tresult\tscratch\ttop\tstep
+    0\t0\t1\t1\ta
+    1\t1\t2\t2\tz
+    2\t2\t3\t3\tm
+    3\t3\t4\t4\tq
+    4\t4\t5\t5\tp
+    0\t5\t6\t6\ttop
+    keep a until top
+    keep z until top
+    keep m until top
+    peak 6
+
+    """
+
+  with_tool(() => {
+    expect run_command("-n", input: steps) == CommandResult { stdout }
+  })
+}
+
+test "a shared result of size 0 is kept like any other" with scenarios {
+  steps = """
+    top 2 0 p solo q
+    p 3 7 h
+    q 3 7 h
+    solo 4 7
+    h 0 1
+
+    """
+
+  stdout = """
+    base\tresult\tscratch\ttop\tstep
+    0\t0\t0\t1\th
+    0\t0\t3\t10\tp
+    3\t3\t7\t14\tsolo
+    7\t7\t10\t17\tq
+    0\t10\t12\t12\ttop
+    keep h until top
+    peak 17
+    used 17
+    checksum 101a20753b0ebea0
+
+    """
+
+  with_tool(() => {
+    expect run_command("", input: steps) == CommandResult { stdout }
+  })
+}
+
 // Lists the steps with the root last, as a build file would.
 fn text_of(sketches: Sketches) -> Text {
   var text = ""
@@ -107,16 +265,22 @@ test "the checksum depends on every name, size and input, and not on their order
   })
 }
 
-table BadSteps | input: Str                | message: Str {
-  empty        | "# nothing\n"             | "there are no steps"
-  short        | "a 1"                     | "line 1: expected a name, a result size and a scratch size"
-  negative     | "\na 1 -2"                | "line 2: '-2' isn't a size from 0 to 9223372036854775807"
-  repeated     | "a 1 1\na 1 1"            | "step 'a' is defined twice"
-  unknown      | "a 1 1 b"                 | "input 'b' isn't a step"
-  reused       | "a 1 1 b b\nb 1 1"        | "step 'a' lists 'b' twice"
-  forest       | "a 1 1\nb 1 1"            | "nothing uses 'a' or 'b', but a tree has one final step"
-  circular     | "a 1 1\nb 1 1 c\nc 1 1 b" | "step 'b' depends on itself"
-  enormous     | "a 9223372036854775807 1" | "finishing one branch at a time needs more than 9223372036854775807 bytes"
+const too_large = "finishing one branch at a time needs more than 9223372036854775807 bytes"
+
+table BadSteps | input: Str                               | message: Str {
+  empty        | "# nothing\n"                            | "there are no steps"
+  short        | "a 1"                                    | "line 1: expected a name, a result size and a scratch size"
+  negative     | "\na 1 -2"                               | "line 2: '-2' isn't a size from 0 to 9223372036854775807"
+  repeated     | "a 1 1\na 1 1"                           | "step 'a' is defined twice"
+  unknown      | "a 1 1 b"                                | "input 'b' isn't a step"
+  reused       | "a 1 1 b b\nb 1 1"                       | "step 'a' lists 'b' twice"
+  forest       | "a 1 1\nb 1 1"                           | "nothing uses 'a' or 'b', but a tree has one final step"
+  circular     | "a 1 1\nb 1 1 c\nc 1 1 b"                | "step 'b' depends on itself"
+  listed_twice | "app 1 1 lib lib\nlib 1 1\n"             | "step 'app' lists 'lib' twice"
+  used_cycle   | "app 1 1 a\na 1 1 b\nb 1 1 a h\nh 1 1\n" | "step 'a' depends on itself"
+  two_users    | "a 1 1 h\nb 1 1 h\nh 1 1"                | "nothing uses 'a' or 'b', but a tree has one final step"
+  kept_beneath | "all 0 0 a b\na 0 9223372036854775807 h\nb 0 0 h\nh 1 0\n" | too_large
+  enormous     | "a 9223372036854775807 1"                | too_large
 }
 
 test "bad steps are refused before anything is printed or run" with scenarios {

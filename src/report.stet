@@ -1,5 +1,7 @@
 // Writes what the command prints.
 import io
+import ./countdown { count_uses }
+import ./graph { positions_in }
 import ./layout { top_of }
 import ./names { Names }
 import ./runner { Outcome }
@@ -27,7 +29,8 @@ spec fn table_of(tree: Tree, names: Names, turns: [Turn], count: Int) -> [u8] {
   table_of(tree, names, turns, at) + (cells_of(tree, turns[at]) + names.name_at(at) + ['\n'])
 }
 
-// Prints a row of offsets for each step, in the order that they run, and then the peak.
+// Prints a row of offsets for each step, in the order that they run, then the keeper of each shared
+// result, and then the peak.
 pub fn write_schedule(tree: Tree, names: Names, schedule: Schedule) {
   // All of it has been written out, with no row lost or repeated between two pieces.
   claim if succeeds {
@@ -40,14 +43,26 @@ pub fn write_schedule(tree: Tree, names: Names, schedule: Schedule) {
     invariant io.printed() is some(out) and out + piece == table_of(tree, names, schedule.turns, at)
 
     add_row(edit piece, tree, turn, names.of_turn(at))
-    if piece.size >= piece_size {
-      io.write_stdout(piece)
-      piece.clear()
-    }
+    write_if_full(edit piece)
+  }
+
+  user_counts = count_uses(u32(tree.steps.size), tree.inputs)
+  turn_of = positions_in(schedule.turns.map(turn => turn.step))
+  for at, turn in schedule.turns {
+    if user_counts[turn.step] < 2 { continue }
+    add_keep_line(edit piece, names.of_turn(at), names.of_turn(turn_of[tree.keepers[turn.step]]))
+    write_if_full(edit piece)
   }
 
   piece.extend("peak {schedule.peak}\n")
   io.write_stdout(piece)
+}
+
+fn write_if_full(edit piece: List<u8>) {
+  if piece.size >= piece_size {
+    io.write_stdout(piece)
+    piece.clear()
+  }
 }
 
 fn add_row(edit piece: List<u8>, tree: Tree, turn: Turn, name: [u8]) {
@@ -67,6 +82,14 @@ fn add_cell(edit piece: List<u8>, offset: Int) {
 
   piece.extend_number(offset, 10)
   piece.push('\t')
+}
+
+fn add_keep_line(edit piece: List<u8>, name: [u8], keeper: [u8]) {
+  piece.extend("keep ")
+  piece.extend(name)
+  piece.extend(" until ")
+  piece.extend(keeper)
+  piece.push('\n')
 }
 
 pub fn outcome_text(outcome: Outcome) -> Text {
