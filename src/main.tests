@@ -1,6 +1,7 @@
 // These tests run the real main on a simulated machine.
 import random
 import server/scenarios { CommandResult, run_command, start_command, write_file }
+import ./model { Build, Draft, Model }
 import ./samples { Sketches, checksum_of, inputs_of, name_of, peak_of }
 
 const app: [u8] = embed "../examples/app.steps"
@@ -229,6 +230,22 @@ test "the order of the lines changes nothing that's printed" (sketches: Sketches
   rng.shuffle(edit lines)
   with_tool(() => {
     expect run_command("", input: lines.join("\n")) == run_command("", input: text)
+  })
+}
+
+test "with shared results, the output is just the model's, in any order of the lines" (draft: Draft)
+    with scenarios {
+  build = Build.of(draft)
+  var lines = build.steps.map(step => {
+    inputs = step.inputs.map(input => build.steps[input].name).join(" ")
+    "{step.name} {step.result} {step.scratch} {inputs}"
+  })
+
+  var rng = random.new(draft.seed)
+  rng.shuffle(edit lines)
+  with_tool(() => {
+    expect run_command("", input: lines.join("\n"))
+      == CommandResult { stdout: Model.of(build).output() }
   })
 }
 

@@ -2,6 +2,7 @@
 import random
 import ./listing { Listing }
 import ./samples { Sketches, inputs_of, listing_of, name_of }
+import ./work
 
 // A tree, with more uses added to it. Each pair chooses two steps by their remainders. The seed
 // shuffles the names and each list of inputs, and `is_tiny` makes ties common.
@@ -104,4 +105,60 @@ pub fn Model.all_orders(self, done: List<Int>) -> List<List<Int>> {
     .filled_by(@steps.size, at => at)
     .filter(step => not done.has(step) and @steps[step].inputs.all(input => done.has(input)))
     .flat_map(step => @all_orders(done + [step]))
+}
+
+// Returns the steps of a branch, in the order that should be printed.
+fn Model.order_of(self, keeper: Int) -> List<Int> {
+  listed = @steps[keeper].inputs
+  unlisted = @kept[keeper].filter(child => not listed.has(child))
+  var unsettled = unlisted.sorted_by(child => @steps[child].name[..])
+    + listed.filter(input => @kept[keeper].has(input))
+  orders = Map.of(unsettled, child => (child, @order_of(child)))
+
+  var order: List<Int> = [keeper]
+  while not unsettled.is_empty() {
+    used = unsettled.flat_map(child => @branches[child]).flat_map(step => @steps[step].inputs)
+    latest_first = unsettled.filter(child => not used.has(child)).reversed()
+    last = latest_first.sorted_by(child => @peak_of(orders[child]) - @steps[child].result)[0]
+    unsettled.retain(child => child != last)
+    order = orders[last] + order
+  }
+
+  order
+}
+
+// Gives every buffer its own memory. Any copy of a step would have the same checksum.
+fn Model.checksum(self) -> u64 {
+  var checksums = List.filled(@steps.size, u64(0))
+  for at, step in reverse @steps {
+    var inputs_sum = u64(0)
+    for input in step.inputs { inputs_sum = inputs_sum +% checksums[input] }
+    var output = List.filled(step.result, u8(0)), scratch = List.filled(step.scratch, u8(0))
+    stamp = work.perform(step.name, inputs_sum, edit output, edit scratch)
+    checksums[at] = work.checksum(output, stamp)
+  }
+
+  checksums[0]
+}
+
+// Returns all that a run should print.
+pub fn Model.output(self) -> Text {
+  order = @order_of(0)
+  var text = "base\tresult\tscratch\ttop\tstep\n", alive = 0
+  for at in order {
+    step = @steps[at]
+    base = alive - @kept_size(at)
+    scratch_at = alive + step.result
+    text.add("{base}\t{alive}\t{scratch_at}\t{scratch_at + step.scratch}\t{step.name}\n")
+    alive = base + step.result
+  }
+
+  for at in order {
+    if @steps.count(user => user.inputs.has(at)) < 2 { continue }
+    keeper = @kept.find_where(children => children.has(at)) else panic("an input has a keeper")
+    text.add("keep {@steps[at].name} until {@steps[keeper].name}\n")
+  }
+
+  peak = @peak_of(order)
+  "{text}peak {peak}\nused {peak}\nchecksum {@checksum().hex(16)}\n"
 }
