@@ -5,6 +5,8 @@ pub type Countdown {
   pub readonly unused: List<u32>,  // In the order that they lost their last user.
   pub readonly uses: ProofOnly<List<List<u32>>>,
   use_counts: List<Int>,
+  // If no item is used twice, the counts aren't kept up, which saves a cache miss for each use.
+  has_repeats: Bool,
 }
 
 // `all_uses` is the lists of `uses`, one after another.
@@ -20,14 +22,14 @@ pub fn Countdown.of(
     if count == 0 { unused.push(u32(item)) }
   }
 
-  Countdown { unused, uses, use_counts }
+  Countdown { unused, uses, has_repeats: use_counts.any(count => count > 1), use_counts }
 }
 
 // `used` is all that this user uses.
 pub fn Countdown.remove_user(edit self, user: u32, used: [u32]) {
   for item in used {
-    @use_counts[item] -= 1
-    if @use_counts[item] == 0 { @unused.push(item) }
+    if @has_repeats { @use_counts[item] -= 1 }
+    if not @has_repeats or @use_counts[item] == 0 { @unused.push(item) }
   }
 
   @uses = proof_only(@uses.with_item_at(user, []))

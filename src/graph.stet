@@ -3,6 +3,8 @@
 import ./countdown { Countdown }
 import ./listing { ListedStep, Listing, inputs_in, is_well_formed }
 
+const prefetch_distance = 16
+
 // Each number is a step's position in the listing.
 pub type Flaw = empty | listed_twice(user: u32, input: u32) | two_roots(u32, u32) | cycle(u32)
 
@@ -13,7 +15,7 @@ pub type Graph {
   pub readonly listed_at: List<u32>,  // Each step's position in the listing.
 }
 
-pub fn Graph.of(listing: Listing) -> Graph {
+pub fn Graph.of(take listing: Listing) -> Graph {
   proved require is_well_formed(listing)
 
   claim never panics
@@ -31,6 +33,10 @@ pub fn Graph.of(listing: Listing) -> Graph {
   steps.reserve(listing.steps.size)
   inputs.reserve(listing.inputs.size)
   while steps.size < countdown.unused.size {
+    if countdown.unused.get(steps.size + prefetch_distance) is some(later) {
+      listing.steps.prefetch(later)
+    }
+
     listed = countdown.unused[steps.size]
     step = listing.steps[listed]
     inputs_start = u32(inputs.size)
@@ -42,7 +48,8 @@ pub fn Graph.of(listing: Listing) -> Graph {
   listed_at = countdown.unused
   if steps.size < listing.steps.size { fail Flaw.cycle(find_cycle(listing, listed_at)) }
   positions = positions_in(listed_at)
-  Graph { steps, inputs: inputs.map(input => positions[input]), listed_at }
+  for edit input in inputs { input = positions[input] }
+  Graph { steps, inputs, listed_at }
 }
 
 // Returns where each number is in a list that has all of `0..numbers.size`.

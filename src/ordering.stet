@@ -9,7 +9,7 @@ import ./settling { settle }
 import ./tree {
   Step, Tree, keeper_of, count_steps, has_a_keeper, kept_in, is_breadth_first, queue_has_the_rest,
 }
-import ./waits { find_waits }
+import ./waits { Waits }
 
 part proofs/ordering
 
@@ -88,7 +88,7 @@ pub fn order_branches(tree: Tree) -> List<Branch> {
   claim never panics
 
   steps = tree.steps
-  waits = find_waits(tree)
+  waits = Waits.of(tree)
   var branches = List.filled(steps.size, Branch { step: 0, step_count: 0, result: 0, peak: 0 })
   spec var by_step = branches  // The same branches, as they were before any sorting.
   for at, step in reverse steps {
@@ -105,7 +105,7 @@ pub fn order_branches(tree: Tree) -> List<Branch> {
     spec before = branches
     spec by_step_before = by_step
     prove kept_in(branches, step) == kept_in(by_step, step)
-    arrange(edit branches[step.kept_start..step.kept_end], waits[step.kept_start..step.kept_end])
+    arrange(edit branches[step.kept_start..step.kept_end], waits.among_children(step))
     joined = join_branches(u32(at), step, branches[step.kept_start..step.kept_end])
     prove every done in at + 1..steps.size { is_joined(steps[done], done, by_step, branches) } by {
       prove kept_in(branches, steps[done]) == kept_in(before, steps[done])
@@ -139,11 +139,11 @@ pub fn order_branches(tree: Tree) -> List<Branch> {
 }
 
 // Puts a step's children in their best order.
-fn arrange(edit kept: [Branch], waits: [List<u32>]) {
+fn arrange(edit kept: [Branch], waits: [List<u32>]?) {
   claim is_permutation(kept, old kept)
 
-  if waits.any(awaited => not awaited.is_empty()) {
-    places = settle(kept.map(child => child.peak - child.result), waits)
+  if waits is some(awaited) {
+    places = settle(kept.map(child => child.peak - child.result), awaited)
     kept.copy_from(places.map(place => kept[place]))
   } else if kept.size > 1 {
     // This is the order that `settle` would give, found faster.

@@ -42,20 +42,24 @@ pub fn write_schedule(tree: Tree, names: Names, schedule: Schedule) {
   for at, turn in schedule.turns {
     invariant io.printed() is some(out) and out + piece == table_of(tree, names, schedule.turns, at)
 
+    schedule.prefetch_step(tree, at)
     add_row(edit piece, tree, turn, names.of_turn(at))
     write_if_full(edit piece)
   }
 
+  if tree.has_shared_results { write_keep_lines(edit piece, tree, names, schedule.turns) }
+  piece.extend("peak {schedule.peak}\n")
+  io.write_stdout(piece)
+}
+
+fn write_keep_lines(edit piece: List<u8>, tree: Tree, names: Names, turns: [Turn]) {
   user_counts = count_uses(u32(tree.steps.size), tree.inputs)
-  turn_of = positions_in(schedule.turns.map(turn => turn.step))
-  for at, turn in schedule.turns {
+  turn_of = positions_in(turns.map(turn => turn.step))
+  for at, turn in turns {
     if user_counts[turn.step] < 2 { continue }
     add_keep_line(edit piece, names.of_turn(at), names.of_turn(turn_of[tree.keepers[turn.step]]))
     write_if_full(edit piece)
   }
-
-  piece.extend("peak {schedule.peak}\n")
-  io.write_stdout(piece)
 }
 
 fn write_if_full(edit piece: List<u8>) {

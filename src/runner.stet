@@ -56,6 +56,7 @@ pub fn run(tree: Tree, names: Names, schedule: Schedule) -> Outcome {
 
   var runner = Runner.new(schedule.peak, tree.steps.size)
   for at, turn in schedule.turns {
+    schedule.prefetch_step(tree, at)
     step = tree.steps[turn.step]
     runner.run_step(turn, step, step.inputs(tree.inputs), names.of_turn(at))
   }

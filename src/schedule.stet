@@ -22,6 +22,13 @@ pub fn Turn.top(self, step: Step) -> ByteCount { @scratch_at(step) + step.scratc
 
 pub data Schedule { turns: List<Turn>, peak: ByteCount }
 
+const prefetch_distance = 16
+
+// The turns' steps may be scattered in the tree, so a loop over them asks for each ahead of time.
+pub fn Schedule.prefetch_step(self, tree: Tree, current_turn: Size) {
+  if @turns.get(current_turn + prefetch_distance) is some(later) { tree.steps.prefetch(later.step) }
+}
+
 // Where a branch begins, in the schedule and in the region.
 data Start { turn: u32, offset: ByteCount }
 

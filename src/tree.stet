@@ -2,7 +2,7 @@
 // later passes need no recursion.
 import ./graph { Graph, positions_in }
 import ./keepers { find_keepers }
-import ./listing { ByteCount }
+import ./listing { ByteCount, ListedStep }
 
 part proofs/tree
 
@@ -16,6 +16,11 @@ pub data Step {
   // Its children are a range of the tree's `steps`.
   kept_start: u32,
   kept_end: u32,
+}
+
+fn Step.new(listed: ListedStep, kept_start: u32, kept_end: u32) -> Step {
+  ListedStep { result, scratch, inputs_start, inputs_end } = listed
+  Step { result, scratch, inputs_start, inputs_end, kept_start, kept_end }
 }
 
 pub fn Step.inputs(self, all: [u32]) -> [u32] { all[@inputs_start..@inputs_end] }
@@ -50,6 +55,7 @@ pub type Tree {
   pub readonly inputs: List<u32>,     // Positions in `steps`.
   pub readonly keepers: List<u32>,    // Each step's keeper, or 0 for the root.
   pub readonly listed_at: List<u32>,  // Each step's position in the listing.
+  pub readonly has_shared_results: Bool,
 }
   claim 0 < @steps.size <= u32.max_value() and is_breadth_first(@steps)
 
@@ -70,10 +76,34 @@ pub spec fn count_steps(steps: [Step], from: Int, to: Int) -> Int {
 }
 
 // `names` is in the order of the listing.
-pub fn Tree.of(graph: Graph, names: [[u8]]) -> Tree {
+pub fn Tree.of(take graph: Graph, names: [[u8]]) -> Tree {
   claim never panics
   claim terminates
 
+  // If nothing is shared, each step keeps just its inputs, and the graph is already breadth first.
+  if every at, input in graph.inputs { input == at + 1 } {
+    tree_of_inputs(graph)
+  } else {
+    tree_of_keepers(graph, names)
+  }
+}
+
+fn tree_of_inputs(take graph: Graph) -> Tree {
+  var keepers = List.filled(graph.steps.size, u32(0))
+  for user, step in graph.steps {
+    for input in step.inputs(graph.inputs) { keepers[input] = u32(user) }
+  }
+
+  Tree {
+    steps: graph.steps.map(step => Step.new(step, step.inputs_start + 1, step.inputs_end + 1)),
+    inputs: graph.inputs,
+    keepers,
+    listed_at: graph.listed_at,
+    has_shared_results: false,
+  }
+}
+
+fn tree_of_keepers(graph: Graph, names: [[u8]]) -> Tree {
   keepers = find_keepers(graph)
   unlisted = unlisted_children(graph, keepers, names)
 
@@ -90,14 +120,7 @@ pub fn Tree.of(graph: Graph, names: [[u8]]) -> Tree {
       if keepers[input] == keeper { queue.push(input) }
     }
 
-    steps.push(Step {
-      result: step.result,
-      scratch: step.scratch,
-      inputs_start: step.inputs_start,
-      inputs_end: step.inputs_end,
-      kept_start,
-      kept_end: u32(queue.size),
-    })
+    steps.push(Step.new(step, kept_start, u32(queue.size)))
   }
 
   positions = positions_in(queue)
@@ -106,6 +129,7 @@ pub fn Tree.of(graph: Graph, names: [[u8]]) -> Tree {
     inputs: graph.inputs.map(input => positions[input]),
     keepers: queue.map(step => positions[keepers[step]]),
     listed_at: queue.map(step => graph.listed_at[step]),
+    has_shared_results: true,
   }
 }
 
