@@ -33,3 +33,16 @@ pub spec fn is_well_formed(listing: Listing) -> Bool {
     and inputs_cover(listing.steps, listing.inputs.size)
     and every input in listing.inputs { input < listing.steps.size }
 }
+
+// The step whose range of inputs has this position.
+pub spec fn user_at(steps: [ListedStep], position: Int) -> Int {
+  steps.find_where(step => position < step.inputs_end) else 0
+}
+
+pub proof fn has_a_user(steps: [ListedStep], inputs: [u32], position: Int) {
+  require inputs_cover(steps, inputs.size), 0 <= position < inputs.size
+
+  spec user = user_at(steps, position)
+  claim 0 <= user < steps.size and steps[user].inputs_start <= position < steps[user].inputs_end
+  claim inputs_in(inputs, steps[user])[position - steps[user].inputs_start] == inputs[position]
+}

@@ -20,7 +20,9 @@ pub type Problem =
 const byte_order_mark: [u8; 3] = [0xef, 0xbb, 0xbf]
 
 pub fn parse(source: [u8]) -> Parsed {
-  claim if succeeds { is_well_formed(result.listing) }
+  claim if succeeds {
+    is_well_formed(result.listing) and result.names.size == result.listing.steps.size
+  }
 
   var steps = List<ListedStep>(), names = List<[u8]>(), input_names = List<[u8]>(), line_number = 0
   for line in (source.strip_prefix(byte_order_mark) else source).split('\n') {

@@ -1,8 +1,9 @@
 // Arranges the steps as a tree, in which each is a child of its keeper, and renumbers them so that
 // later passes need no recursion.
-import ./graph { Graph, positions_in }
-import ./keepers { find_keepers }
-import ./listing { ByteCount, ListedStep }
+import ./ancestry { are_keepers, branches_nest, is_within, within_is_transitive }
+import ./graph { Graph, are_inverses, has_each_once, is_renumbered, positions_in }
+import ./keepers { are_keepers_in, find_keepers, is_keeper, users_are_within_the_keeper }
+import ./listing { ByteCount, ListedStep, has_a_user, inputs_in, user_at }
 
 part proofs/tree
 
@@ -24,6 +25,10 @@ fn Step.new(listed: ListedStep, kept_start: u32, kept_end: u32) -> Step {
 }
 
 pub fn Step.inputs(self, all: [u32]) -> [u32] { all[@inputs_start..@inputs_end] }
+
+pub spec fn Step.inputs_in(self, all: [u32]) -> [u32] {
+  if @inputs_start <= @inputs_end <= all.size { all[@inputs_start..@inputs_end] } else { [] }
+}
 
 pub fn Step.kept_count(self) -> Int { Int(@kept_end) - Int(@kept_start) }
 
@@ -56,8 +61,44 @@ pub type Tree {
   pub readonly keepers: List<u32>,    // Each step's keeper, or 0 for the root.
   pub readonly listed_at: List<u32>,  // Each step's position in the listing.
   pub readonly has_shared_results: Bool,
+  pub readonly graph_at: ProofOnly<List<u32>>,  // Each step's position in the graph.
 }
   claim 0 < @steps.size <= u32.max_value() and is_breadth_first(@steps)
+  claim match_children(@keepers, @steps)
+  claim every input in @inputs { 0 < input < @steps.size }
+
+  // No result is freed before a step that uses it, and nothing waits in a circle.
+  claim @graph_at.size == @steps.size
+  claim every step in 1..@steps.size { @graph_at[@keepers[step]] < @graph_at[step] }
+  claim every user, step in @steps {
+    every input in step.inputs_in(@inputs) {
+      is_within(@keepers, user, @keepers[input]) and @graph_at[user] < @graph_at[input]
+    }
+  }
+
+  claim @has_shared_results or @inputs.all_distinct(input => Int(input))
+  claim @has_shared_results or every user, step in @steps {
+    every input in step.inputs_in(@inputs) { @keepers[input] == user }
+  }
+
+pub spec fn Tree.is_input(self, input: Int, user: Int) -> Bool {
+  step = @steps.get(user) else return false
+  any listed in step.inputs_in(@inputs) { listed == input }
+}
+
+// Whether a step's result is used anywhere in the branch that `branch` ends.
+pub spec fn Tree.is_used_in(self, input: Int, branch: Int) -> Bool {
+  opaque
+
+  any user in 0..@steps.size { is_within(@keepers, user, branch) and @is_input(input, user) }
+}
+
+// Whether each step but the root is in its keeper's range of children.
+pub spec fn match_children(keepers: [u32], steps: [Step]) -> Bool {
+  keepers.size == steps.size and are_keepers(keepers) and every child in 1..steps.size {
+    steps[keepers[child]].kept_start <= child < steps[keepers[child]].kept_end
+  }
+}
 
 // Each step but the first is a child of exactly one step, which comes before it.
 pub spec fn is_breadth_first(steps: [Step]) -> Bool {
@@ -75,8 +116,29 @@ pub spec fn count_steps(steps: [Step], from: Int, to: Int) -> Int {
   1 + beneath + count_steps(steps, from + 1, to)
 }
 
+pub spec fn is_copy_of(step: Step, listed: ListedStep) -> Bool {
+  step.result == listed.result
+    and step.scratch == listed.scratch
+    and step.inputs_start == listed.inputs_start
+    and step.inputs_end == listed.inputs_end
+}
+
+// Whether the tree has each of the graph's steps once, with its own sizes, inputs and keeper.
+pub spec fn is_tree_of(tree: Tree, graph: Graph) -> Bool {
+  has_each_once(tree.graph_at, graph.steps.size)
+    and is_renumbered(tree.inputs, graph.inputs, tree.graph_at)
+    and is_renumbered(tree.graph_at, tree.listed_at, graph.listed_at)
+    and every at, step in tree.steps {
+      is_copy_of(step, graph.steps[tree.graph_at[at]])
+        and (at == 0 or is_keeper(graph, tree.graph_at[tree.keepers[at]], tree.graph_at[at]))
+    }
+}
+
 // `names` is in the order of the listing.
 pub fn Tree.of(take graph: Graph, names: [[u8]]) -> Tree {
+  proved require every listed in graph.listed_at { listed < names.size }
+
+  claim is_tree_of(result, old graph)
   claim never panics
   claim terminates
 
@@ -89,64 +151,170 @@ pub fn Tree.of(take graph: Graph, names: [[u8]]) -> Tree {
 }
 
 fn tree_of_inputs(take graph: Graph) -> Tree {
-  var keepers = List.filled(graph.steps.size, u32(0))
-  for user, step in graph.steps {
-    for input in step.inputs(graph.inputs) { keepers[input] = u32(user) }
+  proved require has_inputs_in_order(graph)
+
+  claim is_tree_of(result, old graph)
+  claim never panics
+
+  proof has_an_input_for_each_step(graph)
+  steps = graph.steps.map(step => Step.new(step, step.inputs_start + 1, step.inputs_end + 1))
+  proof inputs_are_breadth_first(graph, steps)
+
+  var keepers = List.filled(steps.size, u32(0))
+  for keeper, step in steps {
+    invariant keepers.size == steps.size and every done in 0..keeper {
+      every child in Int(steps[done].kept_start)..steps[done].kept_end { keepers[child] == done }
+    }
+
+    keepers[step.kept_start..step.kept_end].fill(u32(keeper))
   }
 
+  proof only_users_are_keepers(graph, steps, keepers)
+  spec graph_at = [u32(0)] + graph.inputs
+  prove every at, number in graph_at { number == at }
+  proof pigeonhole_in_range(graph_at, number => Int(number), 0, steps.size)
   Tree {
-    steps: graph.steps.map(step => Step.new(step, step.inputs_start + 1, step.inputs_end + 1)),
+    steps,
     inputs: graph.inputs,
     keepers,
     listed_at: graph.listed_at,
     has_shared_results: false,
+    graph_at: proof_only(graph_at),
   }
 }
 
 fn tree_of_keepers(graph: Graph, names: [[u8]]) -> Tree {
-  keepers = find_keepers(graph)
-  unlisted = unlisted_children(graph, keepers, names)
+  proved require every listed in graph.listed_at { listed < names.size }
 
-  // `queue` has each step's position in the graph.
+  claim is_tree_of(result, graph)
+  claim never panics
+
+  keepers = find_keepers(graph)
+  (steps, graph_at) = search(graph, keepers, unlisted_children(graph, keepers, names))
+  positions = positions_in(graph_at)
+  inputs = graph.inputs.map(input => positions[input])
+  tree_keepers = graph_at.map(step => positions[keepers[step]])
+  proof renumbering_keeps_branches(graph, keepers, steps, graph_at, positions, tree_keepers, inputs)
+  Tree {
+    steps,
+    inputs,
+    keepers: tree_keepers,
+    listed_at: graph_at.map(step => graph.listed_at[step]),
+    has_shared_results: true,
+    graph_at: proof_only(graph_at),
+  }
+}
+
+// Returns the tree's steps, and the position of each in the graph.
+fn search(graph: Graph, keepers: [u32], unlisted: Map<u32, List<u32>>) -> (List<Step>, List<u32>) {
+  proved require are_unlisted(graph, keepers, unlisted)
+
+  claim is_searching(graph, keepers, result.0, result.1)
+    and result.0.size == keepers.size
+    and has_each_once(result.1, keepers.size)
+  claim never panics
+
   var steps = List<Step>(), queue: List<u32> = [0]
   steps.reserve(graph.steps.size)
   queue.reserve(graph.steps.size)
   while steps.size < queue.size {
+    decreases keepers.size - steps.size
+
+    invariant is_searching(graph, keepers, steps, queue) and queue.size <= keepers.size
+
     keeper = queue[steps.size]
-    step = graph.steps[keeper]
     kept_start = u32(queue.size)
-    if unlisted.get(keeper) is some(children) { queue.extend(children) }
-    for input in step.inputs(graph.inputs) {
-      if keepers[input] == keeper { queue.push(input) }
+    spec before = queue
+    add_children(edit queue, graph, keepers, unlisted, keeper)
+    proof children_are_new(graph, keepers, steps, before, queue)
+    step = Step.new(graph.steps[keeper], kept_start, u32(queue.size))
+    proof searches_one_more(graph, keepers, steps, before, queue, step)
+    steps.push(step)
+  }
+
+  proof all_are_reached(graph, keepers, steps, queue)
+  (steps, queue)
+}
+
+fn add_children(
+  edit queue: List<u32>,
+  graph: Graph,
+  keepers: [u32],
+  unlisted: Map<u32, List<u32>>,
+  keeper: u32,
+) {
+  proved require are_unlisted(graph, keepers, unlisted), keeper < keepers.size
+
+  claim (old queue).is_prefix_of(queue) and are_children(queue[old queue.size..], keepers, keeper)
+  claim never panics
+
+  if unlisted.get(keeper) is some(children) { queue.extend(children) }
+  spec var added = group_in(unlisted, keeper)
+  inputs = graph.steps[keeper].inputs(graph.inputs)
+  for at, input in inputs {
+    invariant queue == old queue + added and added.all_distinct(child => Int(child))
+    invariant every child: u32 {
+      added.has(child)
+        == (is_child(keepers, child, keeper)
+          and every later in at..inputs.size { inputs[later] != child })
     }
 
-    steps.push(Step.new(step, kept_start, u32(queue.size)))
+    if keepers[input] == keeper {
+      prove not added.has(input)
+      queue.push(input)
+      spec added = added + [input]
+    }
   }
 
-  positions = positions_in(queue)
-  Tree {
-    steps,
-    inputs: graph.inputs.map(input => positions[input]),
-    keepers: queue.map(step => positions[keepers[step]]),
-    listed_at: queue.map(step => graph.listed_at[step]),
-    has_shared_results: true,
-  }
+  prove queue[old queue.size..] == added
 }
 
 // Returns the steps that each keeper doesn't list as inputs, in byte order of their names.
 fn unlisted_children(graph: Graph, keepers: [u32], names: [[u8]]) -> Map<u32, List<u32>> {
+  proved require keepers.size == graph.steps.size, are_keepers(keepers)
+  proved require every listed in graph.listed_at { listed < names.size }
+
+  claim are_unlisted(graph, keepers, result)
+  claim never panics
+
   var is_listed = List.filled(graph.steps.size, false)
   for user, step in graph.steps {
-    for input in step.inputs(graph.inputs) {
+    invariant is_listed.size == keepers.size and every child, flag in is_listed {
+      flag == (keepers[child] < user and graph.is_input(child, keepers[child]))
+    }
+
+    inputs = step.inputs(graph.inputs)
+    spec before = is_listed
+    for at, input in inputs {
+      invariant is_listed.size == keepers.size and every child, flag in is_listed {
+        flag
+          == (before[child]
+            or (keepers[child] == user and any done in 0..at { inputs[done] == child }))
+      }
+
       if keepers[input] == user { is_listed[input] = true }
     }
   }
 
   var unlisted = List<u32>()
   for step in 1..graph.steps.size {
+    invariant unlisted.all_distinct(child => Int(child))
+      and every child in unlisted { child < step }
+    invariant every child: u32 {
+      unlisted.has(child) == (0 < child < step and not is_listed[child])
+    }
+
     if not is_listed[step] { unlisted.push(u32(step)) }
   }
 
+  spec unsorted = unlisted
   unlisted.sort_by(step => names[graph.listed_at[step]])
-  unlisted.group_by(step => keepers[step])
+  prove every child: u32 { unlisted.has(child) == unsorted.has(child) }
+  prove unlisted.all_distinct(child => Int(child))
+  groups = unlisted.group_by(step => keepers[step])
+  prove every keeper: u32 {
+    group_in(groups, keeper) == unlisted.filter(step => keepers[step] == keeper)
+  }
+
+  groups
 }
