@@ -1,8 +1,13 @@
 // What it means for a list of rows to be right. None of this runs: it's what Schedule.of claims.
-import ./ordering { has_all_it_keeps, is_order, peak_in, peak_left }
-import ./tree {
-  Step, keeper_of, count_steps, has_a_keeper, kept_in, is_breadth_first, queue_has_the_rest,
+import ./ancestry { branches_nest, is_within, within_is_transitive }
+import ./ordering {
+  has_all_it_keeps, has_inputs_first, is_arrangement, is_order, peak_in, peak_left,
 }
+import ./tree {
+  Step, Tree, count_steps, has_a_keeper, is_breadth_first, keeper_of, keeps_its_children, kept_in,
+  queue_has_the_rest,
+}
+import ./waits { waits_for_a_deeper_step }
 
 part proofs/layout
 
@@ -70,31 +75,82 @@ pub spec fn is_intact(steps: [Step], rows: [Row], step: Int, low: Int, high: Int
   }
 }
 
-// Whether the earlier rows left all of this row's inputs intact, just where it reads them.
-pub spec fn finds_its_inputs(steps: [Step], earlier: [Row], row: Row) -> Bool {
+// Whether the earlier rows left all that this row keeps intact, between its base and its result.
+pub spec fn finds_its_children(steps: [Step], earlier: [Row], row: Row) -> Bool {
   step = steps.get(row.step) else return false
   row.offset <= row.built_at and every child in Int(step.kept_start)..step.kept_end {
     is_intact(steps, earlier, child, row.offset, row.built_at)
   }
 }
 
-pub spec fn all_find_their_inputs(steps: [Step], rows: [Row]) -> Bool {
-  every at, row in rows { finds_its_inputs(steps, rows[..at], row) }
+pub spec fn all_find_their_children(steps: [Step], rows: [Row]) -> Bool {
+  every at, row in rows { finds_its_children(steps, rows[..at], row) }
+}
+
+// Whether they left all of its inputs intact: those that it keeps from its base up, and the rest
+// below.
+pub spec fn finds_its_inputs(tree: Tree, earlier: [Row], row: Row) -> Bool {
+  step = tree.steps.get(row.step) else return false
+  every input in step.inputs_in(tree.inputs) {
+    if tree.keepers[input] == row.step {
+      is_intact(tree.steps, earlier, input, row.offset, row.built_at)
+    } else {
+      is_intact(tree.steps, earlier, input, 0, row.offset)
+    }
+  }
+}
+
+pub spec fn all_find_their_inputs(tree: Tree, rows: [Row]) -> Bool {
+  every at, row in rows { finds_its_inputs(tree, rows[..at], row) }
+}
+
+// In any order, each step finds its inputs, even those that another step keeps.
+pub proof fn orders_find_their_inputs(tree: Tree, order: [Int]) {
+  require is_order(tree, order)
+
+  claim all_find_their_inputs(tree, rows_in(tree.steps, order, 0, 0))
+
+  has_all_it_keeps(tree.steps, order, 0)
+  inputs_are_found(tree, order, [], 0, kept_in(order, tree.steps[0]), 0, 0)
+}
+
+pub spec fn runs_a_user_early(tree: Tree, rows: [Row]) -> Bool {
+  any later, row in rows {
+    any earlier in 0..later { tree.is_input(row.step, rows[earlier].step) }
+  }
+}
+
+// `is_order` leaves out no arrangement that runs each step after its inputs.
+pub proof fn no_order_is_left_out(tree: Tree, order: [Int]) {
+  require is_arrangement(tree.steps, order)
+
+  spec rows = rows_in(tree.steps, order, 0, 0)
+  claim is_order(tree, order) or runs_a_user_early(tree, rows)
+
+  prove every keeper, step in tree.steps {
+    every later, child in kept_in(order, step) {
+      every earlier in 0..later {
+        if tree.is_used_in(child, kept_in(order, step)[earlier]) { runs_a_user_early(tree, rows) }
+      }
+    }
+  } by {
+    a_late_sibling_is_a_late_input(tree, order, keeper, earlier, later)
+  }
 }
 
 // Any order's rows are right, and `peak_in`, by which orders are compared, is their highest top.
 pub proof fn rows_are_right(steps: [Step], order: [Int]) {
-  require steps.size > 0, is_breadth_first(steps), is_order(steps, order)
+  require steps.size > 0, is_breadth_first(steps), is_arrangement(steps, order)
 
   spec rows = rows_in(steps, order, 0, 0)
   claim has_each_step_once(steps, rows)
-  claim all_find_their_inputs(steps, rows)
+  claim all_find_their_children(steps, rows)
   claim is_highest_top(steps, rows, peak_in(steps, order, 0))
 
   kept = kept_in(order, steps[0])
   has_all_it_keeps(steps, order, 0)
   reaches_its_peak(steps, order, 0, kept, 0, 0)
-  inputs_are_found(steps, order, [], 0, kept, 0, 0)
+  children_are_found(steps, order, [], 0, kept, 0, 0)
   has_a_row_for_each_step(steps, order, 0, 0)
   queue_has_the_rest(steps, 0)
   none_is_repeated(steps, rows)

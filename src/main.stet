@@ -47,7 +47,8 @@ fn plan_and_run(options: Options) {
     report.write_schedule(tree, names, schedule) returned _
   }
 
-  // What's printed is just what was planned for the tree.
+  // What's printed is just what was planned for the steps.
+  claim before Tree.of(graph, _) { Graph.of returned graph }
   claim before report.write_schedule(tree, names, schedule) {
     Tree.of returned tree
       and Schedule.of(tree) returned schedule

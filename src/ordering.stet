@@ -1,15 +1,15 @@
-// Chooses the order in which each step's children are built, so that the peak is as low as it can
-// be.
+// Chooses the order in which each step's children are built, for the lowest possible peak.
 //
 // While a branch runs, the results of its earlier siblings lie beneath it. So the branches go in
 // order of how far their peak exceeds the result that they leave behind, the largest first. Where
 // some must wait for others, settling.stet keeps as close to that order as it can.
+import ./graph { has_each_once }
 import ./listing { ByteCount }
-import ./settling { settle }
+import ./settling { is_settled, may_precede, settle }
 import ./tree {
-  Step, Tree, keeper_of, count_steps, has_a_keeper, kept_in, is_breadth_first, queue_has_the_rest,
+  Step, Tree, count_steps, has_a_keeper, is_breadth_first, keeper_of, kept_in, queue_has_the_rest,
 }
-import ./waits { Waits }
+import ./waits { Waits, are_waits, waits_have_no_cycle }
 
 part proofs/ordering
 
@@ -24,12 +24,25 @@ pub data Branch {
 // Even the lowest peak doesn't fit in an Int.
 pub data TooLarge {}
 
-// An order that finishes one branch at a time is a choice, for each step, of how to arrange its
-// children. It's written as a list of steps, in which each step's range of children is rearranged.
-pub spec fn is_order(steps: [Step], order: [Int]) -> Bool {
+// A choice, for each step, of how to arrange its children. It's written as a list of steps, in
+// which each step's range of children is rearranged.
+pub spec fn is_arrangement(steps: [Step], order: [Int]) -> Bool {
   order.size == steps.size and every step in steps {
     is_permutation(kept_in(order, step), range_list(step.kept_start, step.kept_end))
   }
+}
+
+// Whether none of these branches uses the result of a later one.
+pub spec fn has_inputs_first(tree: Tree, children: [Int]) -> Bool {
+  every later, child in children {
+    every earlier in 0..later { not tree.is_used_in(child, children[earlier]) }
+  }
+}
+
+// An order that finishes one branch at a time, and runs each step after its inputs.
+pub spec fn is_order(tree: Tree, order: [Int]) -> Bool {
+  is_arrangement(tree.steps, order)
+    and every step in tree.steps { has_inputs_first(tree, kept_in(order, step)) }
 }
 
 // The most bytes that a step's branch holds at once, when it's run in this order.
@@ -51,9 +64,9 @@ pub spec fn peak_left(steps: [Step], order: [Int], at: Int, kept: [Int]) -> Int 
   )
 }
 
-pub spec fn never_fits(steps: [Step], at: Int) -> Bool {
+pub spec fn never_fits(tree: Tree, at: Int) -> Bool {
   every order: List<Int> {
-    if is_order(steps, order) { peak_in(steps, order, at) > Int.max_value() }
+    if is_order(tree, order) { peak_in(tree.steps, order, at) > Int.max_value() }
   }
 }
 
@@ -70,7 +83,7 @@ pub spec fn is_measured(steps: [Step], branch: Branch) -> Bool {
 // range of children is in the order that they should run. So the first is the whole tree.
 pub fn order_branches(tree: Tree) -> List<Branch> {
   // The result is an order, and its first branch has that order's peak.
-  claim if succeeds { is_order(tree.steps, steps_of(result)) }
+  claim if succeeds { is_order(tree, steps_of(result)) }
   claim if succeeds { result[0].peak == peak_in(tree.steps, steps_of(result), 0) }
   claim if succeeds {
     every branch in result { is_measured(tree.steps, branch) }
@@ -79,12 +92,12 @@ pub fn order_branches(tree: Tree) -> List<Branch> {
   // No other order has a lower peak.
   claim if succeeds {
     every other: List<Int> {
-      if is_order(tree.steps, other) { result[0].peak <= peak_in(tree.steps, other, 0) }
+      if is_order(tree, other) { result[0].peak <= peak_in(tree.steps, other, 0) }
     }
   }
 
   // It refuses a tree just when the whole of it is too large in every order.
-  claim fails == never_fits(tree.steps, 0)
+  claim fails == never_fits(tree, 0)
   claim never panics
 
   steps = tree.steps
@@ -98,6 +111,7 @@ pub fn order_branches(tree: Tree) -> List<Branch> {
       if done < steps[at].kept_start { branches[done] == by_step[done] }
     }
 
+    invariant every done in at..steps.size { is_best_first(tree, kept_in(branches, steps[done])) }
     invariant every done in at..steps.size { is_measured(steps, by_step[done]) }
 
     proof queue_has_the_rest(steps, at)
@@ -105,19 +119,33 @@ pub fn order_branches(tree: Tree) -> List<Branch> {
     spec before = branches
     spec by_step_before = by_step
     prove kept_in(branches, step) == kept_in(by_step, step)
-    arrange(edit branches[step.kept_start..step.kept_end], waits.among_children(step))
+    prove every place, child in kept_in(by_step, step) { child.step == step.kept_start + place }
+    spec children = branches[step.kept_start..step.kept_end]
+    prove children == by_step[step.kept_start..step.kept_end]
+    prove children.sum(child => Int(child.step_count)) < u32.max_value()
+    arrange(edit branches[step.kept_start..step.kept_end], tree, waits, at)
+    spec arranged = branches[step.kept_start..step.kept_end]
+    prove is_permutation(arranged, children) and kept_in(branches, step) == arranged
+    proof permutation_sum(arranged, children, child => Int(child.step_count))
     joined = join_branches(u32(at), step, branches[step.kept_start..step.kept_end])
-    prove every done in at + 1..steps.size { is_joined(steps[done], done, by_step, branches) } by {
+    prove every done in at + 1..steps.size {
+      is_joined(steps[done], done, by_step, branches)
+        and is_best_first(tree, kept_in(branches, steps[done]))
+    } by {
       prove kept_in(branches, steps[done]) == kept_in(before, steps[done])
     }
 
-    prove if joined is none { never_fits(steps, 0) } by { cannot_fit(steps, by_step, branches, at) }
+    prove if joined is none { never_fits(tree, 0) } by { cannot_fit(tree, by_step, branches, at) }
 
     branches[at] = joined else fail TooLarge {}
     spec by_step = by_step.with_item_at(at, branches[at])
     prove kept_in(by_step, step) == kept_in(by_step_before, step)
+    prove kept_in(branches, step) == arranged
     prove is_joined(step, at, by_step, branches)
-    prove every done in at + 1..steps.size { is_joined(steps[done], done, by_step, branches) } by {
+    prove every done in at + 1..steps.size {
+      is_joined(steps[done], done, by_step, branches)
+        and is_best_first(tree, kept_in(branches, steps[done]))
+    } by {
       prove kept_in(branches, steps[done]) == kept_in(before, steps[done])
       prove kept_in(by_step, steps[done]) == kept_in(by_step_before, steps[done])
     }
@@ -127,27 +155,38 @@ pub fn order_branches(tree: Tree) -> List<Branch> {
     is_only_moved(steps, by_step, branches, at)
   }
 
-  proof is_an_order(steps, by_step, branches)
+  proof is_an_order(tree, by_step, branches)
   proof has_its_peak(steps, by_step, branches, 0)
   prove every other: List<Int> {
-    if is_order(steps, other) { by_step[0].peak <= peak_in(steps, other, 0) }
+    if is_order(tree, other) { by_step[0].peak <= peak_in(steps, other, 0) }
   } by {
-    is_lowest(steps, by_step, branches, other, 0)
+    is_lowest(tree, by_step, branches, other, 0)
   }
 
   branches
 }
 
 // Puts a step's children in their best order.
-fn arrange(edit kept: [Branch], waits: [List<u32>]?) {
-  claim is_permutation(kept, old kept)
+fn arrange(edit kept: [Branch], tree: Tree, waits: Waits, keeper: Size) {
+  proved require waits.are_of(tree),
+    keeper < tree.steps.size,
+    are_children_of(kept, tree.steps[keeper])
 
-  if waits is some(awaited) {
-    places = settle(kept.map(child => child.peak - child.result), awaited)
+  claim is_permutation(kept, old kept) and is_best_first(tree, kept)
+  claim never panics
+
+  spec step = tree.steps[keeper]
+  if waits.among_children(tree, keeper) is some(awaited) {
+    proof waits_have_no_cycle(tree, step, awaited)
+    excesses = kept.map(child => child.peak - child.result)
+    places = settle(excesses, awaited)
     kept.copy_from(places.map(place => kept[place]))
-  } else if kept.size > 1 {
+    proof settled_is_best_first(tree, step, old kept, excesses, awaited, places, kept)
+    proof moving_loses_none(old kept, places, kept)
+  } else {
     // This is the order that `settle` would give, found faster.
-    kept.sort_by_int(child => child.result - child.peak)
+    if kept.size > 1 { kept.sort_by_int(child => child.result - child.peak) }
+    prove every child in kept { step.kept_start <= child.step < step.kept_end }
   }
 }
 

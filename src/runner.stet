@@ -47,7 +47,7 @@ pub fn run(tree: Tree, names: Names, schedule: Schedule) -> Outcome {
     at = Runner.run_step.calls.size
     schedule.turns.get(at) == turn
       and tree.steps.get(turn.step) == step
-      and inputs == step.inputs(tree.inputs)
+      and inputs == step.inputs_in(tree.inputs)
       and name == names.name_at(at)
   }
 

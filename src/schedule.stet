@@ -1,9 +1,10 @@
 // Lays the ordered branches out in time and in memory: when each step runs, and at which offsets.
 import ./layout {
-  Row, all_find_their_inputs, has_each_step_once, is_highest_top, rows_in, rows_left,
+  Row, all_find_their_children, all_find_their_inputs, has_each_step_once, is_highest_top, rows_in,
+  rows_left,
 }
 import ./listing { ByteCount }
-import ./ordering { Branch, is_measured, is_order, never_fits, peak_in, steps_of }
+import ./ordering { Branch, is_arrangement, is_measured, is_order, never_fits, peak_in, steps_of }
 import ./tree { Step, Tree, kept_in, is_breadth_first }
 
 part proofs/schedule
@@ -43,7 +44,10 @@ pub fn Schedule.of(tree: Tree) -> Schedule {
   claim if succeeds { has_each_step_once(tree.steps, result.rows()) }
 
   // A step's inputs come before it, lie where it reads them, and aren't written over as they wait.
-  claim if succeeds { all_find_their_inputs(tree.steps, result.rows()) }
+  claim if succeeds { all_find_their_inputs(tree, result.rows()) }
+
+  // Each result stays in place until its keeper's turn, and is among those that it slides over.
+  claim if succeeds { all_find_their_children(tree.steps, result.rows()) }
 
   // The peak is the highest top of any turn.
   claim if succeeds { is_highest_top(tree.steps, result.rows(), result.peak) }
@@ -51,18 +55,18 @@ pub fn Schedule.of(tree: Tree) -> Schedule {
   // The turns finish one branch at a time, and no other order that does so has a lower peak.
   claim if succeeds {
     any order: List<Int> {
-      is_order(tree.steps, order) and result.rows() == rows_in(tree.steps, order, 0, 0)
+      is_order(tree, order) and result.rows() == rows_in(tree.steps, order, 0, 0)
     }
   }
 
   claim if succeeds {
     every other: List<Int> {
-      if is_order(tree.steps, other) { result.peak <= peak_in(tree.steps, other, 0) }
+      if is_order(tree, other) { result.peak <= peak_in(tree.steps, other, 0) }
     }
   }
 
   // Every tree gets a schedule, unless it's too large in every such order.
-  claim fails == never_fits(tree.steps, 0)
+  claim fails == never_fits(tree, 0)
   claim never panics
   claim terminates
 
@@ -111,6 +115,7 @@ pub fn Schedule.of(tree: Tree) -> Schedule {
     turns[next.turn] = Turn { step: u32(at), offset: start.offset, built_at: next.offset }
   }
 
+  proof layout.orders_find_their_inputs(tree, order)
   prove turns.map(turn => row_of(turn)) == whole
   Schedule { turns, peak: branches[0].peak }
 }

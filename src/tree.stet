@@ -64,7 +64,8 @@ pub type Tree {
   pub readonly graph_at: ProofOnly<List<u32>>,  // Each step's position in the graph.
 }
   claim 0 < @steps.size <= u32.max_value() and is_breadth_first(@steps)
-  claim match_children(@keepers, @steps)
+  claim match_children(@keepers, @steps) and @keepers[0] == 0
+  claim every step in @steps { step.inputs_start <= step.inputs_end <= @inputs.size }
   claim every input in @inputs { 0 < input < @steps.size }
 
   // No result is freed before a step that uses it, and nothing waits in a circle.
@@ -162,7 +163,7 @@ fn tree_of_inputs(take graph: Graph) -> Tree {
 
   var keepers = List.filled(steps.size, u32(0))
   for keeper, step in steps {
-    invariant keepers.size == steps.size and every done in 0..keeper {
+    invariant keepers.size == steps.size and keepers[0] == 0 and every done in 0..keeper {
       every child in Int(steps[done].kept_start)..steps[done].kept_end { keepers[child] == done }
     }
 

@@ -8,17 +8,109 @@ spec fn stacked_peak(kept: [Branch], step: Step) -> Int {
   max(Int(first.peak), first.result + stacked_peak(kept[1..], step))
 }
 
-spec fn is_best_first(kept: [Branch]) -> Bool {
+// No child uses a later one. A child only comes before one with a greater excess if that one, or
+// one between them, has to wait for it.
+spec fn is_best_first(tree: Tree, kept: [Branch]) -> Bool {
+  opaque
+
   every later in 0..kept.size {
-    every earlier in 0..later {
-      kept[earlier].peak - kept[earlier].result >= kept[later].peak - kept[later].result
-    }
+    every earlier in 0..later { is_fair_pair(tree, kept, earlier, later) }
   }
 }
 
+spec fn is_fair_pair(tree: Tree, kept: [Branch], earlier: Int, later: Int) -> Bool {
+  require 0 <= earlier < later < kept.size
+
+  first = kept[earlier]
+  second = kept[later]
+  is_awaited = any between in earlier + 1..later + 1 {
+    tree.is_used_in(first.step, kept[between].step)
+  }
+
+  not tree.is_used_in(second.step, first.step)
+    and (is_awaited or first.peak - first.result >= second.peak - second.result)
+}
+
+spec fn are_best_first(tree: Tree, branches: [Branch], first: Int) -> Bool {
+  0 <= first and every at in first..tree.steps.size {
+    is_best_first(tree, kept_in(branches, tree.steps[at]))
+  }
+}
+
+spec fn are_children_of(kept: [Branch], step: Step) -> Bool {
+  kept.size == step.kept_end - step.kept_start
+    and every place, child in kept { child.step == step.kept_start + place }
+}
+
+spec fn is_moved(before: [Branch], places: [u32], after: [Branch]) -> Bool {
+  has_each_once(places, before.size)
+    and after.size == before.size
+    and every at, place in places { after[at] == before[place] }
+}
+
+proof fn settled_is_best_first(
+  tree: Tree,
+  step: Step,
+  before: [Branch],
+  excesses: [Int],
+  waits: [List<u32>],
+  places: [u32],
+  after: [Branch],
+) {
+  require are_children_of(before, step),
+    are_waits(tree, step, waits),
+    is_settled(excesses, waits, places),
+    is_moved(before, places, after)
+  require every place, child in before { excesses[place] == child.peak - child.result }
+
+  claim is_best_first(tree, after)
+
+  prove every a in 0..after.size {
+    every b in 0..after.size {
+      waits[places[a]].has(places[b]) == tree.is_used_in(after[b].step, after[a].step)
+    }
+  }
+
+  prove every later in 0..after.size {
+    every earlier in 0..later { is_fair_pair(tree, after, earlier, later) }
+  } by {
+    prove may_precede(excesses, waits, places, earlier, later)
+  }
+}
+
+proof fn moving_loses_none(before: [Branch], places: [u32], after: [Branch]) {
+  require is_moved(before, places, after)
+
+  claim is_permutation(after, before)
+
+  numbers = places.map(place => Int(place))
+  in_order = range_list(0, before.size)
+  prove every number in numbers + in_order {
+    numbers.count_of(number) == in_order.count_of(number)
+  } by {
+    prove 0 <= number < before.size and in_order[number] == number
+    prove numbers.has(number)
+    is_there_once(numbers, number)
+    is_there_once(in_order, number)
+  }
+
+  if before.first() is some(first) {
+    permutation_map(numbers, in_order, place => before.get(place) else first)
+    prove numbers.map(place => before.get(place) else first) == after
+    prove in_order.map(place => before.get(place) else first) == before
+  }
+}
+
+proof fn is_there_once(numbers: [Int], number: Int) {
+  require numbers.all_distinct(other => other)
+
+  claim numbers.count_of(number) == Int(numbers.has(number))
+
+  if numbers.size > 0 { is_there_once(numbers[..numbers.size - 1], number) }
+}
+
 spec fn is_arranged(step: Step, by_step: [Branch], branches: [Branch]) -> Bool {
-  kept = kept_in(branches, step)
-  is_permutation(kept, kept_in(by_step, step)) and is_best_first(kept)
+  is_permutation(kept_in(branches, step), kept_in(by_step, step))
 }
 
 // What `join_branches` has established for one step.
@@ -83,10 +175,22 @@ proof fn is_only_moved(steps: [Step], by_step: [Branch], branches: [Branch], at:
   }
 }
 
-proof fn is_an_order(steps: [Step], by_step: [Branch], branches: [Branch]) {
-  require are_joined(steps, by_step, branches, 0)
+proof fn best_has_inputs_first(tree: Tree, kept: [Branch]) {
+  require is_best_first(tree, kept)
 
-  claim is_order(steps, steps_of(branches))
+  claim has_inputs_first(tree, steps_of(kept))
+}
+
+proof fn is_an_order(tree: Tree, by_step: [Branch], branches: [Branch]) {
+  require are_joined(tree.steps, by_step, branches, 0), are_best_first(tree, branches, 0)
+
+  claim is_order(tree, steps_of(branches))
+
+  steps = tree.steps
+  prove every at, step in steps { has_inputs_first(tree, kept_in(steps_of(branches), step)) } by {
+    keeps_the_same_steps(steps, by_step, branches, at)
+    best_has_inputs_first(tree, kept_in(branches, step))
+  }
 
   prove every at in 0..steps.size {
     is_permutation(
@@ -129,67 +233,75 @@ proof fn same_order_same_peak(steps: [Step], order: [Int], at: Int, kept: [Branc
   if kept.size > 0 { same_order_same_peak(steps, order, at, kept[1..]) }
 }
 
-proof fn is_lowest(steps: [Step], by_step: [Branch], branches: [Branch], other: [Int], at: Int) {
-  require 0 <= at < steps.size, are_joined(steps, by_step, branches, at + 1)
-  require is_arranged(steps[at], by_step, branches), is_order(steps, other)
-  decreases steps.size - at
+proof fn is_lowest(tree: Tree, by_step: [Branch], branches: [Branch], other: [Int], at: Int) {
+  require 0 <= at < tree.steps.size, are_joined(tree.steps, by_step, branches, at + 1)
+  require are_best_first(tree, branches, at)
+  require is_arranged(tree.steps[at], by_step, branches), is_order(tree, other)
+  decreases tree.steps.size - at
 
-  claim stacked_peak(kept_in(branches, steps[at]), steps[at]) <= peak_in(steps, other, at)
+  claim stacked_peak(kept_in(branches, tree.steps[at]), tree.steps[at])
+    <= peak_in(tree.steps, other, at)
 
-  kept = kept_in(branches, steps[at])
-  keeps_the_same_steps(steps, by_step, branches, at)
+  kept = kept_in(branches, tree.steps[at])
+  keeps_the_same_steps(tree.steps, by_step, branches, at)
   prove every child in kept {
-    child.result == steps[child.step].result and child.peak <= peak_in(steps, other, child.step)
+    child.result == tree.steps[child.step].result
+      and child.peak <= peak_in(tree.steps, other, child.step)
   } by {
-    is_lowest(steps, by_step, branches, other, child.step)
+    is_lowest(tree, by_step, branches, other, child.step)
   }
 
-  beats_any_arrangement(steps, other, at, kept, kept_in(other, steps[at]))
+  beats_any_arrangement(tree, other, at, kept, kept_in(other, tree.steps[at]))
 }
 
-proof fn beats_any_arrangement(
-  steps: [Step],
-  other: [Int],
-  at: Int,
-  ours: [Branch],
-  theirs: [Int],
-) {
-  require 0 <= at < steps.size, is_best_first(ours), is_permutation(steps_of(ours), theirs)
+proof fn beats_any_arrangement(tree: Tree, other: [Int], at: Int, ours: [Branch], theirs: [Int]) {
+  require 0 <= at < tree.steps.size,
+    is_best_first(tree, ours),
+    has_inputs_first(tree, theirs),
+    is_permutation(steps_of(ours), theirs)
   require every child in ours {
-    at < child.step < steps.size
-      and child.result == steps[child.step].result
-      and child.peak <= peak_in(steps, other, child.step)
+    at < child.step < tree.steps.size
+      and child.result == tree.steps[child.step].result
+      and child.peak <= peak_in(tree.steps, other, child.step)
   }
 
   decreases theirs.size
 
-  claim stacked_peak(ours, steps[at]) <= peak_left(steps, other, at, theirs)
+  claim stacked_peak(ours, tree.steps[at]) <= peak_left(tree.steps, other, at, theirs)
 
   if theirs.size > 0 {
     if steps_of(ours).find(theirs[0]) is some(chosen) {
-      going_first_is_no_better(ours, steps[at], chosen)
-      beats_any_arrangement(steps, other, at, ours.without(chosen), theirs[1..])
+      prove every earlier in 0..chosen {
+        not tree.is_used_in(ours[earlier].step, ours[chosen].step)
+      } by {
+        prove theirs.has(steps_of(ours)[earlier])
+      }
+
+      stays_best_first(tree, ours, chosen)
+      going_first_is_no_better(tree, ours, tree.steps[at], chosen)
+      beats_any_arrangement(tree, other, at, ours.without(chosen), theirs[1..])
     }
   }
 }
 
-proof fn cannot_fit(steps: [Step], by_step: [Branch], branches: [Branch], at: Int) {
-  require 0 <= at < steps.size, are_joined(steps, by_step, branches, at + 1)
-  require is_arranged(steps[at], by_step, branches)
-  require stacked_peak(kept_in(branches, steps[at]), steps[at]) > Int.max_value()
+proof fn cannot_fit(tree: Tree, by_step: [Branch], branches: [Branch], at: Int) {
+  require 0 <= at < tree.steps.size, are_joined(tree.steps, by_step, branches, at + 1)
+  require are_best_first(tree, branches, at)
+  require is_arranged(tree.steps[at], by_step, branches)
+  require stacked_peak(kept_in(branches, tree.steps[at]), tree.steps[at]) > Int.max_value()
 
-  claim never_fits(steps, 0)
+  claim never_fits(tree, 0)
 
   prove every order: List<Int> {
-    if is_order(steps, order) { peak_in(steps, order, 0) > Int.max_value() }
+    if is_order(tree, order) { peak_in(tree.steps, order, 0) > Int.max_value() }
   } by {
-    is_lowest(steps, by_step, branches, order, at)
-    no_branch_exceeds_the_tree(steps, order, at)
+    is_lowest(tree, by_step, branches, order, at)
+    no_branch_exceeds_the_tree(tree.steps, order, at)
   }
 }
 
 proof fn no_branch_exceeds_the_tree(steps: [Step], order: [Int], at: Int) {
-  require is_breadth_first(steps), is_order(steps, order), 0 <= at < steps.size
+  require is_breadth_first(steps), is_arrangement(steps, order), 0 <= at < steps.size
   decreases at
 
   claim peak_in(steps, order, at) <= peak_in(steps, order, 0)
@@ -203,7 +315,7 @@ proof fn no_branch_exceeds_the_tree(steps: [Step], order: [Int], at: Int) {
 }
 
 pub proof fn has_all_it_keeps(steps: [Step], order: [Int], at: Int) {
-  require is_breadth_first(steps), is_order(steps, order), 0 <= at < steps.size
+  require is_breadth_first(steps), is_arrangement(steps, order), 0 <= at < steps.size
 
   spec kept = kept_in(order, steps[at])
   claim every child in kept { steps[at].kept_start <= child < steps[at].kept_end }
@@ -241,12 +353,37 @@ proof fn stacked_peak_only_grows(kept: [Branch], step: Step) {
   if kept.size > 0 { stacked_peak_only_grows(kept[1..], step) }
 }
 
+spec fn could_go_first(tree: Tree, kept: [Branch], chosen: Int) -> Bool {
+  0 <= chosen < kept.size
+    and every earlier in 0..chosen { not tree.is_used_in(kept[earlier].step, kept[chosen].step) }
+}
+
+proof fn stays_best_first(tree: Tree, kept: [Branch], chosen: Int) {
+  require is_best_first(tree, kept), could_go_first(tree, kept, chosen)
+
+  claim is_best_first(tree, kept.without(chosen))
+
+  rest = kept.without(chosen)
+  prove every at, child in kept { at == chosen or rest[at - Int(at > chosen)] == child }
+  prove every later in 0..rest.size {
+    every earlier in 0..later { is_fair_pair(tree, rest, earlier, later) }
+  } by {
+    prove is_fair_pair(tree, kept, earlier + Int(earlier >= chosen), later + Int(later >= chosen))
+  }
+}
+
 // The exchange argument.
-proof fn going_first_is_no_better(kept: [Branch], step: Step, chosen: Int) {
-  require is_best_first(kept), 0 <= chosen < kept.size
+proof fn going_first_is_no_better(tree: Tree, kept: [Branch], step: Step, chosen: Int) {
+  require is_best_first(tree, kept), could_go_first(tree, kept, chosen)
 
-  claim stacked_peak(kept, step)
-    <= max(Int(kept[chosen].peak), kept[chosen].result + stacked_peak(kept.without(chosen), step))
+  spec rest_peak = stacked_peak(kept.without(chosen), step)
+  claim stacked_peak(kept, step) <= max(Int(kept[chosen].peak), kept[chosen].result + rest_peak)
+  claim chosen == 0 or kept[chosen].peak <= kept[chosen].result + rest_peak
 
-  if chosen > 0 { going_first_is_no_better(kept[1..], step, chosen - 1) }
+  if chosen > 0 {
+    prove is_fair_pair(tree, kept, 0, 1)
+    stays_best_first(tree, kept, 0)
+    prove kept.without(0) == kept[1..]
+    going_first_is_no_better(tree, kept[1..], step, chosen - 1)
+  }
 }
