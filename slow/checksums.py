@@ -10,6 +10,7 @@ import sys
 PROJECT = pathlib.Path(__file__).resolve().parent.parent
 sys.path.insert(0, str(PROJECT / "test"))
 import million
+import shared
 
 MASK = 2**64 - 1
 P1, P2, P3 = 0x9E3779B185EBCA87, 0xC2B2AE3D27D4EB4F, 0x165667B19E3779F9
@@ -77,5 +78,6 @@ example = checksum(
 assert f"checksum {example}" in (PROJECT / "src/main.tests").read_text(), example
 
 names = [f"s{step}" for step in range(million.COUNT)]
-found = {shape: checksum(names, *million.make_steps(shape)) for shape in million.SHAPES}
-assert found == million.CHECKSUMS, found
+for script in [million, shared]:
+    found = {shape: checksum(names, *script.make_steps(shape)) for shape in script.SHAPES}
+    assert found == script.CHECKSUMS, found
