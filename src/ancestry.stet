@@ -101,7 +101,6 @@ pub fn Ancestry.meeting_of(self, first: u32, second: u32) -> u32 {
     is_within(@keepers, a, branch) == has_both(@keepers, branch, first, second)
   } by {
     within_is_transitive(@keepers, first, a, branch)
-    within_is_transitive(@keepers, second, a, branch)
     nest_by_depth(@links, @keepers, first, a, branch)
   }
 
@@ -133,6 +132,8 @@ fn Ancestry.ancestor_at(self, step: u32, depth: u32) -> u32 {
   var at = step
   while @links[at].depth > depth {
     decreases @links[at].depth
+
+    // It only climbs, and never past the wanted depth.
     invariant is_within(@keepers, step, at) and @links[at].depth >= depth
 
     proof can_climb(@links, @keepers, step, at)

@@ -137,12 +137,7 @@ pub fn count_uses(item_count: u32, all_uses: [u32]) -> List<Int> {
   claim never panics
 
   var counts = List.filled(item_count, 0)
-  for at, item in all_uses {
-    invariant counts.size == item_count
-      and every other, count in counts { count == all_uses[..at].count_of(u32(other)) }
-
-    counts[item] += 1
-  }
+  for item in all_uses { counts[item] += 1 }
 
   counts
 }

@@ -1,12 +1,9 @@
 // Checks that a list of steps is one build, and renumbers it so that users come before their
 // inputs.
 import ./countdown {
-  Countdown, are_depths, are_the_unused, are_uses, has_no_cycle, is_left, is_used,
-  only_a_cycle_stops_it,
+  Countdown, are_the_unused, are_uses, has_no_cycle, is_left, is_used, only_a_cycle_stops_it,
 }
-import ./listing {
-  ListedStep, Listing, has_a_user, inputs_cover, inputs_in, is_well_formed, user_at,
-}
+import ./listing { ListedStep, Listing, inputs_cover, inputs_in, is_well_formed, user_at }
 
 part proofs/graph
 
@@ -176,12 +173,7 @@ pub fn positions_in(numbers: [u32]) -> List<u32> {
   claim never panics
 
   var positions = List.filled(numbers.size, u32(0))
-  for at, number in numbers {
-    invariant positions.size == numbers.size
-      and every done in 0..at { positions[numbers[done]] == done }
-
-    positions[number] = u32(at)
-  }
+  for at, number in numbers { positions[number] = u32(at) }
 
   positions
 }
@@ -194,11 +186,6 @@ fn refuse_repeated_inputs(listing: Listing) {
 
   var is_listed = List.filled(listing.steps.size, false)
   for user, step in listing.steps {
-    invariant is_listed.size == listing.steps.size and every flag in is_listed { not flag }
-    invariant every done in 0..user {
-      inputs_in(listing.inputs, listing.steps[done]).all_distinct(input => Int(input))
-    }
-
     inputs = step.inputs(listing.inputs)
     for at, input in inputs {
       invariant is_listed.size == listing.steps.size
@@ -212,7 +199,6 @@ fn refuse_repeated_inputs(listing: Listing) {
     }
 
     for at, input in inputs {
-      invariant is_listed.size == listing.steps.size
       invariant every other, flag in is_listed {
         if flag {
           any later in at..inputs.size { inputs[later] == other }

@@ -2,7 +2,7 @@
 // through. In the terms of graph theory, that's its immediate dominator.
 import ./ancestry { Ancestry, are_keepers, is_within }
 import ./graph { Graph }
-import ./listing { has_a_user, user_at }
+import ./listing { has_a_user }
 
 part proofs/keepers
 
@@ -82,10 +82,6 @@ pub fn find_keepers(graph: Graph) -> List<u32> {
     } by {
       skips_a_step(graph, at, user, is_used[at], meeting)
     }
-  }
-
-  prove every step in 1..keepers.size { is_keeper(graph, keepers[step], step) } by {
-    all_users_meet_at_the_keeper(graph, step, keepers.size, is_used[step], keepers[step])
   }
 
   keepers

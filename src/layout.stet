@@ -4,7 +4,7 @@ import ./ordering {
   has_all_it_keeps, has_inputs_first, is_arrangement, is_order, peak_in, peak_left,
 }
 import ./tree {
-  Step, Tree, count_steps, has_a_keeper, is_breadth_first, keeper_of, keeps_its_children, kept_in,
+  Step, Tree, count_steps, is_breadth_first, keeper_of, keeps_its_children, kept_in,
   queue_has_the_rest,
 }
 import ./waits { waits_for_a_deeper_step }

@@ -5,10 +5,8 @@
 // some must wait for others, settling.stet keeps as close to that order as it can.
 import ./graph { has_each_once }
 import ./listing { ByteCount }
-import ./settling { is_settled, may_precede, settle }
-import ./tree {
-  Step, Tree, count_steps, has_a_keeper, is_breadth_first, keeper_of, kept_in, queue_has_the_rest,
-}
+import ./settling { is_settled, settle }
+import ./tree { Step, Tree, count_steps, is_breadth_first, keeper_of, kept_in, queue_has_the_rest }
 import ./waits { Waits, are_waits, waits_have_no_cycle }
 
 part proofs/ordering
@@ -186,7 +184,6 @@ fn arrange(edit kept: [Branch], tree: Tree, waits: Waits, keeper: Size) {
   } else {
     // This is the order that `settle` would give, found faster.
     if kept.size > 1 { kept.sort_by_int(child => child.result - child.peak) }
-    prove every child in kept { step.kept_start <= child.step < step.kept_end }
   }
 }
 
@@ -209,8 +206,6 @@ fn join_branches(at: u32, step: Step, kept: [Branch]) -> Branch? {
     branch.peak >= kept.sum(child => Int(child.result)) + step.result + step.scratch
   }
 
-  proof stacked_peak_only_grows(kept, step)
-
   // Works backward from the step itself. Each child's result lies beneath all that follows it.
   var peak = try step.result.checked_add(step.scratch), step_count = u32(1)
   for position, child in reverse kept {
@@ -219,7 +214,6 @@ fn join_branches(at: u32, step: Step, kept: [Branch]) -> Branch? {
     invariant step_count == 1 + kept[position..].sum(later => Int(later.step_count))
 
     peak = max(child.peak, try peak.checked_add(child.result))
-    proof sum_join(kept[..position], kept[position..], branch => Int(branch.step_count))
     step_count += child.step_count
   }
 

@@ -50,12 +50,7 @@ proof fn only_sharing_makes_keep_lines(tree: Tree, names: Names, turns: [Turn], 
 
   claim tree.has_shared_results or keep_lines_of(tree, names, turns, count).size == 0
 
-  if count > 0 {
-    only_sharing_makes_keep_lines(tree, names, turns, count - 1)
-    if turns.get(count - 1) is some(turn) {
-      prove tree.has_shared_results or tree.inputs.count_of(turn.step) < 2
-    }
-  }
+  if count > 0 { only_sharing_makes_keep_lines(tree, names, turns, count - 1) }
 }
 
 // Prints a row of offsets for each step, in the order that they run, then the keeper of each shared

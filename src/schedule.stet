@@ -82,7 +82,6 @@ pub fn Schedule.of(tree: Tree) -> Schedule {
   // A step's first child starts where the step's own branch does, and each of the others starts
   // where the one before it ends. The step itself comes after them all.
   for at, step in tree.steps {
-    invariant turns.size == steps.size and starts.size == steps.size
     invariant every known in 0..queue_end(steps, at) {
       starts_at(steps, order, known, starts[known])
     }
@@ -96,7 +95,6 @@ pub fn Schedule.of(tree: Tree) -> Schedule {
     spec kept = kept_in(order, step)
     proof ordering.has_all_it_keeps(steps, order, at)
     for position, child in branches[step.kept_start..step.kept_end] {
-      invariant starts.size == steps.size
       invariant every known in 0..Int(step.kept_start) {
         starts_at(steps, order, known, starts[known])
       }
@@ -104,9 +102,7 @@ pub fn Schedule.of(tree: Tree) -> Schedule {
       invariant every known in kept[..position] { starts_at(steps, order, known, starts[known]) }
       invariant goes_on_at(steps, order, at, kept[position..], start.offset, next)
 
-      prove kept[position] == child.step and is_measured(steps, child)
       proof passes_one_child(steps, order, at, kept[position..], start.offset, next, child)
-      prove kept[position..][1..] == kept[position + 1..]
       starts[child.step] = next
       next = Start { turn: next.turn + child.step_count, offset: next.offset + child.result }
     }

@@ -1,6 +1,6 @@
 // Orders one keeper's branches when some must wait for others, by Lawler's rule.
 import ./countdown {
-  Countdown, are_the_unused, are_uses, has_no_cycle, is_left, is_used, only_a_cycle_stops_it,
+  Countdown, are_the_unused, are_uses, has_no_cycle, is_left, only_a_cycle_stops_it,
 }
 import ./graph { has_each_once }
 
@@ -51,12 +51,11 @@ pub fn settle(excesses: [Int], waits: [List<u32>]) -> List<u32> {
   while settled.size < waits.size {
     decreases waits.size - settled.size
 
+    // Each branch so far had the least excess of those that could have gone in its place.
+    invariant is_settled_so_far(excesses, waits, settled)
     invariant is_left(countdown.uses, waits, settled)
     invariant is_split(countdown.unused, settled, candidates.items())
-    invariant are_candidates(candidates.items(), excesses)
-    invariant is_settled_so_far(excesses, waits, settled)
 
-    prove every branch in countdown.unused { countdown.unused.has(branch) and branch < waits.size }
     freed = countdown.unused[settled.size + candidates.size..]
     spec before = candidates.items()
     add_candidates(edit candidates, excesses, freed)

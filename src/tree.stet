@@ -1,9 +1,9 @@
 // Arranges the steps as a tree, in which each is a child of its keeper, and renumbers them so that
 // later passes need no recursion.
-import ./ancestry { are_keepers, branches_nest, is_within, within_is_transitive }
+import ./ancestry { are_keepers, is_within }
 import ./graph { Graph, are_inverses, has_each_once, is_renumbered, positions_in }
 import ./keepers { are_keepers_in, find_keepers, is_keeper, users_are_within_the_keeper }
-import ./listing { ByteCount, ListedStep, has_a_user, inputs_in, user_at }
+import ./listing { ByteCount, ListedStep, has_a_user, inputs_in }
 
 part proofs/tree
 
@@ -162,17 +162,10 @@ fn tree_of_inputs(take graph: Graph) -> Tree {
   proof inputs_are_breadth_first(graph, steps)
 
   var keepers = List.filled(steps.size, u32(0))
-  for keeper, step in steps {
-    invariant keepers.size == steps.size and keepers[0] == 0 and every done in 0..keeper {
-      every child in Int(steps[done].kept_start)..steps[done].kept_end { keepers[child] == done }
-    }
-
-    keepers[step.kept_start..step.kept_end].fill(u32(keeper))
-  }
+  for keeper, step in steps { keepers[step.kept_start..step.kept_end].fill(u32(keeper)) }
 
   proof only_users_are_keepers(graph, steps, keepers)
   spec graph_at = [u32(0)] + graph.inputs
-  prove every at, number in graph_at { number == at }
   proof pigeonhole_in_range(graph_at, number => Int(number), 0, steps.size)
   Tree {
     steps,
@@ -229,7 +222,6 @@ fn search(graph: Graph, keepers: [u32], unlisted: Map<u32, List<u32>>) -> (List<
     add_children(edit queue, graph, keepers, unlisted, keeper)
     proof children_are_new(graph, keepers, steps, before, queue)
     step = Step.new(graph.steps[keeper], kept_start, u32(queue.size))
-    proof searches_one_more(graph, keepers, steps, before, queue, step)
     steps.push(step)
   }
 
@@ -253,7 +245,6 @@ fn add_children(
   spec var added = group_in(unlisted, keeper)
   inputs = graph.steps[keeper].inputs(graph.inputs)
   for at, input in inputs {
-    invariant queue == old queue + added and added.all_distinct(child => Int(child))
     invariant every child: u32 {
       added.has(child)
         == (is_child(keepers, child, keeper)

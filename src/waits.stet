@@ -1,7 +1,7 @@
 // Finds which branches must wait for which. A branch waits for each sibling whose result is used
 // anywhere in it.
 import ./ancestry { Ancestry, branches_nest, is_within }
-import ./countdown { are_depths, are_uses, has_no_cycle }
+import ./countdown { are_uses, has_no_cycle }
 import ./tree { Step, Tree, keeps_its_children }
 
 part proofs/waits
@@ -53,17 +53,11 @@ pub fn Waits.of(tree: Tree) -> Waits {
     inputs = step.inputs(tree.inputs)
     for at, input in inputs {
       invariant are_all_needed(tree, by_step)
-      invariant every done in 0..user {
-        every other in tree.steps[done].inputs_in(tree.inputs) {
-          is_recorded(tree, by_step, done, other)
-        }
-      }
 
       invariant every done in 0..at { is_recorded(tree, by_step, user, inputs[done]) }
 
       keeper = tree.keepers[input]
       prove tree.is_input(input, user)
-      prove if keeper == user { is_recorded(tree, by_step, user, input) }
       if keeper == user { continue }
       branch = ancestry.child_toward(keeper, u32(user))
       spec before = by_step
@@ -104,13 +98,9 @@ pub fn Waits.among_children(self, tree: Tree, keeper: Size) -> [List<u32>]? {
 
   step = tree.steps[keeper]
   proof only_sharing_makes_waits(tree, keeper)
-  prove every child in Int(step.kept_start)..step.kept_end { tree.keepers[child] == keeper } by {
-    keeps_its_children(tree, keeper, child)
-  }
 
   if @by_step.is_empty() { return none }
   waits = @by_step[step.kept_start..step.kept_end]
   prove are_waits(tree, step, waits)
-  proof empty_lists_are_no_waits(tree, step, waits)
   if waits.all(awaited => awaited.is_empty()) { none } else { waits }
 }

@@ -53,18 +53,7 @@ pub proof fn growing_changes_no_branch(keepers: [u32], added: u32) {
     every branch in 0..keepers.size {
       is_within(keepers + [added], step, branch) == is_within(keepers, step, branch)
     }
-  } by {
-    is_still_within(keepers, added, step, branch)
   }
-}
-
-proof fn is_still_within(keepers: [u32], added: u32, step: Int, branch: Int) {
-  require 0 <= step < keepers.size
-  decreases step
-
-  claim is_within(keepers + [added], step, branch) == is_within(keepers, step, branch)
-
-  if keepers[step] < step { is_still_within(keepers, added, keepers[step], branch) }
 }
 
 proof fn is_deeper(links: [Link], keepers: [u32], step: Int, branch: Int) {
@@ -87,10 +76,7 @@ proof fn nest_by_depth(links: [Link], keepers: [u32], step: Int, inner: Int, out
     is_within(keepers, inner, outer) and (inner == outer or links[outer].depth < links[inner].depth)
   }
 
-  branches_nest(keepers, step, inner, outer)
-  branches_nest(keepers, step, outer, inner)
   is_deeper(links, keepers, inner, outer)
-  is_deeper(links, keepers, outer, inner)
 }
 
 proof fn can_climb(links: [Link], keepers: [u32], step: Int, at: Int) {
@@ -98,9 +84,6 @@ proof fn can_climb(links: [Link], keepers: [u32], step: Int, at: Int) {
 
   claim is_within(keepers, step, links[at].jump)
   claim at == 0 or is_within(keepers, step, links[at].keeper)
-
-  within_is_transitive(keepers, step, at, links[at].jump)
-  within_is_transitive(keepers, step, at, links[at].keeper)
 }
 
 proof fn meet_further_up(links: [Link], keepers: [u32], first: Int, second: Int, a: Int, b: Int) {
@@ -110,8 +93,6 @@ proof fn meet_further_up(links: [Link], keepers: [u32], first: Int, second: Int,
   claim every branch in 0..keepers.size {
     if a != b and has_both(keepers, branch, first, second) { links[branch].depth < links[a].depth }
   } by {
-    nest_by_depth(links, keepers, first, branch, a)
-    nest_by_depth(links, keepers, second, branch, b)
     nest_by_depth(links, keepers, branch, a, b)
   }
 }

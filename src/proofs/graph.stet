@@ -35,10 +35,7 @@ proof fn first_uses_are_the_first_inputs(listing: Listing, count: Int) {
   claim uses[..count].flat_map(used => used) == listing.inputs[..end]
   claim uses[..count].sum(used => used.size) == end
 
-  if count > 0 {
-    first_uses_are_the_first_inputs(listing, count - 1)
-    prove uses[..count] == uses[..count - 1] + [uses[count - 1]]
-  }
+  if count > 0 { first_uses_are_the_first_inputs(listing, count - 1) }
 }
 
 proof fn can_come_next(left: [List<u32>], uses: [List<u32>], done: [u32], next: u32) {
@@ -71,8 +68,6 @@ proof fn copies_one_more(
   }
 
   claim are_copied(listing, steps + [step], all, done + [next])
-
-  prove every earlier in steps { inputs_in(all, earlier) == inputs_in(inputs, earlier) }
 }
 
 proof fn has_one_root(uses: [List<u32>], order: [u32], roots: [u32]) {
@@ -80,8 +75,6 @@ proof fn has_one_root(uses: [List<u32>], order: [u32], roots: [u32]) {
   require are_the_unused(roots, uses), roots.size <= 1
 
   claim is_root(uses, order[0])
-
-  prove roots.has(order[0])
 }
 
 // A step's position in the graph serves as its depth.
@@ -92,12 +85,6 @@ proof fn has_depths(uses: [List<u32>], order: [u32], positions: [u32]) {
     are_inverses(order, positions)
 
   claim has_no_cycle(uses)
-
-  prove every user, used in uses {
-    every input in used { positions[user] < positions[input] }
-  }
-
-  prove are_depths(uses, positions.map(position => Size(position)))
 }
 
 // What the search has built, once the inputs that it copied have their new numbers.
@@ -132,9 +119,6 @@ proof fn is_sorted_graph(
     is_renumbered(own, inputs_in(listing.inputs, listing.steps[listed_at[user]]), listed_at)
       and own.all_distinct(input => Int(input))
       and every input in own { user < input < steps.size }
-  } by {
-    prove is_renumbered(inputs_in(inputs, step), inputs_in(copied, step), listed_at)
-    prove inputs_in(copied, step) == uses_of(listing)[listed_at[user]]
   }
 }
 
@@ -153,12 +137,10 @@ proof fn is_still_used(
   claim inputs.has(step) == (step < steps.size and is_used(uses, listed_at[step]))
 
   if inputs.find(step) is some(position) {
-    has_a_user(steps, copied, position)
     prove uses[listed_at[user_at(steps, position)]].has(listed_at[step])
   }
 
   if step < steps.size and uses.find_where(used => used.has(listed_at[step])) is some(user) {
     prove inputs_in(copied, steps[positions[user]]).has(listed_at[step])
-    prove copied.has(listed_at[step])
   }
 }

@@ -56,7 +56,6 @@ proof fn all_users_meet_at_the_keeper(
 
   if graph.inputs.find(u32(step)) is some(position) {
     has_a_user(graph.steps, graph.inputs, position)
-    prove graph.is_input(step, user_at(graph.steps, position))
   }
 }
 
@@ -68,8 +67,6 @@ proof fn branches_follow_paths(graph: Graph, keepers: [u32]) {
     every other in 0..graph.steps.size {
       is_within(keepers, step, other) == passes_through(graph, step, other)
     }
-  } by {
-    branch_follows_paths(graph, keepers, step, other)
   }
 }
 
@@ -88,9 +85,6 @@ pub proof fn users_are_within_the_keeper(graph: Graph, keepers: [u32], step: Int
     graph.is_input(step, user)
 
   claim user < step < keepers.size and is_within(keepers, user, keepers[step])
-
-  prove passes_through(graph, keepers[step], keepers[step])
-  prove passes_through(graph, step, keepers[step])
 
   branch_follows_paths(graph, keepers, user, keepers[step])
 }

@@ -175,7 +175,6 @@ proof fn comes_from_further_out(tree: Tree, branch: Int, input: Int) {
       is_within(tree.keepers, user, keeper) and input < tree.steps[keeper].kept_end
     }
   } by {
-    prove tree.keepers[input] < branch
     within_is_transitive(tree.keepers, user, branch, keeper)
     branches_nest(tree.keepers, user, branch, tree.keepers[input])
   }
@@ -297,17 +296,6 @@ spec fn precedes(sequence: [Int], a: Int, b: Int) -> Bool {
   }
 }
 
-proof fn precedes_in_a_join(front: [Int], back: [Int], a: Int, b: Int) {
-  claim if precedes(front, a, b)
-      or precedes(back, a, b)
-      or (precedes(front, a, a) and precedes(back, b, b)) {
-    precedes(front + back, a, b)
-  }
-
-  prove every at, step in back { (front + back)[front.size + at] == step }
-  prove every at, step in front { (front + back)[at] == step }
-}
-
 proof fn precedes_in_the_keeper(
   steps: [Step],
   order: [Int],
@@ -326,8 +314,6 @@ proof fn precedes_in_the_keeper(
   if kept[0] != child {
     precedes_in_the_keeper(steps, order, at, kept[1..], child, a, b)
   }
-
-  precedes_in_a_join(steps_in(steps, order, kept[0]), steps_left(steps, order, at, kept[1..]), a, b)
 }
 
 proof fn precedes_further_out(tree: Tree, order: [Int], inner: Int, outer: Int, a: Int, b: Int) {
@@ -376,13 +362,6 @@ proof fn precedes_a_later_sibling(
   } else {
     precedes_in_the_keeper(steps, order, at, kept[1..], sibling, sibling, sibling)
   }
-
-  precedes_in_a_join(
-    steps_in(steps, order, kept[0]),
-    steps_left(steps, order, at, kept[1..]),
-    step,
-    sibling,
-  )
 }
 
 proof fn a_late_sibling_is_a_late_input(

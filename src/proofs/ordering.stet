@@ -64,18 +64,6 @@ proof fn settled_is_best_first(
   require every place, child in before { excesses[place] == child.peak - child.result }
 
   claim is_best_first(tree, after)
-
-  prove every a in 0..after.size {
-    every b in 0..after.size {
-      waits[places[a]].has(places[b]) == tree.is_used_in(after[b].step, after[a].step)
-    }
-  }
-
-  prove every later in 0..after.size {
-    every earlier in 0..later { is_fair_pair(tree, after, earlier, later) }
-  } by {
-    prove may_precede(excesses, waits, places, earlier, later)
-  }
 }
 
 proof fn moving_loses_none(before: [Branch], places: [u32], after: [Branch]) {
@@ -90,8 +78,6 @@ proof fn moving_loses_none(before: [Branch], places: [u32], after: [Branch]) {
   } by {
     prove 0 <= number < before.size and in_order[number] == number
     prove numbers.has(number)
-    is_there_once(numbers, number)
-    is_there_once(in_order, number)
   }
 
   if before.first() is some(first) {
@@ -99,14 +85,6 @@ proof fn moving_loses_none(before: [Branch], places: [u32], after: [Branch]) {
     prove numbers.map(place => before.get(place) else first) == after
     prove in_order.map(place => before.get(place) else first) == before
   }
-}
-
-proof fn is_there_once(numbers: [Int], number: Int) {
-  require numbers.all_distinct(other => other)
-
-  claim numbers.count_of(number) == Int(numbers.has(number))
-
-  if numbers.size > 0 { is_there_once(numbers[..numbers.size - 1], number) }
 }
 
 spec fn is_arranged(step: Step, by_step: [Branch], branches: [Branch]) -> Bool {
@@ -271,12 +249,6 @@ proof fn beats_any_arrangement(tree: Tree, other: [Int], at: Int, ours: [Branch]
 
   if theirs.size > 0 {
     if steps_of(ours).find(theirs[0]) is some(chosen) {
-      prove every earlier in 0..chosen {
-        not tree.is_used_in(ours[earlier].step, ours[chosen].step)
-      } by {
-        prove theirs.has(steps_of(ours)[earlier])
-      }
-
       stays_best_first(tree, ours, chosen)
       going_first_is_no_better(tree, ours, tree.steps[at], chosen)
       beats_any_arrangement(tree, other, at, ours.without(chosen), theirs[1..])
@@ -345,14 +317,6 @@ proof fn no_child_exceeds_its_keeper(
   }
 }
 
-proof fn stacked_peak_only_grows(kept: [Branch], step: Step) {
-  claim stacked_peak(kept, step)
-    >= kept.sum(child => Int(child.result)) + step.result + step.scratch
-  claim every i in 0..kept.size + 1 { stacked_peak(kept[i..], step) <= stacked_peak(kept, step) }
-
-  if kept.size > 0 { stacked_peak_only_grows(kept[1..], step) }
-}
-
 spec fn could_go_first(tree: Tree, kept: [Branch], chosen: Int) -> Bool {
   0 <= chosen < kept.size
     and every earlier in 0..chosen { not tree.is_used_in(kept[earlier].step, kept[chosen].step) }
@@ -362,14 +326,6 @@ proof fn stays_best_first(tree: Tree, kept: [Branch], chosen: Int) {
   require is_best_first(tree, kept), could_go_first(tree, kept, chosen)
 
   claim is_best_first(tree, kept.without(chosen))
-
-  rest = kept.without(chosen)
-  prove every at, child in kept { at == chosen or rest[at - Int(at > chosen)] == child }
-  prove every later in 0..rest.size {
-    every earlier in 0..later { is_fair_pair(tree, rest, earlier, later) }
-  } by {
-    prove is_fair_pair(tree, kept, earlier + Int(earlier >= chosen), later + Int(later >= chosen))
-  }
 }
 
 // The exchange argument.
@@ -380,10 +336,5 @@ proof fn going_first_is_no_better(tree: Tree, kept: [Branch], step: Step, chosen
   claim stacked_peak(kept, step) <= max(Int(kept[chosen].peak), kept[chosen].result + rest_peak)
   claim chosen == 0 or kept[chosen].peak <= kept[chosen].result + rest_peak
 
-  if chosen > 0 {
-    prove is_fair_pair(tree, kept, 0, 1)
-    stays_best_first(tree, kept, 0)
-    prove kept.without(0) == kept[1..]
-    going_first_is_no_better(tree, kept[1..], step, chosen - 1)
-  }
+  if chosen > 0 { going_first_is_no_better(tree, kept[1..], step, chosen - 1) }
 }

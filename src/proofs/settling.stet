@@ -58,13 +58,7 @@ proof fn has_all_candidates(
 
   claim is_permutation(settled + heap, unused) and heap.size > 0
 
-  count = settled.size + before.size
-  prove unused == unused[..count] + unused[count..]
-  prove is_permutation(settled + heap, unused)
-  if heap.size == 0 {
-    prove every branch: u32 { settled.has(branch) == unused.has(branch) }
-    only_a_cycle_stops_it(left, waits, unused)
-  }
+  if heap.size == 0 { only_a_cycle_stops_it(left, waits, unused) }
 }
 
 proof fn stays_split(
@@ -80,9 +74,6 @@ proof fn stays_split(
     unused.is_prefix_of(longer)
 
   claim is_split(longer, settled + [last], rest)
-
-  prove longer[..unused.size] == unused
-  prove is_permutation(settled + [last] + rest, unused)
 }
 
 proof fn settles_one_more(
@@ -102,23 +93,6 @@ proof fn settles_one_more(
 
   claim is_settled_so_far(excesses, waits, settled + [last])
   claim left[last] == waits[last] and is_left(left.with_item_at(last, []), waits, settled + [last])
-
-  longer = settled + [last]
-  permutation_distinct(settled + heap, unused, branch => Int(branch))
-  prove every branch: u32 {
-    unused.has(branch) == (settled.has(branch) or heap.has(branch))
-  }
-
-  prove not settled.has(last)
-  prove every branch: u32 {
-    is_used(left, branch) == is_awaited(waits, settled, settled.size, branch)
-  }
-
-  prove every count in 0..longer.size {
-    every branch: u32 {
-      is_awaited(waits, longer, count, branch) == is_awaited(waits, settled, count, branch)
-    }
-  }
 }
 
 proof fn is_settled_in_reverse(excesses: [Int], waits: [List<u32>], settled: [u32]) {
@@ -126,36 +100,5 @@ proof fn is_settled_in_reverse(excesses: [Int], waits: [List<u32>], settled: [u3
 
   claim is_settled(excesses, waits, settled.reversed())
 
-  order = settled.reversed()
   pigeonhole_in_range(settled, branch => Int(branch), 0, waits.size)
-  pigeonhole_in_range(order, branch => Int(branch), 0, waits.size)
-  prove every later in 0..order.size {
-    every earlier in 0..later { may_precede(excesses, waits, order, earlier, later) }
-  } by {
-    pair_is_settled(excesses, waits, settled, earlier, later)
-  }
-}
-
-proof fn pair_is_settled(
-  excesses: [Int],
-  waits: [List<u32>],
-  settled: [u32],
-  earlier: Int,
-  later: Int,
-) {
-  require is_settled_so_far(excesses, waits, settled),
-    has_each_once(settled, waits.size),
-    0 <= earlier < later < settled.size
-
-  claim may_precede(excesses, waits, settled.reversed(), earlier, later)
-
-  last = settled.size - 1
-  first = settled[last - earlier]
-  prove not is_awaited(waits, settled, last - later, settled[last - later])
-  prove not is_awaited(waits, settled, last - earlier, first)
-  prove every at, waiter in settled {
-    if at >= last - later and waits[waiter].has(first) {
-      at < last - earlier and settled.reversed()[last - at] == waiter
-    }
-  }
 }

@@ -32,7 +32,6 @@ proof fn has_an_input_for_each_step(graph: Graph) {
   claim graph.inputs.size == graph.steps.size - 1
 
   if graph.inputs.last() is some(last) { prove graph.inputs.has(last) }
-  if graph.steps.size > 1 { prove graph.inputs.has(u32(graph.steps.size - 1)) }
 }
 
 proof fn inputs_are_breadth_first(graph: Graph, steps: [Step]) {
@@ -68,7 +67,6 @@ proof fn only_users_are_keepers(graph: Graph, steps: [Step], keepers: [u32]) {
   }
 
   prove every step in 1..steps.size { is_keeper(graph, keepers[step], step) } by {
-    has_a_user(graph.steps, graph.inputs, step - 1)
     prove graph.is_input(step, keepers[step])
     prove every user in 0..step {
       if graph.is_input(step, user) { user == keepers[step] }
@@ -130,11 +128,6 @@ proof fn was_queued_by_its_keeper(
   claim 0 <= keeper < steps.size
     and keeper < steps[keeper].kept_start <= position < steps[keeper].kept_end
   claim keepers[queue[position]] == queue[keeper]
-
-  has_a_keeper(steps, queue.size, position)
-  children = kept_in(queue, steps[keeper])
-  prove children[position - steps[keeper].kept_start] == queue[position]
-  prove are_children(children, keepers, queue[keeper]) and children.has(queue[position])
 }
 
 // A step has just one keeper, so the next step's children haven't joined the queue before.
@@ -152,7 +145,6 @@ proof fn children_are_new(
   claim every step in longer { step < keepers.size }
 
   children = longer[queue.size..]
-  prove longer == queue + children and children.all_distinct(child => Int(child))
   prove every child in children {
     children.has(child) and is_child(keepers, child, queue[steps.size])
   }
@@ -162,26 +154,6 @@ proof fn children_are_new(
   }
 
   pigeonhole_in_range(longer, step => Int(step), 0, keepers.size)
-}
-
-proof fn searches_one_more(
-  graph: Graph,
-  keepers: [u32],
-  steps: [Step],
-  queue: [u32],
-  longer: [u32],
-  step: Step,
-) {
-  require is_searching(graph, keepers, steps, queue), steps.size < queue.size
-  require queue.is_prefix_of(longer), are_children(longer[queue.size..], keepers, queue[steps.size])
-  require is_copy_of(step, graph.steps[queue[steps.size]]),
-    step.kept_start == queue.size,
-    step.kept_end == longer.size
-
-  claim is_searching(graph, keepers, steps + [step], longer)
-
-  children_are_new(graph, keepers, steps, queue, longer)
-  prove every earlier in steps { kept_in(longer, earlier) == kept_in(queue, earlier) }
 }
 
 // A step's keepers lead up to the root, and the search follows them back down.
@@ -195,7 +167,6 @@ proof fn is_reached(graph: Graph, keepers: [u32], steps: [Step], queue: [u32], s
     is_reached(graph, keepers, steps, queue, keepers[step])
     if queue.find(keepers[step]) is some(at) {
       prove are_children(kept_in(queue, steps[at]), keepers, keepers[step])
-      prove kept_in(queue, steps[at]).has(step)
     }
   }
 }
@@ -263,10 +234,6 @@ proof fn renumbering_keeps_branches(
     }
   }
 
-  prove every at, input in inputs {
-    graph.inputs.has(graph.inputs[at]) and 0 < input < steps.size
-  }
-
   prove every child in 1..steps.size {
     renumbered[child] < child
       and steps[renumbered[child]].kept_start <= child < steps[renumbered[child]].kept_end
@@ -274,7 +241,6 @@ proof fn renumbering_keeps_branches(
     was_queued_by_its_keeper(graph, keepers, steps, queue, child)
   }
 
-  prove are_same_keepers(keepers, renumbered, queue)
   prove every user, step in steps {
     every at, input in step.inputs_in(inputs) {
       is_within(renumbered, user, renumbered[input]) and queue[user] < queue[input]

@@ -44,7 +44,6 @@ proof fn records_one_more(
     }
   }
 
-  prove tree.is_used_in(input, branch)
   prove every other in 1..tree.steps.size {
     if tree.keepers[other] == tree.keepers[branch] and is_within(tree.keepers, user, other) {
       other == branch
@@ -66,13 +65,6 @@ proof fn none_is_missed(tree: Tree, by_step: [List<u32>], branch: Int, place: u3
   if must_wait(tree, branch, place) {
     sibling = tree.steps[tree.keepers[branch]].kept_start + place
     keeps_its_children(tree, tree.keepers[branch], sibling)
-    prove every user in 0..tree.steps.size {
-      if is_within(tree.keepers, user, branch) and tree.is_input(sibling, user) {
-        by_step[branch].has(place)
-      }
-    } by {
-      prove is_recorded(tree, by_step, user, u32(sibling))
-    }
   }
 }
 
@@ -85,28 +77,6 @@ proof fn only_sharing_makes_waits(tree: Tree, keeper: Int) {
   prove every child in Int(step.kept_start)..step.kept_end { tree.keepers[child] == keeper }
 }
 
-proof fn empty_lists_are_no_waits(tree: Tree, step: Step, waits: [List<u32>]) {
-  require are_waits(tree, step, waits)
-
-  claim if every awaited in waits { awaited.size == 0 } { are_waits(tree, step, none) }
-
-  prove every branch in Int(step.kept_start)..step.kept_end {
-    every sibling in Int(step.kept_start)..step.kept_end {
-      tree.is_used_in(sibling, branch)
-        == waits[branch - step.kept_start].has(u32(sibling - step.kept_start))
-    }
-  }
-}
-
-proof fn branch_comes_first(tree: Tree, step: Int, branch: Int) {
-  require is_within(tree.keepers, step, branch)
-  decreases step
-
-  claim tree.graph_at[branch] <= tree.graph_at[step]
-
-  if step != branch { branch_comes_first(tree, tree.keepers[step], branch) }
-}
-
 // In the graph, a step comes before all of its branch, and so before all that the branch uses.
 pub proof fn waits_for_a_deeper_step(tree: Tree, input: Int, branch: Int) {
   require 0 <= input < tree.steps.size, 0 <= branch < tree.steps.size
@@ -115,8 +85,6 @@ pub proof fn waits_for_a_deeper_step(tree: Tree, input: Int, branch: Int) {
 
   prove every user in 0..tree.steps.size {
     if is_within(tree.keepers, user, branch) { tree.graph_at[branch] <= tree.graph_at[user] }
-  } by {
-    branch_comes_first(tree, user, branch)
   }
 }
 
@@ -129,9 +97,6 @@ pub proof fn waits_have_no_cycle(tree: Tree, step: Step, waits: [List<u32>]) {
   prove every at, awaited in waits {
     every place in awaited { place < waits.size and depths[at] < depths[place] }
   } by {
-    prove awaited.has(place)
     waits_for_a_deeper_step(tree, step.kept_start + place, step.kept_start + at)
   }
-
-  prove are_depths(waits, depths)
 }
