@@ -1,6 +1,6 @@
 # lowpeak
 
-Orders a tree of build steps for the lowest peak of memory, and runs them in one region of exactly that size. Each finished result slides down over the inputs that it consumed.
+Orders build steps for the lowest peak of memory, and runs them in one region of exactly that size. Each finished result slides down over the results that it kept.
 
 Build it with `stet build`, which writes tmp/main. It reads a file, or standard input, that has a line for each step, in any order. Sizes are in bytes.
 
@@ -24,43 +24,65 @@ Build it with `stet build`, which writes tmp/main. It reads a file, or standard 
 
 Taking each step's inputs as they're listed would have needed 1,400 bytes.
 
-The rows are in the order that the steps run, and the numbers are offsets in the region. A step's inputs start at `base`, its result is built at `result`, and its scratch runs from `scratch` up to `top`. Then the result slides down to `base`. `peak` is the prediction, `used` is measured from the region's bytes after the run, and `checksum` is of the final result and of every byte that a step read on the way to it. A step's work is a stand-in that reads or writes every byte that it's given.
+The rows are in the order that the steps run, and the numbers are offsets in the region. The results that a step keeps, which in a tree are its inputs, start at `base`. Its own result is built at `result`, and its scratch runs from `scratch` up to `top`. Then the result slides down to `base`. `peak` is the prediction, `used` is measured from the region's bytes after the run, and `checksum` is of the final result and of every byte that a step read on the way to it. A step's work is a stand-in that reads or writes every byte that it's given.
 
-`--dry-run` stops after `peak`, and doesn't allocate the region. The exit code is 1 for steps that are malformed, too large or not one tree, 2 for a bad option or unreadable input, 3 if output was lost, and 102 if the region can't be allocated. A system that grants more memory than it has free may kill the run instead.
+`--dry-run` stops after `peak`, and doesn't allocate the region. The exit code is 1 for steps that are malformed or too large, list an input twice, have a cycle or don't have just one final step. It's 2 for a bad option or unreadable input, 3 if output was lost, and 102 if the region can't be allocated. A system that grants more memory than it has free may kill the run instead.
 
-A run of a million shuffled steps, with sizes of up to 255 bytes, takes 0.5 to 0.75 s and 125 to 250 MB, depending on the shape. Nothing recurses.
+A run of a million shuffled steps, with sizes of up to 255 bytes, takes 0.4 to 0.9 s for a tree, depending on the shape. With shared results and up to three million inputs it takes 1 to 5 s. Both take 150 to 270 MB. Nothing recurses.
+
+## Shared results
+Any number of steps may use one result. It's built once, and each of them reads it where it lies.
+
+    $ cat examples/shared.steps
+    # name   result  scratch  inputs
+    code     100     20       parser.o main.o
+    parser.o 60      200      config.h
+    main.o   40      900      config.h
+    config.h 30      10
+    $ tmp/main --dry-run examples/shared.steps
+    base	result	scratch	top	step
+    0	0	30	40	config.h
+    30	30	70	970	main.o
+    70	70	130	330	parser.o
+    0	130	230	250	code
+    keep config.h until code
+    peak 970
+
+A result stays in place until its *keeper* finishes. That's the nearest later step that all paths from it to the final step pass through: its only user, or the step where its users' work comes together. A `keep` line names it for each result with two or more users. An input that a step doesn't keep lies below that step's `base`, at the `base` of the input's own row. The checksum is what it would be if each user had its own copy of the shared step.
+
+**A result can outlast its last user,** since its room isn't freed until its keeper finishes. So in a chain where each step uses the two before it, every result stays until the final step.
 
 ## How sure it is
-An *order* here is one that finishes one branch at a time. Nothing is claimed of others.
+A step's *branch* is the step and the branches of all that it keeps. An *order* here is one that finishes one branch at a time, and runs each step after its inputs. Nothing is claimed of others.
 
 **Proved of the schedule,** so of a dry run too
-- The parsed steps are accepted if they're one tree, and refused if they aren't. The tree has each of them once, with its own sizes and inputs. The lookup of inputs never takes one name for another. Building the tree never panics, hangs or recurses.
-- Every step has exactly one row, after the rows of all its inputs.
-- Each input lies between its consumer's `base` and `result`, and every row that runs while it waits stays above it.
+- The parsed steps are accepted just when they have one final step, no cycle, and no step that lists an input twice. Each is then planned once, with its own sizes and inputs, and with the keeper that's defined above. Checking the steps and finding their keepers never panics, hangs or recurses.
+- Every step has exactly one row, after the rows of all its inputs, however many steps use it.
+- Each result lies between its keeper's `base` and `result`, and below the `base` of any other user. Every row that runs while it waits for one of those stays above it.
 - `peak` is the highest `top` of any row. The rows are an order, and no other order has a lower peak.
-- A tree is refused as too large just when the whole of it needs 2^63 bytes or more in every order. Any other tree is scheduled, with no panic, overflow or recursion, if there's memory to do so.
-- What's printed is those rows, each with its step's name, and then the peak. A write that fails is always passed on to the code that chooses the exit code.
+- The steps are refused as too large just when they need 2^63 bytes or more in every order. Otherwise they're scheduled, with no panic, overflow or recursion, if there's memory to do so.
+- What's printed is those rows, each with its step's name, then the `keep` lines in the same order, and then the peak. A write that fails is always passed on to the code that chooses the exit code.
 
 These start at the steps that the parser returns. The last is about calls that return: that printing doesn't panic is only tested.
 
 **Proved of a run,** as far as it gets
 - The steps run in the order of the rows, and a run that finishes has run them all.
-- A step reads each of its inputs once, and can't change them. Then its work is done once, with just the room that it asked for.
-- The bytes that are then left at its `base` are the result that it wrote. Those below its inputs, and above its scratch, are as they were.
-- A result stays just as its step wrote it for as long as it waits, and those are the bytes that its consumer reads.
+- A step reads each input that it lists once, and no other result, and can't change them. Then its work is done once, with just the room that it asked for.
+- The bytes that are then left at its `base` are the result that it wrote. Those below its `base`, and above its scratch, are as they were.
+- A result stays just as its step wrote it for as long as it waits, and those are the bytes that each of its users reads.
 - A schedule is only run after it has been printed, and never in a dry run.
 
 **Checked on every run,** apart from a dry one, with a panic if it's false
-- The run follows the schedule: every step finds its own inputs on top of the stack, at the offsets that were planned.
+- The run follows the schedule: every step finds what it keeps on top of the stack, at the offsets that were planned, and all of its inputs still on the stack.
 - The predicted peak equals the highest byte actually used. That's measured as the highest byte that isn't zero.
 
 **Only tested**
 - Splitting the text into names and sizes, finding every name that's there, refusing a repeated one, the reason that a refusal gives, the `used` and `checksum` lines, and the exit codes.
 - That the stand-in work hashes every byte of an input, and writes every byte that it's given with something other than zero.
-- That the checksum changes with any name, size, input or damaged byte, even beneath a result of size 0, and not with the order of lines or inputs. It has 64 bits and isn't cryptographic, so two trees can share one.
-- That branches which tie keep their listed order.
-- On generated trees, the whole output matches a plain model that gives each buffer its own memory. On trees of up to seven steps, the peak is also compared with that of every order.
-- test/million.py runs a million steps as a chain, a star, a comb and a random tree. It replays each printed row, and compares the dry run and the checksum. The expected checksums come from slow/checksums.py, a model that shares no code with the program. That takes about three minutes, so run it by hand if the work or the shapes change.
+- That the checksum changes with any name, size, input or damaged byte, even beneath a result of size 0, and not with the order of lines or inputs. It has 64 bits and isn't cryptographic, so two builds can share one.
+- Which order is printed, where several have the lowest peak.
+- On generated steps, with and without shared results, the whole output matches a plain model that gives each buffer its own memory. With up to seven steps, the peak is also compared with that of every order.
+- test/million.py runs a million steps as a chain, a star, a comb and a random tree. It replays each printed row, and compares the dry run and the checksum. test/shared.py runs five shapes with shared results, replays their rows and `keep` lines, and compares the checksum. No limit on time is proved. The expected checksums come from slow/checksums.py, a model that shares no code with the program. That takes about seven minutes, so run it by hand if the work or the shapes change.
 
 ## The code
-In src/, a run goes through parser, tree, ordering, schedule, report and runner, in that order. The allocator is stack.stet, and the stand-in work is work.stet. layout.stet defines what the schedule claims of its rows, and src/proofs/ has the lemmas.
+In src/, a run goes through parser, graph, tree, ordering, schedule, report and runner, in that order. The tree has each step under its keeper, which keepers.stet finds. For the ordering, waits.stet finds which branches must wait for others, and settling.stet arranges those. The allocator is stack.stet, and the stand-in work is work.stet. layout.stet defines what the schedule claims of its rows, and src/proofs/ has the lemmas.

@@ -1,5 +1,4 @@
-// Checks that a list of steps is one build, and renumbers it so that users come before their
-// inputs.
+// Checks that a list of steps is one build, and renumbers it with users before their inputs.
 import ./countdown {
   Countdown, are_the_unused, are_uses, has_no_cycle, is_left, is_used, only_a_cycle_stops_it,
 }

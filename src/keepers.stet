@@ -16,8 +16,7 @@ pub spec fn passes_through(graph: Graph, step: Int, other: Int) -> Bool {
     })
 }
 
-// Whether the step's paths pass through `keeper`, and any other step that they all share is beyond
-// it.
+// Whether the step's paths pass through `keeper`, and all else that they share is beyond it.
 pub spec fn is_keeper(graph: Graph, keeper: Int, step: Int) -> Bool {
   0 <= keeper < step and every other in 0..graph.steps.size {
     other == step or passes_through(graph, step, other) == passes_through(graph, keeper, other)

@@ -87,8 +87,7 @@ pub spec fn all_find_their_children(steps: [Step], rows: [Row]) -> Bool {
   every at, row in rows { finds_its_children(steps, rows[..at], row) }
 }
 
-// Whether they left all of its inputs intact: those that it keeps from its base up, and the rest
-// below.
+// Whether they left all of its inputs intact, with any that it doesn't keep below its base.
 pub spec fn finds_its_inputs(tree: Tree, earlier: [Row], row: Row) -> Bool {
   step = tree.steps.get(row.step) else return false
   every input in step.inputs_in(tree.inputs) {

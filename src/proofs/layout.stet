@@ -130,7 +130,7 @@ pub proof fn has_a_row_for_each_step(steps: [Step], order: [Int], at: Int, base:
   counts_the_rows_left(steps, order, at, kept_in(order, steps[at]), base, base)
 }
 
-// The root has a row, and any other step has one before its consumer's.
+// The root has a row, and any other step has one before its keeper's.
 proof fn none_is_left_out(steps: [Step], rows: [Row], step: Int) {
   require is_breadth_first(steps), all_find_their_children(steps, rows), 0 <= step < steps.size
   require rows.size > 0, rows[rows.size - 1].step == 0
@@ -159,8 +159,7 @@ proof fn none_is_repeated(steps: [Step], rows: [Row]) {
   pigeonhole(range_list(0, steps.size), step => step, ran)
 }
 
-// If a branch uses a result from outside it, that's a sibling's or is outside the keeper's branch
-// too.
+// What a branch uses from outside it is a sibling, or is outside the keeper's branch too.
 proof fn comes_from_further_out(tree: Tree, branch: Int, input: Int) {
   require 0 < branch < tree.steps.size,
     0 <= input < tree.steps[branch].kept_start,

@@ -9,9 +9,9 @@ pub spec fn keeper_of(steps: [Step], position: Int) -> Int {
 pub proof fn has_a_keeper(steps: [Step], end: Int, position: Int) {
   require kept_cover(steps, end), 1 <= position < end
 
-  spec consumer = keeper_of(steps, position)
-  claim 0 <= consumer < steps.size
-  claim steps[consumer].kept_start <= position < steps[consumer].kept_end
+  spec keeper = keeper_of(steps, position)
+  claim 0 <= keeper < steps.size
+  claim steps[keeper].kept_start <= position < steps[keeper].kept_end
 }
 
 spec fn has_inputs_in_order(graph: Graph) -> Bool {
@@ -185,8 +185,7 @@ proof fn all_are_reached(graph: Graph, keepers: [u32], steps: [Step], queue: [u3
   pigeonhole_in_range(queue, step => Int(step), 0, keepers.size)
 }
 
-// Whether `renumbered` is the same keepers, for steps that are numbered by their place in the
-// queue.
+// Whether `renumbered` is the same keepers, with steps numbered by their place in the queue.
 spec fn are_same_keepers(keepers: [u32], renumbered: [u32], queue: [u32]) -> Bool {
   are_keepers(keepers)
     and are_keepers(renumbered)
