@@ -12,7 +12,6 @@ None.
 6. A list of steps is refused, and none of it runs, unless it has one final step, no cycle, and no step that lists an input twice.
 
 ## Other rules
-- A step's keeper is the nearest later step that all paths from it to the final step pass through. A step's branch is the step and the branches of all that it keeps.
 - A keeper's branches are settled from last to first. Of those whose result isn't used anywhere in another unsettled branch, the one whose peak exceeds its result least goes last. Of those that tie, it's the latest in the keeper's list of inputs. Kept steps that it doesn't list count as listed before the rest, in byte order of their names. A branch's peak leaves out the shared results below it.
 - A step does stand-in work on real bytes: it reads all of the inputs that it lists, writes and reads all of its scratch, and writes all of its result. It doesn't read a result that it only keeps. No other program is started.
 - A result is never built on top of its inputs. So a running step holds its inputs, all that it keeps, its result and its scratch at once.
@@ -22,7 +21,7 @@ None.
 - Only LF ends a line. So in a file whose lines end with CR alone, the first comment hides all the steps after it.
 - Input that was cut short isn't noticed. If what arrived is a valid list of steps, it runs.
 - The order of the lines changes nothing on standard output.
-- The checksum depends on the steps' names, sizes and inputs, even beneath a result of size 0, and not on the order of lines or inputs. It's the same as if each user had its own copy of a shared step, under the same name.
+- The checksum depends on the steps' names, sizes and inputs, even beneath a result of size 0, and not on the order of lines or inputs.
 - A name is any run of bytes without a space, tab, CR, LF or form feed, and is compared and printed as it is, even if it has control characters. A refusal escapes those and any bytes that aren't UTF-8, as in `\x1b` and `\x{ff}`. A word that begins with # starts a comment.
 - A byte-order mark at the start of the input is skipped.
 - A size is plain decimal digits, from 0 to 2^63 - 1. There can be up to 2^32 - 1 steps, and as many inputs in all.
