@@ -1,21 +1,26 @@
 # Notes
 
 ## Open questions about the spec
-None.
+1. With `--align`, is the gap before a scratch or a result of size 0 part of the peak? The ticket aligns every start, and says that no step reads or writes a gap, so such a row's `top` can lie above every byte that's used. Rule 3 decides it for now: the row is printed as the ticket says, and `peak` leaves the gap out. So `a 1 0` with `--align 8` has a `top` of 8 and a peak of 1.
 
 ## Rules that must always hold
-1. No other order that finishes one branch at a time, and runs each step after its inputs, has a lower peak.
+1. No other order that finishes one branch at a time, and runs each step after its inputs, has a lower peak with the same alignment.
 2. A result stays intact and in place until its keeper finishes, so each of its users reads exactly the bytes that its step wrote.
 3. The predicted peak equals the highest byte actually used.
 4. Every step runs exactly once, after all of its inputs, however many steps use it.
 5. A million small steps with three million inputs take seconds in any shape, even as one chain. Nothing recurses.
 6. A list of steps is refused, and none of it runs, unless it has one final step, no cycle, and no step that lists an input twice.
+7. With `--align N`, every result and scratch that a step is given starts at a multiple of N.
+8. The checksum is the same for every N.
+9. Without `--align`, or with `--align 1`, nothing is padded.
 
 ## Other rules
 - A keeper's branches are settled from last to first. Of those whose result isn't used anywhere in another unsettled branch, the one whose peak exceeds its result least goes last. Of those that tie, it's the latest in the keeper's list of inputs. Kept steps that it doesn't list count as listed before the rest, in byte order of their names. A branch's peak leaves out the shared results below it.
+- With `--align N`, that result is rounded up to a multiple of N, so the order can change with N. A branch that uses no bytes at all counts as exceeding its result by 1 - N, which is the least that any can.
 - A step does stand-in work on real bytes: it reads all of the inputs that it lists, writes and reads all of its scratch, and writes all of its result. It doesn't read a result that it only keeps. No other program is started.
 - A result is never built on top of its inputs. So a running step holds its inputs, all that it keeps, its result and its scratch at once.
-- Sizes aren't aligned, and nothing is padded.
+- Steps are too large if the order with the lowest peak would have an offset of 2^63 or more, even one where only a scratch or a result of size 0 starts.
+- N is plain decimal digits, as a size is. If `--align` is given twice, the last one counts.
 - To plan several final steps, list them as the inputs of a step of size 0.
 - The region has no cap, so one short line can ask for all of the machine's memory.
 - Only LF ends a line. So in a file whose lines end with CR alone, the first comment hides all the steps after it.
