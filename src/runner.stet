@@ -2,6 +2,7 @@
 //
 // The runner keeps its own stack, and only compares the schedule's offsets with it. A schedule that
 // disagrees is a bug in this program, so it panics.
+import ./alignment { packed }
 import ./listing { ByteCount }
 import ./names { Names }
 import ./schedule { Schedule, Turn }
@@ -69,7 +70,7 @@ pub fn run(tree: Tree, names: Names, schedule: Schedule) -> Outcome {
 
 fn Runner.new(region_size: ByteCount, step_count: Size) -> Runner {
   Runner {
-    stack: Stack.new(region_size),
+    stack: Stack.new(region_size, packed),
     held_at: List.filled(step_count, u32(0)),
     has_run: List.filled(step_count, false),
   }

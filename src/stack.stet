@@ -1,13 +1,23 @@
 // A stack allocator in one region of a fixed size, which slides each result down over others.
+import ./alignment { Alignment }
 import ./listing { ByteCount }
 
 pub type Stack {
   pub readonly bytes: List<u8>,
-  pub readonly top: Size,  // The bytes below this are results that are still kept.
+  pub readonly top: Size,  // Below this are the results that are still kept, and their gaps.
+  pub readonly alignment: Alignment,
 } where top <= bytes.size
 
 // The region starts as all zeros.
-pub fn Stack.new(size: ByteCount) -> Stack { Stack { bytes: List.filled(size, u8(0)), top: 0 } }
+pub fn Stack.new(size: ByteCount, alignment: Alignment) -> Stack {
+  Stack { bytes: List.filled(size, u8(0)), top: 0, alignment }
+}
+
+// Where `size` bytes go, if what's beneath them ends at `end`. No gap is left for a size of 0,
+// since the region may end before that gap would.
+fn start_after(end: ByteCount, size: ByteCount, alignment: Alignment) -> ByteCount {
+  if size == 0 { end } else { end + alignment.gap_after(end) }
+}
 
 // Replaces the top `kept_size` bytes with a result. `work` gets all the results on the stack, which
 // it can't change, then room for its own, and then its scratch.
@@ -18,40 +28,53 @@ pub fn Stack.combine(
   scratch_size: ByteCount,
   work: fn([u8], edit [u8], edit [u8]),
 ) {
-  require kept_size <= @top, scratch_size <= @bytes.size - @top - result_size
+  require kept_size <= @top
+
+  // Unless it's empty, each of these is at the first multiple after what lies beneath it.
+  spec alignment = old @alignment
+  spec old_top = old @top
+  spec base = old_top - kept_size
+  spec output_at = if result_size == 0 { old_top } else { alignment.padded(old_top) }
+  spec output_end = output_at + result_size
+  spec spare_at = if scratch_size == 0 { output_end } else { alignment.padded(output_end) }
+  spec slid_to = if result_size == 0 { base } else { alignment.padded(base) }
 
   // The work is done once, on just the results' bytes, and with the room that it asked for.
   claim do_work.calls.size == 1
   claim before do_work(results, output, scratch, _) {
-    results == (old @bytes)[..old @top]
-      and output.size == result_size
-      and scratch.size == scratch_size
+    results == (old @bytes)[..old_top]
+      and output == (old @bytes)[output_at..output_end]
+      and scratch == (old @bytes)[spare_at..spare_at + scratch_size]
   }
 
   // What's left where the kept results began is the result that the work wrote.
-  claim last do_work returned written and @bytes[old @top - kept_size..@top] == written
+  claim last do_work returned written and @bytes[slid_to..@top] == written
 
   // The results that are waiting for later steps aren't disturbed.
-  claim @bytes[..old @top - kept_size] == (old @bytes)[..old @top - kept_size]
+  claim @bytes[..base] == (old @bytes)[..base]
 
-  // Nothing past the scratch is written, and the region doesn't grow.
-  spec limit = (old @top) + result_size + scratch_size
-  claim @bytes.size == old @bytes.size and @bytes[limit..] == (old @bytes)[limit..]
+  // Nor is any gap, or anything past the scratch, and the region doesn't grow.
+  claim @bytes.size == old @bytes.size and every at, byte in @bytes {
+    byte == (old @bytes)[at]
+      or slid_to <= at < @top
+      or output_at <= at < output_end
+      or spare_at <= at < spare_at + scratch_size
+  }
 
   // The kept results and the scratch are freed.
-  claim @top == old @top - kept_size + result_size
+  claim @top == slid_to + result_size and @alignment == alignment
 
-  offset = @top - kept_size
-  built_at = @top
-  scratch_at = built_at + result_size
-  end = scratch_at + scratch_size
+  offset = start_after(@top - kept_size, result_size, @alignment)
+  built_at = start_after(@top, result_size, @alignment)
+  built_end = built_at + result_size
+  scratch_at = start_after(built_end, scratch_size, @alignment)
   _ = do_work(
-    @bytes[..built_at],
-    edit @bytes[built_at..scratch_at],
-    edit @bytes[scratch_at..end],
+    @bytes[..built_at][..@top],
+    edit @bytes[built_at..scratch_at][..result_size],
+    edit @bytes[scratch_at..scratch_at + scratch_size],
     work,
   )
-  slide_down(edit @bytes[offset..scratch_at], kept_size)
+  slide_down(edit @bytes[offset..built_end], built_at - offset)
   @top = offset + result_size
 }
 

@@ -1,0 +1,33 @@
+// Where results and scratch may start: at the multiples of a power of two.
+import ./listing { ByteCount }
+
+pub data Alignment { bytes: Int } where 1 <= bytes <= 1 << 30 and bytes.is_power_of_two()
+
+// Leaves no gaps.
+pub const packed = Alignment { bytes: 1 }
+
+pub spec fn Alignment.divides(self, offset: Int) -> Bool { offset % @bytes == 0 }
+
+// The first multiple that's at or after `size`. It may not fit in an Int.
+pub spec fn Alignment.padded(self, size: ByteCount) -> Int {
+  opaque
+
+  claim @divides(result) and size <= result < size + @bytes
+
+  size + (@bytes - size % @bytes) % @bytes
+}
+
+// The number of bytes from `end` to the first multiple that's at or after it.
+pub fn Alignment.gap_after(self, end: ByteCount) -> ByteCount {
+  claim end + result == @padded(end)
+  claim never panics
+
+  mask = @bytes - 1
+  (@bytes - (end & mask)) & mask
+}
+
+test "a gap ends at the first multiple that's at or after its start" (end: ByteCount) {
+  bytes = 1 << each(0..=30)
+  gap = Alignment { bytes }.gap_after(end)
+  expect gap < bytes and (end % bytes + gap) % bytes == 0
+}
