@@ -1,4 +1,5 @@
 // What it means for a list of rows to be right. None of this runs: it's what Schedule.of claims.
+import ./alignment { packed }
 import ./ancestry { branches_nest, is_within, within_is_transitive }
 import ./ordering {
   has_all_it_keeps, has_inputs_first, is_arrangement, is_order, peak_in, peak_left,
@@ -144,7 +145,7 @@ pub proof fn rows_are_right(steps: [Step], order: [Int]) {
   spec rows = rows_in(steps, order, 0, 0)
   claim has_each_step_once(steps, rows)
   claim all_find_their_children(steps, rows)
-  claim is_highest_top(steps, rows, peak_in(steps, order, 0))
+  claim is_highest_top(steps, rows, peak_in(steps, packed, order, 0))
 
   kept = kept_in(order, steps[0])
   has_all_it_keeps(steps, order, 0)

@@ -64,9 +64,14 @@ pub fn Build.keepers(self) -> List<Int?> {
 }
 
 // A build, with what each step keeps and all the steps in its branch.
-pub data Model { steps: List<BuildStep>, kept: List<List<Int>>, branches: List<List<Int>> }
+pub data Model {
+  steps: List<BuildStep>,
+  kept: List<List<Int>>,
+  branches: List<List<Int>>,
+  align: Int,
+}
 
-pub fn Model.of(build: Build) -> Model {
+pub fn Model.of(build: Build, align: Int = 1) -> Model {
   keepers = build.keepers()
   numbers = List.filled_by(keepers.size, at => at)
   kept = numbers.map(keeper => numbers.filter(step => keepers[step] == keeper))
@@ -75,18 +80,34 @@ pub fn Model.of(build: Build) -> Model {
     branches[step] += kept[step].flat_map(child => branches[child])
   }
 
-  Model { steps: build.steps, kept, branches }
+  Model { steps: build.steps, kept, branches, align }
 }
 
-fn Model.kept_size(self, step: Int) -> Int { @kept[step].sum(child => @steps[child].result) }
+data Place { step: Int, base: Int, result: Int, scratch: Int, top: Int }
 
-// Returns the most bytes that these steps hold at once, if they run in this order.
+// Returns each step's offsets, if they run in this order.
+fn Model.places(self, order: [Int]) -> List<Place> {
+  var ends = List<Int>(), places = List<Place>()  // `ends` is of the results on the stack.
+  for at in order {
+    step = @steps[at]
+    result = (ends.last() else 0).round_up(@align)
+    scratch = (result + step.result).round_up(@align)
+    ends.truncate(ends.size - @kept[at].size)
+    base = (ends.last() else 0).round_up(@align)
+    ends.push(base + step.result)
+    places.push(Place { step: at, base, result, scratch, top: scratch + step.scratch })
+  }
+
+  places
+}
+
+// Returns where the highest byte that these steps use ends, if they run in this order.
 pub fn Model.peak_of(self, order: [Int]) -> Int {
-  var alive = 0, peak = 0
-  for step in order {
-    alive += @steps[step].result
-    peak = max(peak, alive + @steps[step].scratch)
-    alive -= @kept_size(step)
+  var peak = 0
+  for place in @places(order) {
+    step = @steps[place.step]
+    if step.result > 0 { peak = max(peak, place.result + step.result) }
+    if step.scratch > 0 { peak = max(peak, place.top) }
   }
 
   peak
@@ -107,6 +128,11 @@ pub fn Model.all_orders(self, done: List<Int>) -> List<List<Int>> {
     .flat_map(step => @all_orders(done + [step]))
 }
 
+fn Model.excess_of(self, branch: Int, order: [Int]) -> Int {
+  peak = @peak_of(order)
+  if peak == 0 { 1 - @align } else { peak - @steps[branch].result.round_up(@align) }
+}
+
 // Returns the steps of a branch, in the order that should be printed.
 fn Model.order_of(self, keeper: Int) -> List<Int> {
   listed = @steps[keeper].inputs
@@ -119,7 +145,7 @@ fn Model.order_of(self, keeper: Int) -> List<Int> {
   while not unsettled.is_empty() {
     used = unsettled.flat_map(child => @branches[child]).flat_map(step => @steps[step].inputs)
     latest_first = unsettled.filter(child => not used.has(child)).reversed()
-    last = latest_first.sorted_by(child => @peak_of(orders[child]) - @steps[child].result)[0]
+    last = latest_first.sorted_by(child => @excess_of(child, orders[child]))[0]
     unsettled.retain(child => child != last)
     order = orders[last] + order
   }
@@ -144,13 +170,10 @@ fn Model.checksum(self) -> u64 {
 // Returns all that a run should print.
 pub fn Model.output(self) -> Text {
   order = @order_of(0)
-  var text = "base\tresult\tscratch\ttop\tstep\n", alive = 0
-  for at in order {
-    step = @steps[at]
-    base = alive - @kept_size(at)
-    scratch_at = alive + step.result
-    text.add("{base}\t{alive}\t{scratch_at}\t{scratch_at + step.scratch}\t{step.name}\n")
-    alive = base + step.result
+  var text = "base\tresult\tscratch\ttop\tstep\n"
+  for place in @places(order) {
+    Place { step, base, result, scratch, top } = place
+    text.add("{base}\t{result}\t{scratch}\t{top}\t{@steps[step].name}\n")
   }
 
   for at in order {

@@ -8,6 +8,9 @@ import ./work
 // Sizes run from nothing to a few words, so that ties and unaligned offsets are common.
 pub type SmallSize = Int where 0 <= it <= 40
 
+// For alignments from 1 to more than any of those sizes.
+pub type Shift = Int where 0 <= it <= 6
+
 // One step. The first in a list is the root, and each other feeds an earlier one, which is chosen
 // by the remainder of `consumer`.
 pub data Sketch { result: SmallSize, scratch: SmallSize, consumer: u8 = 0 }

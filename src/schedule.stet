@@ -1,4 +1,5 @@
 // Lays the ordered branches out in time and in memory: when each step runs, and at which offsets.
+import ./alignment { packed }
 import ./layout {
   Row, all_find_their_children, all_find_their_inputs, has_each_step_once, is_highest_top, rows_in,
   rows_left,
@@ -61,16 +62,16 @@ pub fn Schedule.of(tree: Tree) -> Schedule {
 
   claim if succeeds {
     every other: List<Int> {
-      if is_order(tree, other) { result.peak <= peak_in(tree.steps, other, 0) }
+      if is_order(tree, other) { result.peak <= peak_in(tree.steps, packed, other, 0) }
     }
   }
 
   // Every tree gets a schedule, unless it's too large in every such order.
-  claim fails == never_fits(tree, 0)
+  claim fails == never_fits(tree, packed, 0)
   claim never panics
   claim terminates
 
-  branches = ordering.order_branches(tree)
+  branches = ordering.order_branches(tree, packed)
   var turns = List.filled(branches.size, Turn { step: 0, offset: 0, built_at: 0 })
   var starts = List.filled(branches.size, Start { turn: 0, offset: 0 })
 

@@ -14,7 +14,7 @@ proof fn reaches_its_peak(steps: [Step], order: [Int], at: Int, kept: [Int], bas
   decreases (steps.size - at, kept.size)
 
   spec rows = rows_left(steps, order, at, kept, base, top)
-  claim is_highest_top(steps, rows, top + peak_left(steps, order, at, kept))
+  claim is_highest_top(steps, rows, top + peak_left(steps, packed, order, at, kept))
 
   if kept.first() is some(first) {
     reaches_its_peak(steps, order, first, kept_in(order, steps[first]), top, top)

@@ -48,7 +48,7 @@ proof fn passes_one_child(
   child: Branch,
 ) {
   require steps.size <= u32.max_value(), is_breadth_first(steps), is_arrangement(steps, order)
-  require peak_in(steps, order, 0) <= Int.max_value()
+  require peak_in(steps, packed, order, 0) <= Int.max_value()
   require kept.size > 0, kept[0] == child.step, 0 <= at < child.step, is_measured(steps, child)
   require goes_on_at(steps, order, at, kept, base, next)
 
