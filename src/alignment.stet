@@ -26,6 +26,15 @@ pub fn Alignment.gap_after(self, end: ByteCount) -> ByteCount {
   (@bytes - (end & mask)) & mask
 }
 
+// Adds `size` and the gap after it to `other`. Returns none if that doesn't fit in an Int.
+pub fn Alignment.add_padded(self, other: ByteCount, size: ByteCount) -> ByteCount? {
+  claim (result is none) == (other + @padded(size) > Int.max_value())
+  claim if result is some(sum) { sum == other + @padded(size) }
+  claim never panics
+
+  (try other.checked_add(size)).checked_add(@gap_after(size))
+}
+
 test "a gap ends at the first multiple that's at or after its start" (end: ByteCount) {
   bytes = 1 << each(0..=30)
   gap = Alignment { bytes }.gap_after(end)

@@ -1,5 +1,5 @@
 // What it means for a list of rows to be right. None of this runs: it's what Schedule.of claims.
-import ./alignment { packed }
+import ./alignment { Alignment }
 import ./ancestry { branches_nest, is_within, within_is_transitive }
 import ./ordering {
   has_all_it_keeps, has_inputs_first, is_arrangement, is_order, peak_in, peak_left,
@@ -16,14 +16,21 @@ part proofs/layout
 pub spec data Row { step: Int, offset: Int, built_at: Int }
 
 // The rows of a step's branch, when it's run in this order on a stack that's `base` bytes high.
-pub spec fn rows_in(steps: [Step], order: [Int], at: Int, base: Int) -> [Row] {
+pub spec fn rows_in(
+  steps: [Step],
+  alignment: Alignment,
+  order: [Int],
+  at: Int,
+  base: Int,
+) -> [Row] {
   if not 0 <= at < steps.size { return [] }
-  rows_left(steps, order, at, kept_in(order, steps[at]), base, base)
+  rows_left(steps, alignment, order, at, kept_in(order, steps[at]), base, base)
 }
 
 // The same, when only these children are left to build, and the others lie from `base` to `top`.
 pub spec fn rows_left(
   steps: [Step],
+  alignment: Alignment,
   order: [Int],
   at: Int,
   kept: [Int],
@@ -39,8 +46,15 @@ pub spec fn rows_left(
   }
 
   first = kept[0]
-  rows_left(steps, order, first, kept_in(order, steps[first]), top, top)
-    + rows_left(steps, order, at, kept[1..], base, top + steps[first].result)
+  rows_left(steps, alignment, order, first, kept_in(order, steps[first]), top, top) + rows_left(
+    steps,
+    alignment,
+    order,
+    at,
+    kept[1..],
+    base,
+    top + alignment.padded(steps[first].result),
+  )
 }
 
 pub spec fn has_each_step_once(steps: [Step], rows: [Row]) -> Bool {
@@ -53,14 +67,40 @@ pub spec fn has_each_step_once(steps: [Step], rows: [Row]) -> Bool {
 }
 
 // Where a row's scratch ends. A row writes only from its `offset` up to here.
-pub spec fn top_of(steps: [Step], row: Row) -> Int {
+pub spec fn top_of(steps: [Step], alignment: Alignment, row: Row) -> Int {
   step = steps.get(row.step) else return row.built_at
-  row.built_at + step.result + step.scratch
+  row.built_at + alignment.padded(step.result) + step.scratch
 }
 
-pub spec fn is_highest_top(steps: [Step], rows: [Row], peak: Int) -> Bool {
-  (every row in rows { top_of(steps, row) <= peak })
-    and any row in rows { top_of(steps, row) == peak }
+// Where the bytes that a row builds end, or 0 if it has neither a result nor a scratch.
+pub spec fn end_of(steps: [Step], alignment: Alignment, row: Row) -> Int {
+  step = steps.get(row.step) else return 0
+  if step.scratch > 0 { return top_of(steps, alignment, row) }
+  if step.result > 0 { row.built_at + step.result } else { 0 }
+}
+
+pub spec fn is_highest_end(steps: [Step], alignment: Alignment, rows: [Row], peak: Int) -> Bool {
+  (every row in rows { end_of(steps, alignment, row) <= peak })
+    and any row in rows { end_of(steps, alignment, row) == peak }
+}
+
+// Whether each result is built at a multiple and slides to one, and each scratch starts at one.
+pub spec fn are_aligned(steps: [Step], alignment: Alignment, rows: [Row]) -> Bool {
+  every row in rows {
+    steps.get(row.step) is some(step)
+      and alignment.divides(row.offset)
+      and alignment.divides(row.built_at)
+      and alignment.divides(top_of(steps, alignment, row) - step.scratch)
+  }
+}
+
+pub spec fn has_too_high_a_top(steps: [Step], alignment: Alignment, rows: [Row]) -> Bool {
+  any row in rows { top_of(steps, alignment, row) > Int.max_value() }
+}
+
+pub spec fn is_highest_top(steps: [Step], alignment: Alignment, rows: [Row], peak: Int) -> Bool {
+  (every row in rows { top_of(steps, alignment, row) <= peak })
+    and any row in rows { top_of(steps, alignment, row) == peak }
 }
 
 // Whether one of these rows left the step's result between `low` and `high`, and all the rows after
@@ -105,13 +145,13 @@ pub spec fn all_find_their_inputs(tree: Tree, rows: [Row]) -> Bool {
 }
 
 // In any order, each step finds its inputs, even those that another step keeps.
-pub proof fn orders_find_their_inputs(tree: Tree, order: [Int]) {
+pub proof fn orders_find_their_inputs(tree: Tree, alignment: Alignment, order: [Int]) {
   require is_order(tree, order)
 
-  claim all_find_their_inputs(tree, rows_in(tree.steps, order, 0, 0))
+  claim all_find_their_inputs(tree, rows_in(tree.steps, alignment, order, 0, 0))
 
   has_all_it_keeps(tree.steps, order, 0)
-  inputs_are_found(tree, order, [], 0, kept_in(order, tree.steps[0]), 0, 0)
+  inputs_are_found(tree, alignment, order, [], 0, kept_in(order, tree.steps[0]), 0, 0)
 }
 
 pub spec fn runs_a_user_early(tree: Tree, rows: [Row]) -> Bool {
@@ -121,10 +161,10 @@ pub spec fn runs_a_user_early(tree: Tree, rows: [Row]) -> Bool {
 }
 
 // `is_order` leaves out no arrangement that runs each step after its inputs.
-pub proof fn no_order_is_left_out(tree: Tree, order: [Int]) {
+pub proof fn no_order_is_left_out(tree: Tree, alignment: Alignment, order: [Int]) {
   require is_arrangement(tree.steps, order)
 
-  spec rows = rows_in(tree.steps, order, 0, 0)
+  spec rows = rows_in(tree.steps, alignment, order, 0, 0)
   claim is_order(tree, order) or runs_a_user_early(tree, rows)
 
   prove every keeper, step in tree.steps {
@@ -134,24 +174,30 @@ pub proof fn no_order_is_left_out(tree: Tree, order: [Int]) {
       }
     }
   } by {
-    a_late_sibling_is_a_late_input(tree, order, keeper, earlier, later)
+    a_late_sibling_is_a_late_input(tree, alignment, order, keeper, earlier, later)
   }
 }
 
-// Any order's rows are right, and `peak_in`, by which orders are compared, is their highest top.
-pub proof fn rows_are_right(steps: [Step], order: [Int]) {
+// Any order's rows are right, and `peak_in`, by which orders are compared, is their highest end.
+pub proof fn rows_are_right(steps: [Step], alignment: Alignment, order: [Int]) {
   require steps.size > 0, is_breadth_first(steps), is_arrangement(steps, order)
 
-  spec rows = rows_in(steps, order, 0, 0)
+  spec rows = rows_in(steps, alignment, order, 0, 0)
   claim has_each_step_once(steps, rows)
   claim all_find_their_children(steps, rows)
-  claim is_highest_top(steps, rows, peak_in(steps, packed, order, 0))
+  claim are_aligned(steps, alignment, rows)
+
+  spec peak = peak_in(steps, alignment, order, 0)
+  claim is_highest_end(steps, alignment, rows, peak)
+  claim every row in rows { top_of(steps, alignment, row) < peak + alignment.bytes }
+  claim if alignment.bytes == 1 { is_highest_top(steps, alignment, rows, peak) }
 
   kept = kept_in(order, steps[0])
   has_all_it_keeps(steps, order, 0)
-  reaches_its_peak(steps, order, 0, kept, 0, 0)
-  children_are_found(steps, order, [], 0, kept, 0, 0)
-  has_a_row_for_each_step(steps, order, 0, 0)
+  reaches_its_peak(steps, alignment, order, 0, kept, 0, 0)
+  stays_aligned(steps, alignment, order, 0, kept, 0, 0)
+  children_are_found(steps, alignment, order, [], 0, kept, 0, 0)
+  has_a_row_for_each_step(steps, alignment, order, 0, 0)
   queue_has_the_rest(steps, 0)
   none_is_repeated(steps, rows)
 }

@@ -4,6 +4,7 @@
 import cli
 import io
 import system
+import ./alignment { packed }
 import ./graph { Flaw, Graph }
 import ./names { Names }
 import ./ordering
@@ -51,7 +52,7 @@ fn plan_and_run(options: Options) {
   claim before Tree.of(graph, _) { Graph.of returned graph }
   claim before report.write_schedule(tree, names, schedule) {
     Tree.of returned tree
-      and Schedule.of(tree) returned schedule
+      and Schedule.of(tree, packed) returned schedule
       and Names.in_run_order(_, tree, schedule) returned names
   }
 
@@ -67,7 +68,7 @@ fn plan_and_run(options: Options) {
 
   graph = Graph.of(listing) catch flaw { fail Failure.bad_steps(describe_flaw(flaw, listed_names)) }
   tree = Tree.of(graph, listed_names)
-  schedule = Schedule.of(tree) catch ordering.TooLarge {} {
+  schedule = Schedule.of(tree, packed) catch ordering.TooLarge {} {
     fail Failure.bad_steps("finishing one branch at a time needs more than {Int.max_value()} bytes")
   }
 

@@ -33,7 +33,7 @@ fn Branch.excess(self, alignment: Alignment) -> Int {
   if @peak == 0 { 1 - alignment.bytes } else { @peak - @result - alignment.gap_after(@result) }
 }
 
-// Even the lowest peak doesn't fit in an Int.
+// Even the lowest peak doesn't fit in an Int, or an offset on the way to it doesn't.
 pub data TooLarge {}
 
 // A choice, for each step, of how to arrange its children. It's written as a list of steps, in
@@ -269,6 +269,5 @@ fn stack_on(size: ByteCount, above: ByteCount, alignment: Alignment) -> ByteCoun
   claim if result is some(both) { both == stacked(alignment, size, above) }
   claim never panics
 
-  if above == 0 { return size }
-  (try size.checked_add(above)).checked_add(alignment.gap_after(size))
+  if above == 0 { size } else { alignment.add_padded(above, size) }
 }

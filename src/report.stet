@@ -1,5 +1,6 @@
 // Writes what the command prints.
 import io
+import ./alignment { Alignment }
 import ./countdown { count_uses }
 import ./graph { has_each_once, positions_in }
 import ./layout { has_each_step_once, top_of }
@@ -14,19 +15,26 @@ const heading = "base\tresult\tscratch\ttop\tstep\n"
 
 spec fn cell(offset: Int) -> [u8] { signed_decimal(offset) + ['\t'] }
 
-spec fn cells_of(tree: Tree, turn: Turn) -> [u8] {
+spec fn cells_of(tree: Tree, alignment: Alignment, turn: Turn) -> [u8] {
   step = tree.steps.get(turn.step) else return []
-  top = top_of(tree.steps, row_of(turn))
+  top = top_of(tree.steps, alignment, row_of(turn))
   cell(turn.offset) + cell(turn.built_at) + cell(top - step.scratch) + cell(top)
 }
 
 // The heading, and the rows of the first `count` turns.
-spec fn table_of(tree: Tree, names: Names, turns: [Turn], count: Int) -> [u8] {
+spec fn table_of(
+  tree: Tree,
+  alignment: Alignment,
+  names: Names,
+  turns: [Turn],
+  count: Int,
+) -> [u8] {
   decreases count
 
   if not 0 < count <= turns.size { return heading.bytes }
   at = count - 1
-  table_of(tree, names, turns, at) + (cells_of(tree, turns[at]) + names.name_at(at) + ['\n'])
+  table_of(tree, alignment, names, turns, at)
+    + (cells_of(tree, alignment, turns[at]) + names.name_at(at) + ['\n'])
 }
 
 // Has the name from the keeper's turn. It's empty unless the step is an input twice or more.
@@ -61,17 +69,18 @@ pub fn write_schedule(tree: Tree, names: Names, schedule: Schedule) {
   // All of it has been written out, with no row lost or repeated between two pieces.
   claim if succeeds {
     io.printed()
-      == table_of(tree, names, schedule.turns, schedule.turns.size)
+      == table_of(tree, schedule.alignment, names, schedule.turns, schedule.turns.size)
         + keep_lines_of(tree, names, schedule.turns, schedule.turns.size)
         + "peak {schedule.peak}\n".bytes
   }
 
   var piece = copy heading.bytes
   for at, turn in schedule.turns {
-    invariant io.printed() is some(out) and out + piece == table_of(tree, names, schedule.turns, at)
+    invariant io.printed() is some(out)
+      and out + piece == table_of(tree, schedule.alignment, names, schedule.turns, at)
 
     schedule.prefetch_step(tree, at)
-    add_row(edit piece, tree, turn, names.of_turn(at))
+    add_row(edit piece, tree, schedule.alignment, turn, names.of_turn(at))
     write_if_full(edit piece)
   }
 
@@ -117,14 +126,14 @@ fn write_if_full(edit piece: List<u8>) {
   }
 }
 
-fn add_row(edit piece: List<u8>, tree: Tree, turn: Turn, name: [u8]) {
-  claim piece == old piece + (cells_of(tree, turn) + name + ['\n'])
+fn add_row(edit piece: List<u8>, tree: Tree, alignment: Alignment, turn: Turn, name: [u8]) {
+  claim piece == old piece + (cells_of(tree, alignment, turn) + name + ['\n'])
 
   step = tree.steps[turn.step]
   add_cell(edit piece, turn.offset)
   add_cell(edit piece, turn.built_at)
-  add_cell(edit piece, turn.scratch_at(step))
-  add_cell(edit piece, turn.top(step))
+  add_cell(edit piece, turn.scratch_at(step, alignment))
+  add_cell(edit piece, turn.top(step, alignment))
   piece.extend(name)
   piece.push('\n')
 }

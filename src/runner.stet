@@ -119,7 +119,7 @@ fn Runner.run_step(edit self, turn: Turn, step: Step, inputs: [u32], name: [u8])
     panic("a step isn't at its predicted offsets")
   }
 
-  if turn.top(step) > @stack.bytes.size { panic("a step goes past the predicted peak") }
+  if turn.top(step, packed) > @stack.bytes.size { panic("a step goes past the predicted peak") }
 
   kept_size = @stack.top - offset
   var stamp: Stamp = 0, written = remember([])

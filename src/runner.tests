@@ -18,7 +18,7 @@ test "one region gives the result that separate buffers do, and uses just the by
   sketches: Sketches,
 ) {
   tree = tree_of(sketches)
-  schedule = Schedule.of(tree)
+  schedule = Schedule.of(tree, packed)
   order = schedule.turns.map(turn => Int(tree.listed_at[turn.step]))
   expect run_sketches(sketches, schedule)
     == Outcome { used: peak_of(sketches, order), checksum: checksum_of(sketches, 0) }
@@ -38,7 +38,7 @@ test "damage to any byte of a waiting result changes the checksum, however small
 // proved not to happen in a real run, so it stands for a fault in the machine or the compiler.
 fn checksum_after_damage(sketches: [Sketch], damaged: Int?) -> u64 {
   tree = tree_of(sketches)
-  schedule = Schedule.of(tree)
+  schedule = Schedule.of(tree, packed)
   var runner = Runner.new(schedule.peak, tree.steps.size)
   for at, turn in schedule.turns {
     step = tree.steps[turn.step]
@@ -72,7 +72,7 @@ test "a wrong schedule doesn't get past the runner" {
     Sketch { result: 2, scratch: 10 },
   ]
 
-  var schedule = Schedule.of(tree_of(sketches))
+  var schedule = Schedule.of(tree_of(sketches), packed)
   mistake = each(Mistake.all)
   match mistake {
     :repeated_step => schedule.turns[1] = schedule.turns[0]
@@ -96,7 +96,7 @@ test "another step's result isn't taken for an input, even if it has the same si
     Sketch { result: 4, scratch: 0, consumer: 1 },
   ]
 
-  var schedule = Schedule.of(tree_of(sketches))
+  var schedule = Schedule.of(tree_of(sketches), packed)
   schedule.turns.swap(1, 2)
   sim.allow_panics(1)
   expect tasks.isolated(() => run_sketches(sketches, schedule)) fails _
@@ -109,7 +109,7 @@ test "a step can't run before a shared input, even if no offset gives that away"
   tree = tree_of_listing(listing)
 
   // The user then finds an empty stack, or one with another step's result.
-  var schedule = Schedule.of(tree)
+  var schedule = Schedule.of(tree, packed)
   schedule.turns.swap(each(0, 1), 2)
   sim.allow_panics(1)
   expect tasks.isolated(() => run_tree(tree, schedule)) fails _

@@ -1,11 +1,13 @@
 // Lays the ordered branches out in time and in memory: when each step runs, and at which offsets.
-import ./alignment { packed }
+import ./alignment { Alignment }
 import ./layout {
-  Row, all_find_their_children, all_find_their_inputs, has_each_step_once, is_highest_top, rows_in,
-  rows_left,
+  Row, all_find_their_children, all_find_their_inputs, are_aligned, has_each_step_once,
+  has_too_high_a_top, is_highest_end, is_highest_top, top_of, rows_in, rows_left,
 }
 import ./listing { ByteCount }
-import ./ordering { Branch, is_arrangement, is_measured, is_order, never_fits, peak_in, steps_of }
+import ./ordering {
+  Branch, TooLarge, is_arrangement, is_measured, is_order, never_fits, peak_in, steps_of,
+}
 import ./tree { Step, Tree, kept_in, is_breadth_first }
 
 part proofs/schedule
@@ -15,14 +17,19 @@ part proofs/schedule
 //     results for later steps | what it keeps | its result | its scratch
 //                             ^ offset        ^ built_at
 //
-// When it finishes, its result slides down to `offset`.
+// Each result and scratch starts at the first multiple of the alignment that's free. When the step
+// finishes, its result slides down to `offset`.
 pub data Turn { step: u32, offset: ByteCount, built_at: ByteCount }
 
-pub fn Turn.scratch_at(self, step: Step) -> ByteCount { @built_at + step.result }
+pub fn Turn.scratch_at(self, step: Step, alignment: Alignment) -> ByteCount {
+  @built_at + step.result + alignment.gap_after(step.result)
+}
 
-pub fn Turn.top(self, step: Step) -> ByteCount { @scratch_at(step) + step.scratch }
+pub fn Turn.top(self, step: Step, alignment: Alignment) -> ByteCount {
+  @scratch_at(step, alignment) + step.scratch
+}
 
-pub data Schedule { turns: List<Turn>, peak: ByteCount }
+pub data Schedule { turns: List<Turn>, peak: ByteCount, alignment: Alignment }
 
 const prefetch_distance = 16
 
@@ -40,7 +47,15 @@ pub spec fn row_of(turn: Turn) -> Row {
 
 pub spec fn Schedule.rows(self) -> [Row] { @turns.map(turn => row_of(turn)) }
 
-pub fn Schedule.of(tree: Tree) -> Schedule {
+spec fn has_lowest_peak(tree: Tree, alignment: Alignment, order: [Int]) -> Bool {
+  is_order(tree, order) and every other: List<Int> {
+    if is_order(tree, other) {
+      peak_in(tree.steps, alignment, order, 0) <= peak_in(tree.steps, alignment, other, 0)
+    }
+  }
+}
+
+pub fn Schedule.of(tree: Tree, alignment: Alignment) -> Schedule {
   // Every step has exactly one turn.
   claim if succeeds { has_each_step_once(tree.steps, result.rows()) }
 
@@ -50,45 +65,76 @@ pub fn Schedule.of(tree: Tree) -> Schedule {
   // Each result stays in place until its keeper's turn, and is among those that it slides over.
   claim if succeeds { all_find_their_children(tree.steps, result.rows()) }
 
-  // The peak is the highest top of any turn.
-  claim if succeeds { is_highest_top(tree.steps, result.rows(), result.peak) }
+  // Every result and scratch starts at a multiple of the alignment, and no offset is too large.
+  claim if succeeds {
+    result.alignment == alignment and are_aligned(tree.steps, alignment, result.rows())
+  }
+
+  claim if succeeds { not has_too_high_a_top(tree.steps, alignment, result.rows()) }
+
+  // The peak is where the highest byte of any result or scratch ends. A top can be above that only
+  // by a gap, so with no gaps, it's the highest top of any turn.
+  claim if succeeds {
+    is_highest_end(tree.steps, alignment, result.rows(), result.peak)
+  }
+
+  claim if succeeds {
+    every row in result.rows() {
+      top_of(tree.steps, alignment, row) < result.peak + alignment.bytes
+    }
+  }
+
+  claim if succeeds and alignment.bytes == 1 {
+    is_highest_top(tree.steps, alignment, result.rows(), result.peak)
+  }
 
   // The turns finish one branch at a time, and no other order that does so has a lower peak.
   claim if succeeds {
     any order: List<Int> {
-      is_order(tree, order) and result.rows() == rows_in(tree.steps, order, 0, 0)
+      is_order(tree, order) and result.rows() == rows_in(tree.steps, alignment, order, 0, 0)
     }
   }
 
   claim if succeeds {
     every other: List<Int> {
-      if is_order(tree, other) { result.peak <= peak_in(tree.steps, packed, other, 0) }
+      if is_order(tree, other) { result.peak <= peak_in(tree.steps, alignment, other, 0) }
     }
   }
 
-  // Every tree gets a schedule, unless it's too large in every such order.
-  claim fails == never_fits(tree, packed, 0)
+  // Every tree gets a schedule, unless it's too large in every such order, or an order with the
+  // lowest peak has a gap that ends too high.
+  claim if never_fits(tree, alignment, 0) { fails }
+  claim if fails and not never_fits(tree, alignment, 0) {
+    alignment.bytes > 1 and any order: List<Int> {
+      has_lowest_peak(tree, alignment, order)
+        and has_too_high_a_top(tree.steps, alignment, rows_in(tree.steps, alignment, order, 0, 0))
+    }
+  }
+
   claim never panics
   claim terminates
 
-  branches = ordering.order_branches(tree, packed)
+  branches = ordering.order_branches(tree, alignment)
   var turns = List.filled(branches.size, Turn { step: 0, offset: 0, built_at: 0 })
   var starts = List.filled(branches.size, Start { turn: 0, offset: 0 })
 
   spec steps = tree.steps
   spec order = steps_of(branches)
-  spec whole = rows_in(steps, order, 0, 0)
-  proof layout.rows_are_right(steps, order)
+  spec whole = rows_in(steps, alignment, order, 0, 0)
+  proof layout.rows_are_right(steps, alignment, order)
+  prove has_lowest_peak(tree, alignment, order)
 
   // A step's first child starts where the step's own branch does, and each of the others starts
   // where the one before it ends. The step itself comes after them all.
   for at, step in tree.steps {
     invariant every known in 0..queue_end(steps, at) {
-      starts_at(steps, order, known, starts[known])
+      starts_at(steps, alignment, order, known, starts[known])
     }
 
     invariant every position, row in whole {
-      if row.step < at { row_of(turns[position]) == row }
+      if row.step < at {
+        row_of(turns[position]) == row and top_of(steps, alignment, row) <= Int.max_value()
+      }
     }
 
     start = starts[at]
@@ -97,22 +143,38 @@ pub fn Schedule.of(tree: Tree) -> Schedule {
     proof ordering.has_all_it_keeps(steps, order, at)
     for position, child in branches[step.kept_start..step.kept_end] {
       invariant every known in 0..Int(step.kept_start) {
-        starts_at(steps, order, known, starts[known])
+        starts_at(steps, alignment, order, known, starts[known])
       }
 
-      invariant every known in kept[..position] { starts_at(steps, order, known, starts[known]) }
-      invariant goes_on_at(steps, order, at, kept[position..], start.offset, next)
+      invariant every known in kept[..position] {
+        starts_at(steps, alignment, order, known, starts[known])
+      }
 
-      proof passes_one_child(steps, order, at, kept[position..], start.offset, next, child)
+      invariant goes_on_at(steps, alignment, order, at, kept[position..], start.offset, next)
+
+      proof passes_one_child(
+        steps,
+        alignment,
+        order,
+        at,
+        kept[position..],
+        start.offset,
+        next,
+        child,
+      )
       starts[child.step] = next
-      next = Start { turn: next.turn + child.step_count, offset: next.offset + child.result }
+      offset = alignment.add_padded(next.offset, child.result) else fail TooLarge {}
+      next = Start { turn: next.turn + child.step_count, offset }
     }
 
-    proof ends_with_the_step(steps, order, at, start.offset, next)
+    proof ends_with_the_step(steps, alignment, order, at, start.offset, next)
+
+    // The peak fits, but it leaves out a gap that has only an empty scratch above it.
+    if alignment.add_padded(next.offset, step.result) is none { fail TooLarge {} }
     turns[next.turn] = Turn { step: u32(at), offset: start.offset, built_at: next.offset }
   }
 
-  proof layout.orders_find_their_inputs(tree, order)
+  proof layout.orders_find_their_inputs(tree, alignment, order)
   prove turns.map(turn => row_of(turn)) == whole
-  Schedule { turns, peak: branches[0].peak }
+  Schedule { turns, peak: branches[0].peak, alignment }
 }

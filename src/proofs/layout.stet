@@ -9,21 +9,78 @@ spec fn may_be_left(steps: [Step], order: [Int], at: Int, kept: [Int]) -> Bool {
     and every child in kept { at < child < steps.size }
 }
 
-proof fn reaches_its_peak(steps: [Step], order: [Int], at: Int, kept: [Int], base: Int, top: Int) {
-  require may_be_left(steps, order, at, kept)
+proof fn reaches_its_peak(
+  steps: [Step],
+  alignment: Alignment,
+  order: [Int],
+  at: Int,
+  kept: [Int],
+  base: Int,
+  top: Int,
+) {
+  require may_be_left(steps, order, at, kept), top >= 0
   decreases (steps.size - at, kept.size)
 
-  spec rows = rows_left(steps, order, at, kept, base, top)
-  claim is_highest_top(steps, rows, top + peak_left(steps, packed, order, at, kept))
+  spec rows = rows_left(steps, alignment, order, at, kept, base, top)
+  spec peak = peak_left(steps, alignment, order, at, kept)
+  claim peak >= 0 and is_highest_end(steps, alignment, rows, if peak == 0 { 0 } else { top + peak })
+
+  // No top is more than a gap above that.
+  spec limit = if peak == 0 { top } else { top + peak + alignment.bytes - 1 }
+  claim every row in rows { top_of(steps, alignment, row) <= limit }
 
   if kept.first() is some(first) {
-    reaches_its_peak(steps, order, first, kept_in(order, steps[first]), top, top)
-    reaches_its_peak(steps, order, at, kept[1..], base, top + steps[first].result)
+    reaches_its_peak(steps, alignment, order, first, kept_in(order, steps[first]), top, top)
+    reaches_its_peak(
+      steps,
+      alignment,
+      order,
+      at,
+      kept[1..],
+      base,
+      top + alignment.padded(steps[first].result),
+    )
   }
+}
+
+proof fn stays_aligned(
+  steps: [Step],
+  alignment: Alignment,
+  order: [Int],
+  at: Int,
+  kept: [Int],
+  base: Int,
+  top: Int,
+) {
+  require may_be_left(steps, order, at, kept),
+    top >= 0,
+    alignment.divides(base),
+    alignment.divides(top)
+  decreases (steps.size - at, kept.size)
+
+  claim are_aligned(steps, alignment, rows_left(steps, alignment, order, at, kept, base, top))
+
+  if kept.first() is some(first) {
+    size = alignment.padded(steps[first].result)
+    multiples_add_up(alignment, top, size)
+    stays_aligned(steps, alignment, order, first, kept_in(order, steps[first]), top, top)
+    stays_aligned(steps, alignment, order, at, kept[1..], base, top + size)
+  } else {
+    multiples_add_up(alignment, top, alignment.padded(steps[at].result))
+  }
+}
+
+proof fn multiples_add_up(alignment: Alignment, a: Int, b: Int) {
+  require a >= 0, b >= 0, alignment.divides(a), alignment.divides(b)
+
+  claim alignment.divides(a + b)
+
+  division_is_unique(a + b, alignment.bytes, a / alignment.bytes + b / alignment.bytes, 0)
 }
 
 proof fn stays_above_its_base(
   steps: [Step],
+  alignment: Alignment,
   order: [Int],
   at: Int,
   kept: [Int],
@@ -33,17 +90,26 @@ proof fn stays_above_its_base(
   require may_be_left(steps, order, at, kept), base <= top
   decreases (steps.size - at, kept.size)
 
-  claim every row in rows_left(steps, order, at, kept, base, top) { base <= row.offset }
+  claim every row in rows_left(steps, alignment, order, at, kept, base, top) { base <= row.offset }
 
   if kept.first() is some(first) {
-    stays_above_its_base(steps, order, first, kept_in(order, steps[first]), top, top)
-    stays_above_its_base(steps, order, at, kept[1..], base, top + steps[first].result)
+    stays_above_its_base(steps, alignment, order, first, kept_in(order, steps[first]), top, top)
+    stays_above_its_base(
+      steps,
+      alignment,
+      order,
+      at,
+      kept[1..],
+      base,
+      top + alignment.padded(steps[first].result),
+    )
   }
 }
 
 // `done` is all the rows so far. They've left intact those children that aren't still to be built.
 proof fn children_are_found(
   steps: [Step],
+  alignment: Alignment,
   order: [Int],
   done: [Row],
   at: Int,
@@ -58,17 +124,20 @@ proof fn children_are_found(
 
   decreases (steps.size - at, kept.size)
 
-  claim all_find_their_children(steps, done + rows_left(steps, order, at, kept, base, top))
+  claim all_find_their_children(
+    steps,
+    done + rows_left(steps, alignment, order, at, kept, base, top),
+  )
 
   if kept.first() is some(first) {
-    branch = rows_in(steps, order, first, top)
-    new_top = top + steps[first].result
+    branch = rows_in(steps, alignment, order, first, top)
+    new_top = top + alignment.padded(steps[first].result)
     has_all_it_keeps(steps, order, first)
-    children_are_found(steps, order, done, first, kept_in(order, steps[first]), top, top)
+    children_are_found(steps, alignment, order, done, first, kept_in(order, steps[first]), top, top)
 
     // The branch runs from `top` up, so it doesn't disturb the children that are already built.
-    stays_above_its_base(steps, order, first, kept_in(order, steps[first]), top, top)
-    children_are_found(steps, order, done + branch, at, kept[1..], base, new_top)
+    stays_above_its_base(steps, alignment, order, first, kept_in(order, steps[first]), top, top)
+    children_are_found(steps, alignment, order, done + branch, at, kept[1..], base, new_top)
   }
 }
 
@@ -102,6 +171,7 @@ proof fn counts_in_any_order(steps: [Step], order: [Int], at: Int) {
 
 proof fn counts_the_rows_left(
   steps: [Step],
+  alignment: Alignment,
   order: [Int],
   at: Int,
   kept: [Int],
@@ -111,23 +181,37 @@ proof fn counts_the_rows_left(
   require may_be_left(steps, order, at, kept)
   decreases (steps.size - at, kept.size)
 
-  claim rows_left(steps, order, at, kept, base, top).size
+  claim rows_left(steps, alignment, order, at, kept, base, top).size
     == 1 + kept.sum(child => count_steps(steps, child, child + 1))
 
   if kept.first() is some(first) {
     counts_in_any_order(steps, order, first)
-    counts_the_rows_left(steps, order, first, kept_in(order, steps[first]), top, top)
-    counts_the_rows_left(steps, order, at, kept[1..], base, top + steps[first].result)
+    counts_the_rows_left(steps, alignment, order, first, kept_in(order, steps[first]), top, top)
+    counts_the_rows_left(
+      steps,
+      alignment,
+      order,
+      at,
+      kept[1..],
+      base,
+      top + alignment.padded(steps[first].result),
+    )
   }
 }
 
-pub proof fn has_a_row_for_each_step(steps: [Step], order: [Int], at: Int, base: Int) {
+pub proof fn has_a_row_for_each_step(
+  steps: [Step],
+  alignment: Alignment,
+  order: [Int],
+  at: Int,
+  base: Int,
+) {
   require is_breadth_first(steps), is_arrangement(steps, order), 0 <= at < steps.size
 
-  claim rows_in(steps, order, at, base).size == count_steps(steps, at, at + 1)
+  claim rows_in(steps, alignment, order, at, base).size == count_steps(steps, at, at + 1)
 
   counts_in_any_order(steps, order, at)
-  counts_the_rows_left(steps, order, at, kept_in(order, steps[at]), base, base)
+  counts_the_rows_left(steps, alignment, order, at, kept_in(order, steps[at]), base, base)
 }
 
 // The root has a row, and any other step has one before its keeper's.
@@ -190,6 +274,7 @@ proof fn stays_intact(steps: [Step], done: [Row], more: [Row], step: Int, low: I
 // As in `children_are_found`, and all that the branch uses from outside it is intact below `base`.
 proof fn inputs_are_found(
   tree: Tree,
+  alignment: Alignment,
   order: [Int],
   done: [Row],
   at: Int,
@@ -210,12 +295,15 @@ proof fn inputs_are_found(
 
   decreases (tree.steps.size - at, kept.size)
 
-  claim all_find_their_inputs(tree, done + rows_left(tree.steps, order, at, kept, base, top))
+  claim all_find_their_inputs(
+    tree,
+    done + rows_left(tree.steps, alignment, order, at, kept, base, top),
+  )
 
   steps = tree.steps
   if kept.first() is some(first) {
-    branch = rows_in(steps, order, first, top)
-    new_top = top + steps[first].result
+    branch = rows_in(steps, alignment, order, first, top)
+    new_top = top + alignment.padded(steps[first].result)
     has_all_it_keeps(steps, order, first)
     keeps_its_children(tree, at, first)
     prove every input in 0..Int(steps[first].kept_start) {
@@ -224,8 +312,8 @@ proof fn inputs_are_found(
       comes_from_further_out(tree, first, input)
     }
 
-    inputs_are_found(tree, order, done, first, kept_in(order, steps[first]), top, top)
-    stays_above_its_base(steps, order, first, kept_in(order, steps[first]), top, top)
+    inputs_are_found(tree, alignment, order, done, first, kept_in(order, steps[first]), top, top)
+    stays_above_its_base(steps, alignment, order, first, kept_in(order, steps[first]), top, top)
     prove every input in 0..Int(steps[at].kept_start) {
       if tree.is_used_in(input, at) { is_intact(steps, done + branch, input, 0, base) }
     } by {
@@ -239,7 +327,7 @@ proof fn inputs_are_found(
       stays_intact(steps, done, branch, child, base, top)
     }
 
-    inputs_are_found(tree, order, done + branch, at, kept[1..], base, new_top)
+    inputs_are_found(tree, alignment, order, done + branch, at, kept[1..], base, new_top)
   } else {
     prove every input in steps[at].inputs_in(tree.inputs) {
       is_within(tree.keepers, at, at)
@@ -269,6 +357,7 @@ spec fn steps_in(steps: [Step], order: [Int], at: Int) -> [Int] {
 
 proof fn rows_have_those_steps(
   steps: [Step],
+  alignment: Alignment,
   order: [Int],
   at: Int,
   kept: [Int],
@@ -277,12 +366,20 @@ proof fn rows_have_those_steps(
 ) {
   decreases (steps.size - at, kept.size)
 
-  claim rows_left(steps, order, at, kept, base, top).map(row => row.step)
+  claim rows_left(steps, alignment, order, at, kept, base, top).map(row => row.step)
     == steps_left(steps, order, at, kept)
 
   if kept.first() is some(first) and 0 <= at < first < steps.size {
-    rows_have_those_steps(steps, order, first, kept_in(order, steps[first]), top, top)
-    rows_have_those_steps(steps, order, at, kept[1..], base, top + steps[first].result)
+    rows_have_those_steps(steps, alignment, order, first, kept_in(order, steps[first]), top, top)
+    rows_have_those_steps(
+      steps,
+      alignment,
+      order,
+      at,
+      kept[1..],
+      base,
+      top + alignment.padded(steps[first].result),
+    )
   }
 }
 
@@ -365,6 +462,7 @@ proof fn precedes_a_later_sibling(
 
 proof fn a_late_sibling_is_a_late_input(
   tree: Tree,
+  alignment: Alignment,
   order: [Int],
   keeper: Int,
   earlier: Int,
@@ -374,11 +472,11 @@ proof fn a_late_sibling_is_a_late_input(
   require 0 <= earlier < later < kept_in(order, tree.steps[keeper]).size
 
   spec kept = kept_in(order, tree.steps[keeper])
-  spec rows = rows_in(tree.steps, order, 0, 0)
+  spec rows = rows_in(tree.steps, alignment, order, 0, 0)
   claim if tree.is_used_in(kept[later], kept[earlier]) { runs_a_user_early(tree, rows) }
 
   has_all_it_keeps(tree.steps, order, keeper)
-  rows_have_those_steps(tree.steps, order, 0, kept_in(order, tree.steps[0]), 0, 0)
+  rows_have_those_steps(tree.steps, alignment, order, 0, kept_in(order, tree.steps[0]), 0, 0)
   prove every user in 0..tree.steps.size {
     if is_within(tree.keepers, user, kept[earlier]) {
       precedes(rows.map(row => row.step), user, kept[later])

@@ -15,6 +15,7 @@ spec fn has_stretch(whole: [Row], stretch: [Row], from: Int) -> Bool {
 // Whether the rest of a step's branch is at `next`, when only these children are left to build.
 spec fn goes_on_at(
   steps: [Step],
+  alignment: Alignment,
   order: [Int],
   at: Int,
   kept: [Int],
@@ -23,13 +24,19 @@ spec fn goes_on_at(
 ) -> Bool {
   opaque
 
-  rest = rows_left(steps, order, at, kept, base, next.offset)
-  has_stretch(rows_in(steps, order, 0, 0), rest, next.turn)
+  rest = rows_left(steps, alignment, order, at, kept, base, next.offset)
+  has_stretch(rows_in(steps, alignment, order, 0, 0), rest, next.turn)
 }
 
-spec fn starts_at(steps: [Step], order: [Int], at: Int, start: Start) -> Bool {
+spec fn starts_at(
+  steps: [Step],
+  alignment: Alignment,
+  order: [Int],
+  at: Int,
+  start: Start,
+) -> Bool {
   0 <= at < steps.size
-    and goes_on_at(steps, order, at, kept_in(order, steps[at]), start.offset, start)
+    and goes_on_at(steps, alignment, order, at, kept_in(order, steps[at]), start.offset, start)
 }
 
 proof fn stretch_splits(whole: [Row], front: [Row], back: [Row], from: Int) {
@@ -40,6 +47,7 @@ proof fn stretch_splits(whole: [Row], front: [Row], back: [Row], from: Int) {
 
 proof fn passes_one_child(
   steps: [Step],
+  alignment: Alignment,
   order: [Int],
   at: Int,
   kept: [Int],
@@ -48,27 +56,36 @@ proof fn passes_one_child(
   child: Branch,
 ) {
   require steps.size <= u32.max_value(), is_breadth_first(steps), is_arrangement(steps, order)
-  require peak_in(steps, packed, order, 0) <= Int.max_value()
   require kept.size > 0, kept[0] == child.step, 0 <= at < child.step, is_measured(steps, child)
-  require goes_on_at(steps, order, at, kept, base, next)
+  require goes_on_at(steps, alignment, order, at, kept, base, next)
 
   spec turn = next.turn + child.step_count
-  spec offset = next.offset + child.result
-  claim starts_at(steps, order, child.step, next)
+  spec offset = next.offset + alignment.padded(child.result)
+  claim starts_at(steps, alignment, order, child.step, next)
   claim turn <= u32.max_value()
-    and offset <= Int.max_value()
-    and goes_on_at(steps, order, at, kept[1..], base, Start { turn: u32(turn), offset })
+  claim if offset <= Int.max_value() {
+    goes_on_at(steps, alignment, order, at, kept[1..], base, Start { turn: u32(turn), offset })
+  } else {
+    has_too_high_a_top(steps, alignment, rows_in(steps, alignment, order, 0, 0))
+  }
 
-  whole = rows_in(steps, order, 0, 0)
-  rest = rows_left(steps, order, at, kept[1..], base, offset)
-  layout.rows_are_right(steps, order)
-  layout.has_a_row_for_each_step(steps, order, child.step, next.offset)
-  stretch_splits(whole, rows_in(steps, order, child.step, next.offset), rest, next.turn)
+  whole = rows_in(steps, alignment, order, 0, 0)
+  rest = rows_left(steps, alignment, order, at, kept[1..], base, offset)
+  layout.rows_are_right(steps, alignment, order)
+  layout.has_a_row_for_each_step(steps, alignment, order, child.step, next.offset)
+  stretch_splits(whole, rows_in(steps, alignment, order, child.step, next.offset), rest, next.turn)
 }
 
-proof fn ends_with_the_step(steps: [Step], order: [Int], at: Int, base: Int, next: Start) {
-  require goes_on_at(steps, order, at, [], base, next)
+proof fn ends_with_the_step(
+  steps: [Step],
+  alignment: Alignment,
+  order: [Int],
+  at: Int,
+  base: Int,
+  next: Start,
+) {
+  require goes_on_at(steps, alignment, order, at, [], base, next)
 
-  claim rows_in(steps, order, 0, 0).get(next.turn)
+  claim rows_in(steps, alignment, order, 0, 0).get(next.turn)
     == Row { step: at, offset: base, built_at: next.offset }
 }
