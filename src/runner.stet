@@ -2,8 +2,6 @@
 //
 // The runner keeps its own stack, and only compares the schedule's offsets with it. A schedule that
 // disagrees is a bug in this program, so it panics.
-import ./alignment { packed }
-import ./listing { ByteCount }
 import ./names { Names }
 import ./schedule { Schedule, Turn }
 import ./stack { Stack }
@@ -55,7 +53,7 @@ pub fn run(tree: Tree, names: Names, schedule: Schedule) -> Outcome {
   claim Runner.run_step.calls.size == schedule.turns.size
   claim never uses work.perform except [Runner.run_step]
 
-  var runner = Runner.new(schedule.peak, tree.steps.size)
+  var runner = Runner.new(schedule, tree.steps.size)
   for at, turn in schedule.turns {
     schedule.prefetch_step(tree, at)
     step = tree.steps[turn.step]
@@ -68,9 +66,9 @@ pub fn run(tree: Tree, names: Names, schedule: Schedule) -> Outcome {
   Outcome { used, checksum: runner.checksum() }
 }
 
-fn Runner.new(region_size: ByteCount, step_count: Size) -> Runner {
+fn Runner.new(schedule: Schedule, step_count: Size) -> Runner {
   Runner {
-    stack: Stack.new(region_size, packed),
+    stack: Stack.new(schedule.peak, schedule.alignment),
     held_at: List.filled(step_count, u32(0)),
     has_run: List.filled(step_count, false),
   }
@@ -99,11 +97,20 @@ fn Runner.run_step(edit self, turn: Turn, step: Step, inputs: [u32], name: [u8])
       and scratch.size == step.scratch
   }
 
+  // Unless they're empty, its result and scratch are the bytes at the turn's offsets.
+  spec alignment = old @stack.alignment
+  spec region = old @stack.bytes
+  claim before work.perform(_, _, output, scratch) {
+    scratch_at = turn.built_at + alignment.padded(step.result)
+    (output.size == 0 or appears_at(region, output, turn.built_at))
+      and (scratch.size == 0 or appears_at(region, scratch, scratch_at))
+  }
+
   // What then waits for its keeper is the result that the work wrote.
   claim every work.perform(_, _, output, _) returned _ {
     @held.last() is some(own)
       and own.step == turn.step
-      and own.offset == turn.offset
+      and turn.offset == if own.size == 0 { alignment.padded(own.offset) } else { own.offset }
       and own.written == output
   }
 
@@ -115,11 +122,13 @@ fn Runner.run_step(edit self, turn: Turn, step: Step, inputs: [u32], name: [u8])
   }
 
   offset = if @held.get(first_kept) is some(lowest) { lowest.offset } else { @stack.top }
-  if turn.offset != offset or turn.built_at != @stack.top {
+  if turn.offset != @aligned(offset) or turn.built_at != @aligned(@stack.top) {
     panic("a step isn't at its predicted offsets")
   }
 
-  if turn.top(step, packed) > @stack.bytes.size { panic("a step goes past the predicted peak") }
+  if turn.end(step, @stack.alignment) > @stack.bytes.size {
+    panic("a step goes past the predicted peak")
+  }
 
   kept_size = @stack.top - offset
   var stamp: Stamp = 0, written = remember([])
@@ -137,8 +146,16 @@ fn Runner.run_step(edit self, turn: Turn, step: Step, inputs: [u32], name: [u8])
 
   @held.truncate(first_kept)
   @held_at[turn.step] = u32(first_kept)
-  @held.push(Held { step: turn.step, offset, size: step.result, stamp, written })
+  @held.push(Held {
+    step: turn.step,
+    offset: @stack.top - step.result,
+    size: step.result,
+    stamp,
+    written,
+  })
 }
+
+fn Runner.aligned(self, offset: Size) -> Int { offset + @stack.alignment.gap_after(offset) }
 
 fn missing_input() -> never { panic("a step's input isn't on the stack") }
 

@@ -1,8 +1,10 @@
 import runtime
 import sim
 import tasks
+import ./alignment { Alignment, packed }
+import ./model { Build, Draft, Model }
 import ./samples {
-  Sketch, Sketches, checksum_of, listing_of, name_of, peak_of, tree_of, tree_of_listing,
+  Shift, Sketch, Sketches, checksum_of, listing_of, name_of, peak_of, tree_of, tree_of_listing,
 }
 
 fn run_sketches(sketches: [Sketch], schedule: Schedule) -> Outcome {
@@ -24,6 +26,20 @@ test "one region gives the result that separate buffers do, and uses just the by
     == Outcome { used: peak_of(sketches, order), checksum: checksum_of(sketches, 0) }
 }
 
+test "with any alignment, a run uses just its peak, and has the same checksum" (
+  draft: Draft,
+  shift: Shift,
+) {
+  build = Build.of(draft)
+  tree = tree_of_listing(build.listing())
+  schedule = Schedule.of(tree, Alignment { bytes: 1 << shift })
+  order = schedule.turns.map(turn => Int(tree.listed_at[turn.step]))
+  expect run_tree(tree, schedule) == Outcome {
+    used: Model.of(build, 1 << shift).peak_of(order),
+    checksum: run_tree(tree, Schedule.of(tree, packed)).checksum,
+  }
+}
+
 test "damage to any byte of a waiting result changes the checksum, however small later results are" {
   chain = [
     Sketch { result: each(0, 1, 8), scratch: 0 },
@@ -39,7 +55,7 @@ test "damage to any byte of a waiting result changes the checksum, however small
 fn checksum_after_damage(sketches: [Sketch], damaged: Int?) -> u64 {
   tree = tree_of(sketches)
   schedule = Schedule.of(tree, packed)
-  var runner = Runner.new(schedule.peak, tree.steps.size)
+  var runner = Runner.new(schedule, tree.steps.size)
   for at, turn in schedule.turns {
     step = tree.steps[turn.step]
     runner.run_step(turn, step, step.inputs(tree.inputs), name_of(at))
@@ -72,7 +88,7 @@ test "a wrong schedule doesn't get past the runner" {
     Sketch { result: 2, scratch: 10 },
   ]
 
-  var schedule = Schedule.of(tree_of(sketches), packed)
+  var schedule = Schedule.of(tree_of(sketches), Alignment { bytes: each(1, 8) })
   mistake = each(Mistake.all)
   match mistake {
     :repeated_step => schedule.turns[1] = schedule.turns[0]

@@ -29,6 +29,12 @@ pub fn Turn.top(self, step: Step, alignment: Alignment) -> ByteCount {
   @scratch_at(step, alignment) + step.scratch
 }
 
+// Where the bytes that it builds end, or 0 if there are none. A gap isn't among them.
+pub fn Turn.end(self, step: Step, alignment: Alignment) -> ByteCount {
+  if step.scratch > 0 { return @top(step, alignment) }
+  if step.result > 0 { @built_at + step.result } else { 0 }
+}
+
 pub data Schedule { turns: List<Turn>, peak: ByteCount, alignment: Alignment }
 
 const prefetch_distance = 16
