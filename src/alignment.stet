@@ -1,7 +1,22 @@
 // Where results and scratch may start: at the multiples of a power of two.
 import ./listing { ByteCount }
 
-pub data Alignment { bytes: Int } where 1 <= bytes <= 1 << 30 and bytes.is_power_of_two()
+pub data Alignment { bytes: Int } where is_allowed(bytes)
+
+fn is_allowed(bytes: Int) -> Bool { 1 <= bytes <= 1 << 30 and bytes.is_power_of_two() }
+
+Alignment is Shown {
+  fn text(self) -> Text { "{@bytes}" }
+}
+
+pub Alignment is FromText {
+  misfit = "has to be a power of two from 1 to 2^30, in decimal"
+
+  fn read(text: Str) -> Alignment? {
+    bytes = try text.parse_digits(10)
+    if is_allowed(bytes) { Alignment { bytes } } else { none }
+  }
+}
 
 // Leaves no gaps.
 pub const packed = Alignment { bytes: 1 }

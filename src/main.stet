@@ -1,10 +1,10 @@
-// lowpeak [--dry-run] [FILE]
+// lowpeak [--dry-run] [--align N] [FILE]
 //
 // Reads a list of build steps, prints the schedule with the lowest peak, and then runs it.
 import cli
 import io
 import system
-import ./alignment { packed }
+import ./alignment { Alignment, packed }
 import ./graph { Flaw, Graph }
 import ./names { Names }
 import ./ordering
@@ -19,9 +19,13 @@ import ./tree { Tree }
 data Options {
   file: cli.FileOrDash?,
   dry_run: Bool,  // print the schedule, and don't run it
+  // start each result and scratch at a multiple of N, a power of two up to 2^30
+  align: Alignment = packed,
 }
 
-Options is cli.Cli { file as "FILE", dry_run as "-n --dry-run" }
+Options is cli.Cli {
+  file as "FILE", dry_run as "-n --dry-run", align as "--align N"
+}
 
 // A Text here is the message for the user.
 type Failure = bad_steps(Text) | read_failed(Text) | write_failed(Text) | output_closed
@@ -52,7 +56,7 @@ fn plan_and_run(options: Options) {
   claim before Tree.of(graph, _) { Graph.of returned graph }
   claim before report.write_schedule(tree, names, schedule) {
     Tree.of returned tree
-      and Schedule.of(tree, packed) returned schedule
+      and Schedule.of(tree, options.align) returned schedule
       and Names.in_run_order(_, tree, schedule) returned names
   }
 
@@ -68,7 +72,7 @@ fn plan_and_run(options: Options) {
 
   graph = Graph.of(listing) catch flaw { fail Failure.bad_steps(describe_flaw(flaw, listed_names)) }
   tree = Tree.of(graph, listed_names)
-  schedule = Schedule.of(tree, packed) catch ordering.TooLarge {} {
+  schedule = Schedule.of(tree, options.align) catch ordering.TooLarge {} {
     fail Failure.bad_steps("finishing one branch at a time needs more than {Int.max_value()} bytes")
   }
 

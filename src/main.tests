@@ -2,7 +2,7 @@
 import random
 import server/scenarios { CommandResult, run_command, start_command, write_file }
 import ./model { Build, Draft, Model }
-import ./samples { Sketches, checksum_of, inputs_of, name_of, peak_of }
+import ./samples { Shift, Sketches, checksum_of, inputs_of, name_of, peak_of }
 
 const app: [u8] = embed "../examples/app.steps"
 
@@ -28,6 +28,7 @@ test "the example" with scenarios {
     expect run_command("-n -", input: app.utf8_lossy()) == CommandResult { stdout: app_schedule }
     expect run_command("app.steps")
       == CommandResult { stdout: "{app_schedule}used 940\nchecksum 317e11cf128a409b\n" }
+    expect run_command("--align 1 app.steps") == run_command("app.steps")
   })
 }
 
@@ -189,6 +190,89 @@ test "a shared result of size 0 is kept like any other" with scenarios {
   })
 }
 
+test "the example, aligned to 8 bytes" with scenarios {
+  stdout = """
+    base\tresult\tscratch\ttop\tstep
+    0\t0\t40\t940\tmain.o
+    40\t40\t104\t304\tparser.o
+    0\t104\t208\t228\tcode
+    104\t104\t504\t554\tassets
+    0\t504\t808\t908\tapp
+    peak 940
+    used 940
+    checksum 317e11cf128a409b
+
+    """
+
+  with_tool(() => {
+    expect run_command("--align 8 app.steps") == CommandResult { stdout }
+  })
+}
+
+test "a shared result is aligned like any other" with scenarios {
+  stdout = """
+    base\tresult\tscratch\ttop\tstep
+    0\t0\t64\t74\tconfig.h
+    64\t64\t128\t1028\tmain.o
+    128\t128\t192\t392\tparser.o
+    0\t192\t320\t340\tcode
+    keep config.h until code
+    peak 1028
+    used 1028
+    checksum a62f4128865dad0b
+
+    """
+
+  with_tool(() => {
+    expect run_command(
+      "--align 64",
+      input: "code 100 20 parser.o main.o\nparser.o 60 200 config.h\nmain.o 40 900 config.h\nconfig.h 30 10\n",
+    ) == CommandResult { stdout }
+  })
+}
+
+test "no gap follows a size that's a multiple, and a top isn't rounded up" with scenarios {
+  stdout = """
+    base\tresult\tscratch\ttop\tstep
+    0\t0\t16\t17\ta
+    0\t16\t48\t64\tb
+    0\t32\t64\t67\tc
+    peak 67
+    used 67
+    checksum 6280148c03e1c101
+
+    """
+
+  with_tool(() => {
+    expect run_command("--align 16", input: "c 17 3 b\nb 32 16 a\na 16 1\n")
+      == CommandResult { stdout }
+  })
+}
+
+test "a dry run can plan with the largest alignment" with scenarios {
+  stdout = """
+    base\tresult\tscratch\ttop\tstep
+    0\t0\t1073741824\t1073741825\ta
+    0\t1073741824\t2147483648\t2147483649\tb
+    peak 2147483649
+
+    """
+
+  with_tool(() => {
+    expect run_command("-n --align 1073741824", input: "b 1 1 a\na 1 1\n")
+      == CommandResult { stdout }
+  })
+}
+
+test "an empty result or scratch is aligned, but the gap before it isn't used" with scenarios {
+  steps = "b 0 0 a\na 1 0"
+  rows = "base\tresult\tscratch\ttop\tstep\n0\t0\t8\t8\ta\n0\t8\t8\t8\tb\n"
+  with_tool(() => {
+    expect run_command("--align 8", input: steps)
+      == CommandResult { stdout: "{rows}peak 1\nused 1\nchecksum {printed_checksum(steps)}" }
+  })
+}
+
 // Lists the steps with the root last, as a build file would.
 fn text_of(sketches: Sketches) -> Text {
   var text = ""
@@ -233,19 +317,32 @@ test "the order of the lines changes nothing that's printed" (sketches: Sketches
   })
 }
 
-test "with shared results, the output is just the model's, in any order of the lines" (draft: Draft)
-    with scenarios {
-  build = Build.of(draft)
+fn shuffled_text_of(build: Build, seed: u64) -> Text {
   var lines = build.steps.map(step => {
     inputs = step.inputs.map(input => build.steps[input].name).join(" ")
     "{step.name} {step.result} {step.scratch} {inputs}"
   })
 
-  var rng = random.new(draft.seed)
+  var rng = random.new(seed)
   rng.shuffle(edit lines)
+  lines.join("\n")
+}
+
+test "with shared results, the output is just the model's, in any order of the lines" (draft: Draft)
+    with scenarios {
+  build = Build.of(draft)
   with_tool(() => {
-    expect run_command("", input: lines.join("\n"))
+    expect run_command("", input: shuffled_text_of(build, draft.seed))
       == CommandResult { stdout: Model.of(build).output() }
+  })
+}
+
+test "with any alignment, the output is just the model's" (draft: Draft, shift: Shift)
+    with scenarios {
+  build = Build.of(draft)
+  with_tool(() => {
+    expect run_command("--align {1 << shift}", input: shuffled_text_of(build, draft.seed))
+      == CommandResult { stdout: Model.of(build, 1 << shift).output() }
   })
 }
 
@@ -366,12 +463,45 @@ test "a refusal as too large speaks only of the orders that were considered" wit
   })
 }
 
+test "steps that are too large only once they're padded are refused" with scenarios {
+  steps = each(
+    "a 9223372036854775801 1",
+    "a 9223372036854775801 0",
+    "a 1 9223372036854775800",
+    "b 0 0 a\na 9223372036854775801 0",
+    "c 0 0 a b\na 9223372036854775793 0\nb 1 0",
+  )
+
+  with_tool(() => {
+    expect run_command("-n", input: steps).exit_code == 0
+    expect run_command("-n --align 8", input: steps)
+      == CommandResult { exit_code: 1, stderr: "lowpeak: {too_large}\n" }
+  })
+}
+
+test "an aligned scratch can end at the last offset that there is" with scenarios {
+  steps = each("a 9223372036854775793 7", "a 1 9223372036854775799")
+  with_tool(() => {
+    expect run_command("-n --align 8", input: steps).stdout.ends_with("\npeak {Int.max_value()}\n")
+  })
+}
+
+test "an alignment has to be a power of two from 1 to 2^30, in decimal" with scenarios {
+  word = each("12", "0", "-8", "+8", "0x10", "8.0", "8k", "2147483648", "18446744073709551616", "")
+  with_tool(() => {
+    outcome = run_command("app.steps --align {word}")
+    expect outcome is CommandResult { exit_code: 2, stdout: "", .. }
+    expect outcome.stderr.contains("--align")
+  })
+}
+
 test "a missing file, a bad option, and help" with scenarios {
   with_tool(() => {
     expect run_command("x")
       == CommandResult { exit_code: 2, stderr: "lowpeak: \"x\": no such file or folder\n" }
     expect run_command("--wet-run app.steps") is CommandResult { exit_code: 2, stdout: "", .. }
     expect run_command("--help").stdout.contains("NAME RESULT-BYTES SCRATCH-BYTES INPUT...")
+    expect run_command("--help").stdout.contains("--align N")
   })
 }
 
