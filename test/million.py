@@ -44,28 +44,41 @@ def text_of(results, scratches, inputs):
     return "".join(lines)
 
 
-def lowest_peak(results, scratches, inputs):
+def padded(size, align):
+    return -(-size // align) * align
+
+
+def end_of(built_at, result, scratch, align):
+    """Where the bytes that a step builds end. A gap with nothing above it isn't used."""
+    if scratch:
+        return padded(built_at + result, align) + scratch
+    return built_at + result if result else 0
+
+
+def lowest_peak(results, scratches, inputs, align):
     peaks = [0] * COUNT
     for step in reversed(range(COUNT)):
         held = peak = 0
-        for i in sorted(inputs[step], key=lambda i: results[i] - peaks[i]):
+        # A branch that uses no bytes adds nothing, wherever it goes.
+        branches = [i for i in inputs[step] if peaks[i]]
+        for i in sorted(branches, key=lambda i: padded(results[i], align) - peaks[i]):
             peak = max(peak, held + peaks[i])
-            held += results[i]
-        peaks[step] = max(peak, held + results[step] + scratches[step])
+            held += padded(results[i], align)
+        peaks[step] = max(peak, end_of(held, results[step], scratches[step], align))
     return peaks[0]
 
 
-def output_lines(text, *options):
-    command = [os.environ["PROGRAM"], *options]
+def output_lines(text, align, *options):
+    command = [os.environ["PROGRAM"], *options, *([f"--align={align}"] if align > 1 else [])]
     return subprocess.check_output(command, input=text, text=True).splitlines()
 
 
-def check(shape):
+def check(shape, align):
     results, scratches, inputs = steps = make_steps(shape)
     text = text_of(*steps)
-    *schedule, used_line, checksum_line = output_lines(text)
+    *schedule, used_line, checksum_line = output_lines(text, align)
     assert checksum_line == f"checksum {CHECKSUMS[shape]}", (shape, checksum_line)
-    assert output_lines(text, "--dry-run") == schedule, shape
+    assert output_lines(text, align, "--dry-run") == schedule, shape
 
     _, *rows, peak_line = schedule
     assert len(rows) == COUNT, (shape, len(rows))
@@ -75,15 +88,16 @@ def check(shape):
         step = int(row.rpartition("s")[2])
         consumed = [stack.pop() for _ in inputs[step]]
         assert sorted(consumed) == inputs[step], (shape, row)
-        base = height - sum([results[i] for i in consumed])
-        scratch_at = height + results[step]
+        base = height - sum([padded(results[i], align) for i in consumed])
+        scratch_at = padded(height + results[step], align)
         top = scratch_at + scratches[step]
         assert row == f"{base}\t{height}\t{scratch_at}\t{top}\ts{step}", (shape, row)
         stack.append(step)
-        height, peak = base + results[step], max(peak, top)
+        peak = max(peak, end_of(height, results[step], scratches[step], align))
+        height = padded(base + results[step], align)
 
     assert stack == [0], shape
-    assert peak == lowest_peak(*steps), shape
+    assert peak == lowest_peak(*steps, align), shape
     assert (peak_line, used_line) == (f"peak {peak}", f"used {peak}"), shape
 
 
@@ -92,4 +106,5 @@ if __name__ == "__main__":
         sys.stdout.write(text_of(*make_steps(sys.argv[1])))
     else:
         for name in SHAPES:
-            check(name)
+            check(name, 1)
+        check("random", 64)

@@ -24,6 +24,14 @@ expect_exit 0 "$PROGRAM" large
 expect_text out 'peak 200000009'
 expect_text out 'used 200000009'
 
+# The largest alignment leaves a gap of nearly 2^30 bytes, and the checksum is the same.
+echo 'a 1 1' > tiny
+expect_exit 0 "$PROGRAM" tiny
+checksum=$(tail -n 1 out)
+expect_exit 0 "$PROGRAM" --align 1073741824 tiny
+expect_text out 'used 1073741825'
+expect_text out "$checksum"
+
 # No machine has this region, but the schedule is still printed.
 echo 'huge 9000000000000000000 0' > huge
 expect_exit 102 "$PROGRAM" huge

@@ -7,7 +7,7 @@ import concurrent.futures
 import random
 import sys
 
-from million import COUNT, output_lines, text_of
+from million import COUNT, end_of, output_lines, padded, text_of
 
 LAST = COUNT - 1
 HALF = COUNT // 2
@@ -49,9 +49,9 @@ def make_steps(shape):
     return random.randbytes(COUNT), random.randbytes(COUNT), inputs
 
 
-def check(shape):
+def check(shape, align):
     results, scratches, inputs = steps = make_steps(shape)
-    _, *lines, peak_line, used_line, checksum_line = output_lines(text_of(*steps))
+    _, *lines, peak_line, used_line, checksum_line = output_lines(text_of(*steps), align)
     rows, keep_lines = lines[:COUNT], lines[COUNT:]
     assert checksum_line == f"checksum {CHECKSUMS[shape]}", (shape, checksum_line)
 
@@ -74,14 +74,15 @@ def check(shape):
         base = height
         while stack and keepers[stack[-1]] == step:
             is_held[stack[-1]] = False
-            base -= results[stack.pop()]
-        scratch_at = height + results[step]
+            base -= padded(results[stack.pop()], align)
+        scratch_at = padded(height + results[step], align)
         top = scratch_at + scratches[step]
         assert row == f"{base}\t{height}\t{scratch_at}\t{top}\ts{step}", (shape, row)
         order.append(step)
         stack.append(step)
         is_held[step] = True
-        height, peak = base + results[step], max(peak, top)
+        peak = max(peak, end_of(height, results[step], scratches[step], align))
+        height = padded(base + results[step], align)
 
     assert stack == [0] and len(set(order)) == COUNT, shape
     assert kept == [step for step in order if user_counts[step] > 1], shape
@@ -93,4 +94,5 @@ if __name__ == "__main__":
         sys.stdout.write(text_of(*make_steps(sys.argv[1])))
     else:
         with concurrent.futures.ProcessPoolExecutor(3) as pool:
-            list(pool.map(check, SHAPES))
+            runs = [(shape, 1) for shape in SHAPES] + [("random", 16)]
+            list(pool.map(check, *zip(*runs)))
