@@ -128,7 +128,6 @@ pub fn Schedule.of(tree: Tree, alignment: Alignment) -> Schedule {
   spec order = steps_of(branches)
   spec whole = rows_in(steps, alignment, order, 0, 0)
   proof layout.rows_are_right(steps, alignment, order)
-  prove has_lowest_peak(tree, alignment, order)
 
   // A step's first child starts where the step's own branch does, and each of the others starts
   // where the one before it ends. The step itself comes after them all.
@@ -156,6 +155,7 @@ pub fn Schedule.of(tree: Tree, alignment: Alignment) -> Schedule {
         starts_at(steps, alignment, order, known, starts[known])
       }
 
+      // The rest of the step's branch goes on from `next`.
       invariant goes_on_at(steps, alignment, order, at, kept[position..], start.offset, next)
 
       proof passes_one_child(

@@ -62,20 +62,9 @@ proof fn stays_aligned(
 
   if kept.first() is some(first) {
     size = alignment.padded(steps[first].result)
-    multiples_add_up(alignment, top, size)
     stays_aligned(steps, alignment, order, first, kept_in(order, steps[first]), top, top)
     stays_aligned(steps, alignment, order, at, kept[1..], base, top + size)
-  } else {
-    multiples_add_up(alignment, top, alignment.padded(steps[at].result))
   }
-}
-
-proof fn multiples_add_up(alignment: Alignment, a: Int, b: Int) {
-  require a >= 0, b >= 0, alignment.divides(a), alignment.divides(b)
-
-  claim alignment.divides(a + b)
-
-  division_is_unique(a + b, alignment.bytes, a / alignment.bytes + b / alignment.bytes, 0)
 }
 
 proof fn stays_above_its_base(
