@@ -38,7 +38,8 @@ pub fn Alignment.gap_after(self, end: ByteCount) -> ByteCount {
   claim never panics
 
   mask = @bytes - 1
-  (@bytes - (end & mask)) & mask
+  prove (-end) & mask == (@bytes - (end & mask)) & mask by bits
+  (-end) & mask
 }
 
 // Adds `size` and the gap after it to `other`. Returns none if that doesn't fit in an Int.
