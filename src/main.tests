@@ -479,6 +479,15 @@ test "steps that are too large only once they're padded are refused" with scenar
   })
 }
 
+// Running x first would fit, but its peak would be 4 bytes higher.
+test "a higher peak isn't chosen to keep an empty scratch's offset in range" with scenarios {
+  steps = "all 0 0 x y\nx 1 0 w\nw 9223372036854775792 0\ny 8 9223372036854775789"
+  with_tool(() => {
+    expect run_command("-n --align 8", input: steps)
+      == CommandResult { exit_code: 1, stderr: "lowpeak: {too_large}\n" }
+  })
+}
+
 test "an aligned scratch can end at the last offset that there is" with scenarios {
   steps = each("a 9223372036854775793 7", "a 1 9223372036854775799")
   with_tool(() => {

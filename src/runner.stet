@@ -50,6 +50,7 @@ pub fn run(tree: Tree, names: Names, schedule: Schedule) -> Outcome {
       and name == names.name_at(at)
   }
 
+  claim before Runner.run_step(runner, _, _, _, _) { runner.stack.alignment == schedule.alignment }
   claim Runner.run_step.calls.size == schedule.turns.size
   claim never uses work.perform except [Runner.run_step]
 
