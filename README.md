@@ -52,23 +52,42 @@ A result stays in place until its *keeper* finishes. That's the nearest later st
 
 **A result can outlast its last user,** since its room isn't freed until its keeper finishes. So in a chain where each step uses the two before it, every result stays until the final step.
 
+## Aligned offsets
+Results are packed end to end, unless you give `--align N`, where N is a power of two from 1 to 2^30. Then each result and each scratch starts at the first multiple of N that's at or after the end of what lies beneath it, both where it's built and once it has slid down.
+
+    $ tmp/main --align 8 examples/app.steps
+    base	result	scratch	top	step
+    0	0	40	940	main.o
+    40	40	104	304	parser.o
+    0	104	208	228	code
+    104	104	504	554	assets
+    0	504	808	908	app
+    peak 940
+    used 940
+    checksum 317e11cf128a409b
+
+Offsets count from the start of the region. A step gets just the sizes that it asked for, so `top` isn't rounded up, and no step reads or writes a gap. The checksum is the same for every N. The order may not be, since it's the one with the lowest peak once the gaps are counted.
+
+**A row with no scratch can have a `top` above `peak`,** by less than N. Its empty scratch is aligned like any other, but `peak` is still the highest byte used, and the gap isn't used. So with `--align 8`, the step `a 1 0` has a `top` of 8 and a peak of 1.
+
 ## How sure it is
-A step's *branch* is the step and the branches of all that it keeps. An *order* here is one that finishes one branch at a time, and runs each step after its inputs. Nothing is claimed of others.
+A step's *branch* is the step and the branches of all that it keeps. An *order* here is one that finishes one branch at a time, and runs each step after its inputs. Nothing is claimed of others. All of this holds for every N, which is 1 without `--align`.
 
 **Proved of the schedule,** so of a dry run too
 - The parsed steps are accepted just when they have one final step, no cycle, and no step that lists an input twice. Each is then planned once, with its own sizes and inputs, and with the keeper that's defined above. Checking the steps and finding their keepers never panics, hangs or recurses.
 - Every step has exactly one row, after the rows of all its inputs, however many steps use it.
 - Each result lies between its keeper's `base` and `result`, and below the `base` of any other user. Every row that runs while it waits for one of those stays above it.
-- `peak` is the highest `top` of any row. The rows are an order, and no other order has a lower peak.
-- The steps are refused as too large just when they need 2^63 bytes or more in every order. Otherwise they're scheduled, with no panic, overflow or recursion, if there's memory to do so.
+- Every `base`, `result` and `scratch` is a multiple of N, and each gap is shorter than N.
+- `peak` is where the highest byte of any result or scratch ends. If N is 1, that's the highest `top` of any row. The rows are an order, and no other order has a lower peak with the same N.
+- The steps are refused as too large if they need 2^63 bytes or more in every order. If N is above 1, they may also be refused when an order with the lowest peak has a `top` of 2^63 or more. Otherwise they're scheduled, with no panic, overflow or recursion, if there's memory to do so.
 - What's printed is those rows, each with its step's name, then the `keep` lines in the same order, and then the peak. A write that fails is always passed on to the code that chooses the exit code.
 
 These start at the steps that the parser returns. The last is about calls that return: that printing doesn't panic is only tested.
 
 **Proved of a run,** as far as it gets
 - The steps run in the order of the rows, and a run that finishes has run them all.
-- A step reads each input that it lists once, and no other result, and can't change them. Then its work is done once, with just the room that it asked for.
-- The bytes that are then left at its `base` are the result that it wrote. Those below its `base`, and above its scratch, are as they were.
+- A step reads each input that it lists once, and no other result, and can't change them. Then its work is done once, with just the room that it asked for, at its row's `result` and `scratch`.
+- The bytes that are then left at its `base` are the result that it wrote. Every byte outside that result, the place where it was built and its scratch is as it was, so no gap is written.
 - A result stays just as its step wrote it for as long as it waits, and those are the bytes that each of its users reads.
 - A schedule is only run after it has been printed, and never in a dry run.
 
@@ -77,12 +96,12 @@ These start at the steps that the parser returns. The last is about calls that r
 - The predicted peak equals the highest byte actually used. That's measured as the highest byte that isn't zero.
 
 **Only tested**
-- Splitting the text into names and sizes, finding every name that's there, refusing a repeated one, the reason that a refusal gives, the `used` and `checksum` lines, and the exit codes.
+- Splitting the text into names and sizes, finding every name that's there, refusing a repeated one, reading N, the reason that a refusal gives, the `used` and `checksum` lines, and the exit codes.
 - That the stand-in work hashes every byte of an input, and writes every byte that it's given with something other than zero.
-- That the checksum changes with any name, size, input or damaged byte, even beneath a result of size 0, and not with the order of lines or inputs. It has 64 bits and isn't cryptographic, so two builds can share one.
+- That the checksum changes with any name, size, input or damaged byte, even beneath a result of size 0, and not with N or the order of lines or inputs. It has 64 bits and isn't cryptographic, so two builds can share one.
 - Which order is printed, where several have the lowest peak.
-- On generated steps, with and without shared results, the whole output matches a plain model that gives each buffer its own memory. With up to seven steps, the peak is also compared with that of every order.
-- test/million.py runs a million steps as a chain, a star, a comb and a random tree. It replays each printed row, and compares the dry run and the checksum. test/shared.py runs five shapes with shared results, replays their rows and `keep` lines, and compares the checksum. No limit on time is proved. The expected checksums come from slow/checksums.py, a model that shares no code with the program. That takes about seven minutes, so run it by hand if the work or the shapes change.
+- On generated steps, with and without shared results, and with N from 1 to 64, the whole output matches a plain model that gives each buffer its own memory. With up to seven steps, the peak is also compared with that of every order.
+- test/million.py runs a million steps as a chain, a star, a comb and a random tree. It replays each printed row, and compares the dry run and the checksum. test/shared.py runs five shapes with shared results, replays their rows and `keep` lines, and compares the checksum. Each also runs one shape with `--align`. No limit on time is proved. The expected checksums come from slow/checksums.py, a model that shares no code with the program. That takes about seven minutes, so run it by hand if the work or the shapes change.
 
 ## The code
-In src/, a run goes through parser, graph, tree, ordering, schedule, report and runner, in that order. The tree has each step under its keeper, which keepers.stet finds. For the ordering, waits.stet finds which branches must wait for others, and settling.stet arranges those. The allocator is stack.stet, and the stand-in work is work.stet. layout.stet defines what the schedule claims of its rows, and src/proofs/ has the lemmas.
+In src/, a run goes through parser, graph, tree, ordering, schedule, report and runner, in that order. The tree has each step under its keeper, which keepers.stet finds. For the ordering, waits.stet finds which branches must wait for others, and settling.stet arranges those. The allocator is stack.stet, alignment.stet works out the gaps, and the stand-in work is work.stet. layout.stet defines what the schedule claims of its rows, and src/proofs/ has the lemmas.
