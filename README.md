@@ -71,28 +71,29 @@ Offsets count from the start of the region. A step gets just the sizes that it a
 **A row with no scratch can have a `top` above `peak`,** by less than N. Its empty scratch is aligned like any other, but `peak` is still the highest byte used, and the gap isn't used. So with `--align 8`, the step `a 1 0` has a `top` of 8 and a peak of 1.
 
 ## How sure it is
-A step's *branch* is the step and the branches of all that it keeps. An *order* here is one that finishes one branch at a time, and runs each step after its inputs. Nothing is claimed of others. All of this holds for every N, which is 1 without `--align`.
+A step's *branch* is the step and the branches of all that it keeps. An *order* here is one that finishes one branch at a time, and runs each step after its inputs. An order that switches between unfinished branches, or frees a shared result before its keeper finishes, can need less memory. All of this holds for every N, which is 1 without `--align`.
 
 **Proved of the schedule,** so of a dry run too
-- The parsed steps are accepted just when they have one final step, no cycle, and no step that lists an input twice. Each is then planned once, with its own sizes and inputs, and with the keeper that's defined above. Checking the steps and finding their keepers never panics, hangs or recurses.
+- Unless they're too large, the steps are accepted just when they have one final step, no cycle, and no step that lists an input twice. Each is then planned once, with its own sizes and inputs, and with the keeper that's defined above. Checking the steps and finding their keepers never panics, hangs or recurses.
 - Every step has exactly one row, after the rows of all its inputs, however many steps use it.
 - Each result lies between its keeper's `base` and `result`, and below the `base` of any other user. Every row that runs while it waits for one of those stays above it.
-- Every `base`, `result` and `scratch` is a multiple of N, and each gap is shorter than N.
-- `peak` is where the highest byte of any result or scratch ends. If N is 1, that's the highest `top` of any row. The rows are an order, and no other order has a lower peak with the same N.
-- The steps are refused as too large if they need 2^63 bytes or more in every order. If N is above 1, they may also be refused when an order with the lowest peak has a `top` of 2^63 or more. Otherwise they're scheduled, with no panic, overflow or recursion, if there's memory to do so.
+- Every `base`, `result` and `scratch` is a multiple of N, and each gap is shorter than N. Those are offsets: nothing is claimed of the region's own address.
+- `peak` is where the highest byte of any result or scratch ends. If N is 1, that's the highest `top` of any row.
+- The rows finish one branch at a time, and no other order that does so has a lower peak with the same N.
+- The steps are refused as too large if they need 2^63 bytes or more in every order. If N is above 1, they may also be refused when an order with the lowest peak has a `top` of 2^63 or more, even if another order would fit. Otherwise they're scheduled, with no panic, overflow or recursion, if there's memory to do so.
 - What's printed is those rows, each with its step's name, then the `keep` lines in the same order, and then the peak. A write that fails is always passed on to the code that chooses the exit code.
 
-These start at the steps that the parser returns. The last is about calls that return: that printing doesn't panic is only tested.
+Reading the steps and their names, and handing them to the proved code, are only tested. So is that printing never panics.
 
-**Proved of a run,** as far as it gets
+**Proved of a run,** unless it runs out of memory or panics first
 - The steps run in the order of the rows, and a run that finishes has run them all.
-- A step reads each input that it lists once, and no other result, and can't change them. Then its work is done once, with just the room that it asked for, at its row's `result` and `scratch`.
-- The bytes that are then left at its `base` are the result that it wrote. Every byte outside that result, the place where it was built and its scratch is as it was, so no gap is written.
+- A step reads each input that it lists once, and no other result, and can't change them. Then its work is done once, with just the room that it asked for. Its result and scratch each start at a multiple of N, unless they're empty.
+- Its result slides down unchanged. A step changes only its scratch, the place where its result is built and the place that it slides to. So it writes no gap, though a gap may still hold an earlier step's bytes.
 - A result stays just as its step wrote it for as long as it waits, and those are the bytes that each of its users reads.
 - A schedule is only run after it has been printed, and never in a dry run.
 
 **Checked on every run,** apart from a dry one, with a panic if it's false
-- The run follows the schedule: every step finds what it keeps on top of the stack, at the offsets that were planned, and all of its inputs still on the stack.
+- The run follows the schedule: every step works at the offsets in its row, finds what it keeps on top of the stack, and finds all of its inputs still on the stack.
 - The predicted peak equals the highest byte actually used. That's measured as the highest byte that isn't zero.
 
 **Only tested**
