@@ -379,6 +379,10 @@ test "the checksum depends on every name, size and input, and not on their order
   })
 }
 
+fn refusal(message: Str) -> CommandResult {
+  CommandResult { exit_code: 1, stderr: "lowpeak: {message}\n" }
+}
+
 const too_large = "finishing one branch at a time needs more than 9223372036854775807 bytes"
 
 table BadSteps | input: Str                               | message: Str {
@@ -402,6 +406,24 @@ test "bad steps are refused before anything is printed or run" with scenarios {
   with_tool(() => {
     expect run_command("", input: bad.input)
       == CommandResult { exit_code: 1, stderr: "lowpeak: {bad.message}\n" }
+  })
+}
+
+test "a lone CR ends a line, and its comment" with scenarios {
+  stdout = """
+    base\tresult\tscratch\ttop\tstep
+    0\t0\t10\t15\ta
+    0\t10\t30\t930\tb
+    peak 930
+    used 930
+    checksum 68c2dcaf6f0a57f1
+
+    """
+
+  with_tool(() => {
+    expect run_command("", input: "a 10 5 # first\rb 20 900 a\r") == CommandResult { stdout }
+    expect run_command("-n", input: "a 1 1\r\nb 1 1 a\rc 1\n")
+      == refusal("line 3: expected a name, a result size and a scratch size")
   })
 }
 
