@@ -346,6 +346,52 @@ test "with any alignment, the output is just the model's" (draft: Draft, shift: 
   })
 }
 
+table LineEnd | text: Str {
+  lf          | "\n"
+  cr_lf       | "\r\n"
+  cr          | "\r"
+}
+
+// All that can be written around a line's words without changing them.
+data LineStyle { comment: List<u8>?, end: LineEnd }
+type LineStyles = List<LineStyle> where it.size > 0
+
+// The lines take the styles in turn.
+fn styled(lines: [Str], styles: LineStyles) -> List<u8> {
+  var text = List<u8>()
+  for at, line in lines {
+    style = styles[at % styles.size]
+    text.extend(line)
+    if style.comment is some(comment) {
+      text.extend(if line.is_empty() { "#" } else { " #" })
+      text.extend(comment.filter(byte => byte is not '\n' | '\r'))
+    }
+
+    // An LF just after a CR would be part of the line end before it.
+    text.extend(if text.ends_with("\r") and style.end == :lf { "\r\n" } else { style.end.text })
+  }
+
+  text
+}
+
+test "how the lines are written changes neither the output nor a refusal's line number" (
+  draft: Draft,
+  styles: LineStyles,
+  blank_lines: List<u8>,
+) with scenarios {
+  build = Build.of(draft)
+  plain = shuffled_text_of(build, draft.seed)
+  var lines = plain.lines()
+  for at in blank_lines { lines.insert(Int(at) % (lines.size + 1), "") }
+
+  text = styled(lines, styles)
+  with_tool(() => {
+    expect run_command("", input: text) == CommandResult { stdout: Model.of(build).output() }
+    expect run_command("", input: concat([text, "last 1"]))
+      == refusal("line {lines.size + 1}: expected a name, a result size and a scratch size")
+  })
+}
+
 fn printed_checksum(steps: Str) -> Text {
   run_command("", input: steps).stdout.cut_text("\nchecksum ").1 else panic("the steps didn't run")
 }
