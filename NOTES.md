@@ -13,6 +13,7 @@
 7. With `--align N`, every result and scratch that a step is given starts at a multiple of N.
 8. The checksum is the same for every N.
 9. Without `--align`, or with `--align 1`, nothing is padded.
+10. The same steps give the same output, whichever line ends they have.
 
 ## Other rules
 - A keeper's branches are settled from last to first. Of those whose result isn't used anywhere in another unsettled branch, the one whose peak exceeds its result least goes last. Of those that tie, it's the latest in the keeper's list of inputs. Kept steps that it doesn't list count as listed before the rest, in byte order of their names. A branch's peak leaves out the shared results below it.
@@ -23,7 +24,6 @@
 - N is plain decimal digits, as a size is. If `--align` is given twice, the last one counts.
 - To plan several final steps, list them as the inputs of a step of size 0.
 - The region has no cap, so one short line can ask for all of the machine's memory.
-- Only LF ends a line. So in a file whose lines end with CR alone, the first comment hides all the steps after it.
 - Input that was cut short isn't noticed. If what arrived is a valid list of steps, it runs.
 - The order of the lines changes nothing on standard output.
 - The checksum depends on the steps' names, sizes and inputs, even beneath a result of size 0, and not on the order of lines or inputs.

@@ -4,6 +4,7 @@
 //
 // A word that begins with # starts a comment.
 import system
+import ./lines { Lines }
 import ./listing { ByteCount, ListedStep, Listing, inputs_cover, is_well_formed }
 import ./name_table { HashKey, NameTable, are_positions }
 
@@ -25,7 +26,7 @@ pub fn parse(source: [u8]) -> Parsed {
   }
 
   var steps = List<ListedStep>(), names = List<[u8]>(), input_names = List<[u8]>(), line_number = 0
-  for line in (source.strip_prefix(byte_order_mark) else source).split('\n') {
+  for line in Lines.of(source.strip_prefix(byte_order_mark) else source) {
     invariant names.size == steps.size and inputs_cover(steps, input_names.size)
 
     line_number += 1
