@@ -473,6 +473,20 @@ test "a lone CR ends a line, and its comment" with scenarios {
   })
 }
 
+test "files that begin with byte-order marks can be joined" with scenarios {
+  heading = "base\tresult\tscratch\ttop\tstep\n"
+  with_tool(() => {
+    expect run_command("-n", input: "a 1 0\n\u{feff}#old 900 0 a\n")
+      == CommandResult { stdout: "{heading}0\t0\t1\t1\ta\npeak 1\n" }
+    expect run_command("-n", input: "app 1 1 lib\n\u{feff}lib 1 1\n")
+      == CommandResult { stdout: "{heading}0\t0\t1\t2\tlib\n0\t1\t2\t3\tapp\npeak 3\n" }
+    expect run_command(
+      "-n",
+      input: "\u{feff}app 1 1 café\n\u{feff}#old\u{1b} 900 0 app\r\n\u{feff}\u{feff}café 2 3\n",
+    ) == CommandResult { stdout: "{heading}0\t0\t2\t5\tcafé\n0\t2\t3\t4\tapp\npeak 5\n" }
+  })
+}
+
 test "a refusal shows each byte of a word that isn't UTF-8" with scenarios {
   // Each ? stands for the byte.
   (steps, words) = each(

@@ -66,3 +66,9 @@ test "each name is defined exactly once" {
   expect parse("a 1 1\nb 1 1\na 2 2") fails :defined_twice("a")
   expect parse("a 1 1 A") fails :unknown_input("A")
 }
+
+test "a byte-order mark that doesn't start a line is part of its word" {
+  name = each("\u{feff}a", "\u{feff}#a", "a\u{feff}", "\u{feff}")
+  parsed = parse("b 1 1 {name}\n {name} 1 1")
+  expect parsed.names == ["b".bytes, name.bytes] and parsed.listing.inputs == [1]
+}
