@@ -353,7 +353,8 @@ table LineEnd | text: Str {
 }
 
 // All that can be written around a line's words without changing them.
-data LineStyle { comment: List<u8>?, end: LineEnd }
+data LineStyle { marks: MarkCount, comment: List<u8>?, end: LineEnd }
+type MarkCount = Int where 0 <= it <= 3
 type LineStyles = List<LineStyle> where it.size > 0
 
 // The lines take the styles in turn.
@@ -361,6 +362,7 @@ fn styled(lines: [Str], styles: LineStyles) -> List<u8> {
   var text = List<u8>()
   for at, line in lines {
     style = styles[at % styles.size]
+    text.extend("\u{feff}".repeat(style.marks))
     text.extend(line)
     if style.comment is some(comment) {
       text.extend(if line.is_empty() { "#" } else { " #" })
