@@ -31,7 +31,7 @@ The rows are in the order that the steps run, and the numbers are offsets in the
 A run of a million shuffled steps, with sizes of up to 255 bytes, takes 0.4 to 0.9 s for a tree, depending on the shape. With shared results and up to three million inputs it takes 1 to 5 s. Both take 150 to 270 MB. Nothing recurses.
 
 ## How the steps are read
-LF, CR LF and a lone CR each end one line, in any mix.
+LF, CR LF and a lone CR each end one line, in any mix. Any byte-order marks at the start of a line are skipped, so files that have them can be joined with `cat`. Anywhere else, even after a space, a mark is part of its word.
 
 ## Shared results
 Any number of steps may use one result. It's built once, and each of them reads it where it lies.

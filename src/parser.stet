@@ -18,15 +18,13 @@ pub type Problem =
   | unknown_input(name: Text)
   | too_many_steps
 
-const byte_order_mark: [u8; 3] = [0xef, 0xbb, 0xbf]
-
 pub fn parse(source: [u8]) -> Parsed {
   claim if succeeds {
     is_well_formed(result.listing) and result.names.size == result.listing.steps.size
   }
 
   var steps = List<ListedStep>(), names = List<[u8]>(), input_names = List<[u8]>(), line_number = 0
-  for line in Lines.of(source.strip_prefix(byte_order_mark) else source) {
+  for line in Lines.of(source) {
     invariant names.size == steps.size and inputs_cover(steps, input_names.size)
 
     line_number += 1
