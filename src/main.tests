@@ -489,6 +489,15 @@ test "files that begin with byte-order marks can be joined" with scenarios {
   })
 }
 
+test "a name that would clear the screen is refused, and shown escaped" with scenarios {
+  with_tool(() => {
+    expect run_command("", input: "a\u{1b}[2J 1 1\n")
+      == refusal(`line 1: the name 'a\x1b[2J' has a control character`)
+    expect run_command("", input: "a 1 1\nb 1 1 a c\u{1b}[2J\n")
+      == refusal(`line 2: the name 'c\x1b[2J' has a control character`)
+  })
+}
+
 test "a refusal shows each byte of a word that isn't UTF-8" with scenarios {
   // Each ? stands for the byte.
   (steps, words) = each(
