@@ -60,6 +60,11 @@ fn plan_and_run(options: Options) {
       and Names.in_run_order(_, tree, schedule) returned names
   }
 
+  // No name that's printed has a control character.
+  claim before Names.in_run_order(listed, _, _) {
+    every name in listed { not parser.has_control(name) }
+  }
+
   // Lost output never passes for success.
   claim if succeeds {
     report.write_schedule returned _ and io.write_stdout never failed

@@ -498,6 +498,30 @@ test "a name that would clear the screen is refused, and shown escaped" with sce
   })
 }
 
+test "wherever a control character is, it never reaches either stream unescaped" with scenarios {
+  controls = List.filled_by(0xa0, code => Char(u8(code))).filter(c => c is not ' '..='~')
+
+  // Each ? stands for the character.
+  steps = each(
+    "a? 1 1",
+    "a 1 1 ?b\n?b 1 1",
+    "a 1 1 b?c",
+    "a 1? 1",
+    "a 1 1 # ?",
+    "a? 1 1\na? 1 1",
+    "a? 1 1\nb? 1 1",
+    "a? 1 1 a?",
+  )
+
+  with_tool(() => {
+    for control in controls {
+      outcome = run_command("-n", input: steps.replace("?", "{control}"))
+      expect not outcome.stdout.chars.any(c => controls.has(c) and c is not '\t' | '\n')
+      expect not outcome.stderr.trim_suffix("\n").chars.any(c => controls.has(c))
+    }
+  })
+}
+
 test "a refusal shows each byte of a word that isn't UTF-8" with scenarios {
   // Each ? stands for the byte.
   (steps, words) = each(

@@ -18,6 +18,13 @@ pub type Problem =
   | unknown_input(name: Text)
   | too_many_steps
 
+// A control character is a byte below 32, byte 127, or U+0080 to U+009F in UTF-8.
+pub spec fn has_control(name: [u8]) -> Bool {
+  any at, byte in name {
+    byte < 32 or byte == 127 or (at > 0 and name[at - 1] == 0xc2 and 0x80 <= byte <= 0x9f)
+  }
+}
+
 pub fn parse(source: [u8]) -> Parsed {
   claim if succeeds {
     is_well_formed(result.listing) and result.names.size == result.listing.steps.size
