@@ -14,6 +14,7 @@
 8. The checksum is the same for every N.
 9. Without `--align`, or with `--align 1`, nothing is padded.
 10. The same steps give the same output, whichever line ends they have, and with or without byte-order marks at the starts of lines.
+11. No control character from the input reaches standard output or standard error unescaped.
 
 ## Other rules
 - A keeper's branches are settled from last to first. Of those whose result isn't used anywhere in another unsettled branch, the one whose peak exceeds its result least goes last. Of those that tie, it's the latest in the keeper's list of inputs. Kept steps that it doesn't list count as listed before the rest, in byte order of their names. A branch's peak leaves out the shared results below it.
@@ -27,7 +28,7 @@
 - Input that was cut short isn't noticed. If what arrived is a valid list of steps, it runs.
 - The order of the lines changes nothing on standard output.
 - The checksum depends on the steps' names, sizes and inputs, even beneath a result of size 0, and not on the order of lines or inputs.
-- A name is any run of bytes without a space, tab, CR, LF or form feed, and is compared and printed as it is, even if it has control characters. A refusal escapes those and any bytes that aren't UTF-8, as in `\x1b` and `\x{ff}`. A word that begins with # starts a comment.
+- A refusal escapes control characters, marks that change the direction of text, and bytes that aren't UTF-8, as in `\x1b`, `\xc2\x9b` and `\x{ff}`.
 - A size is plain decimal digits, from 0 to 2^63 - 1. There can be up to 2^32 - 1 steps, and as many inputs in all.
 - The schedule is printed before the run starts, so it's there even if memory runs out.
 - If the reader of the output goes away, as `head` does, the command stops quietly with 141.

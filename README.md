@@ -26,12 +26,14 @@ Taking each step's inputs as they're listed would have needed 1,400 bytes.
 
 The rows are in the order that the steps run, and the numbers are offsets in the region. The results that a step keeps, which in a tree are its inputs, start at `base`. Its own result is built at `result`, and its scratch runs from `scratch` up to `top`. Then the result slides down to `base`. `peak` is the prediction, `used` is measured from the region's bytes after the run, and `checksum` is of the final result and of every byte that a step read on the way to it. A step's work is a stand-in that reads or writes every byte that it's given.
 
-`--dry-run` stops after `peak`, and doesn't allocate the region. The exit code is 1 for steps that are malformed or too large, list an input twice, have a cycle or don't have just one final step. It's 2 for a bad option or unreadable input, 3 if output was lost, and 102 if the region can't be allocated. A system that grants more memory than it has free may kill the run instead.
+`--dry-run` stops after `peak`, and doesn't allocate the region. The exit code is 1 for steps that are malformed or too large, have a control character in a name, list an input twice, have a cycle or don't have just one final step. It's 2 for a bad option or unreadable input, 3 if output was lost, and 102 if the region can't be allocated. A system that grants more memory than it has free may kill the run instead.
 
 A run of a million shuffled steps, with sizes of up to 255 bytes, takes 0.4 to 0.9 s for a tree, depending on the shape. With shared results and up to three million inputs it takes 1 to 5 s. Both take 150 to 270 MB. Nothing recurses.
 
 ## How the steps are read
 LF, CR LF and a lone CR each end one line, in any mix. Any byte-order marks at the start of a line are skipped, so files that have them can be joined with `cat`. Anywhere else, even after a space, a mark is part of its word.
+
+Spaces, tabs and form feeds separate words. A word that begins with # starts a comment, which may hold anything. A step's or input's name is refused if it has a control character: a byte below 32, byte 127, or U+0080 to U+009F in UTF-8. Any other name is compared and printed as it is, even if it isn't UTF-8.
 
 ## Shared results
 Any number of steps may use one result. It's built once, and each of them reads it where it lies.

@@ -102,6 +102,7 @@ fn describe_problem(problem: Problem) -> Text {
   match problem {
     :missing_size(line) => "line {line}: expected a name, a result size and a scratch size"
     :bad_size(line, word) => "line {line}: '{word}' isn't a size from 0 to {Int.max_value()}"
+    :control_character(line, name) => "line {line}: the name '{name}' has a control character"
     :defined_twice(name) => "step '{name}' is defined twice"
     :unknown_input(name) => "input '{name}' isn't a step"
     :too_many_steps => "there are more than {u32.max_value()} steps or inputs"

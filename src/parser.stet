@@ -14,12 +14,13 @@ pub data Parsed { listing: Listing, names: List<[u8]> }
 pub type Problem =
   | missing_size(line: Int)
   | bad_size(line: Int, word: Text)
+  | control_character(line: Int, name: Text)
   | defined_twice(name: Text)
   | unknown_input(name: Text)
   | too_many_steps
 
 // A control character is a byte below 32, byte 127, or U+0080 to U+009F in UTF-8.
-pub spec fn has_control(name: [u8]) -> Bool {
+pub fn has_control(name: [u8]) -> Bool {
   any at, byte in name {
     byte < 32 or byte == 127 or (at > 0 and name[at - 1] == 0xc2 and 0x80 <= byte <= 0x9f)
   }
@@ -30,17 +31,27 @@ pub fn parse(source: [u8]) -> Parsed {
     is_well_formed(result.listing) and result.names.size == result.listing.steps.size
   }
 
+  claim if succeeds {
+    every name in result.names { not has_control(name) }
+  }
+
   var steps = List<ListedStep>(), names = List<[u8]>(), input_names = List<[u8]>(), line_number = 0
   for line in Lines.of(source) {
     invariant names.size == steps.size and inputs_cover(steps, input_names.size)
+    invariant every name in names { not has_control(name) }
 
     line_number += 1
     var words = line.words()
     name = uncommented(words.next()) else continue
+    check_name(name, line_number)
     result = parse_size(uncommented(words.next()), line_number)
     scratch = parse_size(uncommented(words.next()), line_number)
     inputs_start = count_of(input_names)
-    while uncommented(words.next()) is some(input) { input_names.push(input) }
+    while uncommented(words.next()) is some(input) {
+      check_name(input, line_number)
+      input_names.push(input)
+    }
+
     steps.push(ListedStep { result, scratch, inputs_start, inputs_end: count_of(input_names) })
     names.push(name)
   }
@@ -54,6 +65,10 @@ pub fn shown(word: [u8]) -> Text { system.decode_file_name(word) }
 
 fn uncommented(word: [u8]?) -> [u8]? {
   if (try word).starts_with("#") { none } else { word }
+}
+
+fn check_name(name: [u8], line: Int) {
+  if has_control(name) { fail Problem.control_character(line, shown(name)) }
 }
 
 fn parse_size(word: [u8]?, line: Int) -> ByteCount {

@@ -31,7 +31,13 @@ table Style | gap: Str | ending: Str {
 
 test "any names, sizes and inputs are read back as they were written" (lines: List<Line>) {
   names = List.filled_by(lines.size, at => {
-    concat(["{at}:", lines[at].name_suffix.filter(byte => not byte.is_space())])
+    suffix = lines[at].name_suffix.filter(byte => byte > ' ' and byte != 127)
+    var name = concat(["{at}:"])
+    for byte in suffix {
+      if not (name.ends_with([0xc2]) and byte is 0x80..=0x9f) { name.push(byte) }
+    }
+
+    name
   })
 
   var source = List<u8>()
@@ -71,4 +77,35 @@ test "a byte-order mark that doesn't start a line is part of its word" {
   name = each("\u{feff}a", "\u{feff}#a", "a\u{feff}", "\u{feff}")
   parsed = parse("b 1 1 {name}\n {name} 1 1")
   expect parsed.names == ["b".bytes, name.bytes] and parsed.listing.inputs == [1]
+}
+
+// Whether it's refused for a control character, which has to be the same for a step and an input.
+fn is_refused(name: [u8]) -> Bool {
+  as_step = concat(["\n", name, " 1 1"])
+  as_input = concat(["\na 1 1 ", name, "\n", name, " 1 1"])
+  parsed = parse(as_step) catch _ {
+    expect parse(as_step) fails Problem.control_character(2, shown(name))
+    expect parse(as_input) fails Problem.control_character(2, shown(name))
+    return true
+  }
+
+  expect parsed.names == [name] and parse(as_input).listing.inputs == [1]
+  false
+}
+
+test "a name is refused for just the control characters, wherever they are in it" {
+  (front, back) = each(("b", ""), ("", "b"), ("a/long/path/to/the", "/file/that/it/names"))
+  for code in 0..0x200 {
+    character = Char.of(u32(code)) else panic("it's below the surrogates")
+    if character is ' ' | '\t' | '\n' | '\u{c}' | '\r' | '#' { continue }
+    expect is_refused("{front}{character}{back}") == (code < 32 or 127 <= code <= 0x9f)
+  }
+
+  // These aren't UTF-8.
+  for byte in 0x80..=0xff { expect not is_refused(concat([front, [u8(byte)], back])) }
+  expect is_refused(concat([front, [0xe2, 0xc2, 0x9b], back]))
+}
+
+test "a form feed separates words, and a comment may hold any control character" {
+  expect parse("a\u{c}1\u{c}2 #\u{1b}[2J \u{0}\n# \u{9b}\u{7f}") == parse("a 1 2")
 }
