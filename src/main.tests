@@ -522,6 +522,14 @@ test "wherever a control character is, it never reaches either stream unescaped"
   })
 }
 
+test "a refusal shows an invisible space after an input" with scenarios {
+  (space, spelling) = each(("\u{a0}", `\xc2\xa0`), ("\u{200b}", `\xe2\x80\x8b`))
+  with_tool(() => {
+    expect run_command("-n", input: "app 1 1 lib{space}\nlib 1 1\n")
+      == refusal("input 'lib{space}' (lib{spelling}) isn't a step")
+  })
+}
+
 test "a refusal shows each byte of a word that isn't UTF-8" with scenarios {
   // Each ? stands for the byte.
   (steps, words) = each(
