@@ -530,6 +530,38 @@ test "a refusal shows an invisible space after an input" with scenarios {
   })
 }
 
+// Each refusal that quotes a word. A ? stands for a drawn word.
+table Quoting  | input: Str             | words: List<Text> {
+  result       | "a ? 1"                | ["?"]
+  scratch      | "a 1 ?"                | ["?"]
+  control      | "?\u{7} 1 1"           | ["?\u{7}"]
+  repeated     | "? 1 1\n? 1 1"         | ["?"]
+  unknown      | "a 1 1 ?"              | ["?"]
+  listed_twice | "?a 1 1 ?b ?b\n?b 1 1" | ["?a", "?b"]
+  two_finals   | "?a 1 1\n?b 1 1"       | ["?a", "?b"]
+  circular     | "? 1 1 ?"              | ["?"]
+}
+
+// Reads a spelling back into bytes. Returns none unless it's ASCII, with its hex in lowercase.
+fn unspelled(spelling: Str) -> List<u8>? {
+  if not spelling.is_ascii() or spelling != spelling.lower_ascii() { return none }
+  spelling.bytes.replace(`\x`, "%").percent_decode()
+}
+
+test "every refusal spells out a word that has a byte above 127, and no other" (drawn: List<u8>)
+    with scenarios {
+  // Letters take the place of the other ASCII bytes.
+  word = concat(["w", drawn.map(byte => if byte < 128 { 'a' + byte % 26 } else { byte })])
+  with_tool(() => {
+    for quoting in Quoting.all {
+      stderr = run_command("-n", input: quoting.input.bytes.replace("?", word)).stderr
+      spellings = stderr.split_text("' (")[1..].map(rest => unspelled(rest.cut(')').0))
+      expected = quoting.words.map(quoted => some(quoted.bytes.replace("?", word)))
+      expect spellings == if word.is_ascii() { [] } else { expected }
+    }
+  })
+}
+
 test "a refusal shows each byte of a word that isn't UTF-8" with scenarios {
   // Each ? stands for the byte.
   (steps, words) = each(
