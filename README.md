@@ -35,6 +35,8 @@ LF, CR LF and a lone CR each end one line, in any mix. Any byte-order marks at t
 
 Spaces, tabs and form feeds separate words. A word that begins with # starts a comment, which may hold anything. A step's or input's name is refused if it has a control character: a byte below 32, byte 127, or U+0080 to U+009F in UTF-8. Any other name is compared and printed as it is, even if it isn't UTF-8.
 
+When a refusal quotes a word that has a byte above 127, it also spells the word with those bytes in hex, since a character may be invisible. So a no-break space after `lib` shows as `(lib\xc2\xa0)`.
+
 ## Shared results
 Any number of steps may use one result. It's built once, and each of them reads it where it lies.
 

@@ -101,10 +101,10 @@ fn output_failure(e: io.Error) -> Failure {
 fn describe_problem(problem: Problem) -> Text {
   match problem {
     :missing_size(line) => "line {line}: expected a name, a result size and a scratch size"
-    :bad_size(line, word) => "line {line}: '{word}' isn't a size from 0 to {Int.max_value()}"
-    :control_character(line, name) => "line {line}: the name '{name}' has a control character"
-    :defined_twice(name) => "step '{name}' is defined twice"
-    :unknown_input(name) => "input '{name}' isn't a step"
+    :bad_size(line, word) => "line {line}: {quoted(word)} isn't a size from 0 to {Int.max_value()}"
+    :control_character(line, name) => "line {line}: the name {quoted(name)} has a control character"
+    :defined_twice(name) => "step {quoted(name)} is defined twice"
+    :unknown_input(name) => "input {quoted(name)} isn't a step"
     :too_many_steps => "there are more than {u32.max_value()} steps or inputs"
   }
 }
@@ -119,7 +119,21 @@ fn describe_flaw(flaw: Flaw, names: [[u8]]) -> Text {
   }
 }
 
-fn quoted(name: [u8]) -> Text { "'{parser.shown(name)}'" }
+// A character that isn't ASCII may be invisible or look like another, so such a word is spelled
+// out too. Between the quotes, `report_error` shows a byte that isn't UTF-8 like this: \x{ff}.
+fn quoted(word: [u8]) -> Text {
+  in_quotes = "'{system.decode_file_name(word)}'"
+  if word.is_ascii() { in_quotes } else { "{in_quotes} ({spelling(word)})" }
+}
+
+fn spelling(word: [u8]) -> Text {
+  var text = ""
+  for byte in word {
+    if byte < 128 { text.push(byte) } else { text.add("\\x{byte.hex(2)}") }
+  }
+
+  text
+}
 
 // Prints the message on standard error, with any control characters escaped, and returns the code.
 fn report_error(exit_code: u8, message: Str) -> u8 {

@@ -495,6 +495,8 @@ test "a name that would clear the screen is refused, and shown escaped" with sce
       == refusal(`line 1: the name 'a\x1b[2J' has a control character`)
     expect run_command("", input: "a 1 1\nb 1 1 a c\u{1b}[2J\n")
       == refusal(`line 2: the name 'c\x1b[2J' has a control character`)
+    expect run_command("", input: "\u{9b}2J\u{7f} 1 1\n")
+      == refusal(`line 1: the name '\xc2\x9b2J\x7f' (\xc2\x9b2J\x7f) has a control character`)
   })
 }
 
@@ -552,25 +554,29 @@ test "every refusal spells out a word that has a byte above 127, and no other" (
     with scenarios {
   // Letters take the place of the other ASCII bytes.
   word = concat(["w", drawn.map(byte => if byte < 128 { 'a' + byte % 26 } else { byte })])
+
+  // The first name with a control character is refused before the others are read.
+  has_control = word.utf8_lossy().chars.any(c => c is '\u{80}'..='\u{9f}')
   with_tool(() => {
     for quoting in Quoting.all {
       stderr = run_command("-n", input: quoting.input.bytes.replace("?", word)).stderr
       spellings = stderr.split_text("' (")[1..].map(rest => unspelled(rest.cut(')').0))
-      expected = quoting.words.map(quoted => some(quoted.bytes.replace("?", word)))
+      words = quoting.words.first_items(if has_control { 1 } else { 2 })
+      expected = words.map(quoted => some(quoted.bytes.replace("?", word)))
       expect spellings == if word.is_ascii() { [] } else { expected }
     }
   })
 }
 
 test "a refusal shows each byte of a word that isn't UTF-8" with scenarios {
-  // Each ? stands for the byte.
+  // Each ? stands for the byte, and each ! for its spelling.
   (steps, words) = each(
-    ("a 1 2?", "'2?'"),
-    ("é? 1 1\né? 1 1", "'é?'"),
-    ("a 1 1 b?", "'b?'"),
-    ("a 1 1 ? ?\n? 1 1", "'?'"),
-    ("?a 1 1\n?b 1 1", "'?a' or '?b'"),
-    ("?? 1 1 ??", "'??'"),
+    ("a 1 2?", "'2?' (2!)"),
+    ("é? 1 1\né? 1 1", `'é?' (\xc3\xa9!)`),
+    ("a 1 1 b?", "'b?' (b!)"),
+    ("a 1 1 ? ?\n? 1 1", "'?' (!)"),
+    ("?a 1 1\n?b 1 1", "'?a' (!a) or '?b' (!b)"),
+    ("?? 1 1 ??", "'??' (!!)"),
   )
 
   byte = u8(each(0x80, 0xe9, 0xff))
@@ -578,7 +584,8 @@ test "a refusal shows each byte of a word that isn't UTF-8" with scenarios {
     write_file("raw.steps", steps.bytes.replace("?", [byte]))
     outcome = run_command("raw.steps")
     expect outcome.exit_code == 1
-    expect outcome.stderr.contains(words.replace("?", "\\x\{{byte.hex(2)}}"))
+    hex = byte.hex(2)
+    expect outcome.stderr.contains(words.replace("?", "\\x\{{hex}}").replace("!", "\\x{hex}"))
   })
 }
 

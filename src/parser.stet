@@ -3,7 +3,6 @@
 //     NAME RESULT SCRATCH INPUT...
 //
 // A word that begins with # starts a comment.
-import system
 import ./lines { Lines }
 import ./listing { ByteCount, ListedStep, Listing, inputs_cover, is_well_formed }
 import ./name_table { HashKey, NameTable, are_positions }
@@ -13,10 +12,10 @@ pub data Parsed { listing: Listing, names: List<[u8]> }
 
 pub type Problem =
   | missing_size(line: Int)
-  | bad_size(line: Int, word: Text)
-  | control_character(line: Int, name: Text)
-  | defined_twice(name: Text)
-  | unknown_input(name: Text)
+  | bad_size(line: Int, word: List<u8>)
+  | control_character(line: Int, name: List<u8>)
+  | defined_twice(name: List<u8>)
+  | unknown_input(name: List<u8>)
   | too_many_steps
 
 // A control character is a byte below 32, byte 127, or U+0080 to U+009F in UTF-8.
@@ -60,20 +59,17 @@ pub fn parse(source: [u8]) -> Parsed {
   Parsed { listing: Listing { steps, inputs }, names }
 }
 
-// Returns a word as text for a message. A log shows each byte that isn't UTF-8 like this: \x{ff}.
-pub fn shown(word: [u8]) -> Text { system.decode_file_name(word) }
-
 fn uncommented(word: [u8]?) -> [u8]? {
   if (try word).starts_with("#") { none } else { word }
 }
 
 fn check_name(name: [u8], line: Int) {
-  if has_control(name) { fail Problem.control_character(line, shown(name)) }
+  if has_control(name) { fail Problem.control_character(line, name) }
 }
 
 fn parse_size(word: [u8]?, line: Int) -> ByteCount {
   digits = word else fail Problem.missing_size(line)
-  digits.parse_digits(10) else fail Problem.bad_size(line, shown(digits))
+  digits.parse_digits(10) else fail Problem.bad_size(line, digits)
 }
 
 // Steps are numbered in 32 bits.
@@ -88,11 +84,7 @@ fn resolve(names: [[u8]], input_names: [[u8]]) -> List<u32> {
   if names.size > u32.max_value() { fail Problem.too_many_steps }
   var key: HashKey = [0; 16]
   key.copy_from(Random.bytes(key.size))
-  known = NameTable.of(names, key) catch repeated {
-    fail Problem.defined_twice(shown(names[repeated.at]))
-  }
+  known = NameTable.of(names, key) catch repeated { fail Problem.defined_twice(names[repeated.at]) }
 
-  known.find_all(input_names) catch missing {
-    fail Problem.unknown_input(shown(input_names[missing.at]))
-  }
+  known.find_all(input_names) catch missing { fail Problem.unknown_input(input_names[missing.at]) }
 }

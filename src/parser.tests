@@ -60,8 +60,8 @@ test "any names, sizes and inputs are read back as they were written" (lines: Li
 test "a size is any whole number that fits in an Int" {
   expect parse("a 9223372036854775807 0").listing.steps[0].result == Int.max_value()
   word = each("9223372036854775808", "-1", "+1", "1.5", "4K", "b")
-  expect parse("\na {word} 0") fails Problem.bad_size(2, word)
-  expect parse("a 0 {word}") fails Problem.bad_size(1, word)
+  expect parse("\na {word} 0") fails Problem.bad_size(2, word.bytes)
+  expect parse("a 0 {word}") fails Problem.bad_size(1, word.bytes)
 }
 
 test "a step needs both of its sizes" {
@@ -84,8 +84,8 @@ fn is_refused(name: [u8]) -> Bool {
   as_step = concat(["\n", name, " 1 1"])
   as_input = concat(["\na 1 1 ", name, "\n", name, " 1 1"])
   parsed = parse(as_step) catch _ {
-    expect parse(as_step) fails Problem.control_character(2, shown(name))
-    expect parse(as_input) fails Problem.control_character(2, shown(name))
+    expect parse(as_step) fails Problem.control_character(2, name)
+    expect parse(as_input) fails Problem.control_character(2, name)
     return true
   }
 
