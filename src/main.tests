@@ -440,11 +440,11 @@ table BadSteps | input: Str                               | message: Str {
   repeated     | "a 1 1\na 1 1"                           | "step 'a' is defined twice"
   unknown      | "a 1 1 b"                                | "input 'b' isn't a step"
   reused       | "a 1 1 b b\nb 1 1"                       | "step 'a' lists 'b' twice"
-  forest       | "a 1 1\nb 1 1"                           | "nothing uses 'a' or 'b', but a tree has one final step"
+  forest       | "a 1 1\nb 1 1"                           | "nothing uses 'a' or 'b', but there must be just one final step"
   circular     | "a 1 1\nb 1 1 c\nc 1 1 b"                | "step 'b' depends on itself"
   listed_twice | "app 1 1 lib lib\nlib 1 1\n"             | "step 'app' lists 'lib' twice"
   used_cycle   | "app 1 1 a\na 1 1 b\nb 1 1 a h\nh 1 1\n" | "step 'a' depends on itself"
-  two_users    | "a 1 1 h\nb 1 1 h\nh 1 1"                | "nothing uses 'a' or 'b', but a tree has one final step"
+  two_users    | "a 1 1 h\nb 1 1 h\nh 1 1"                | "nothing uses 'a' or 'b', but there must be just one final step"
   kept_beneath | "all 0 0 a b\na 0 9223372036854775807 h\nb 0 0 h\nh 1 0\n" | too_large
   enormous     | "a 9223372036854775807 1"                | too_large
 }
