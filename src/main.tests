@@ -432,6 +432,7 @@ fn refusal(message: Str) -> CommandResult {
 }
 
 const too_large = "finishing one branch at a time needs more than 9223372036854775807 bytes"
+const too_large_once_rounded = "{too_large}, once the peak is rounded up to a multiple of 8"
 
 table BadSteps | input: Str                               | message: Str {
   empty        | "# nothing\n"                            | "there are no steps"
@@ -656,6 +657,30 @@ test "an aligned scratch can end at the last offset that there is" with scenario
   steps = each("a 9223372036854775793 7", "a 1 9223372036854775799")
   with_tool(() => {
     expect run_command("-n --align 8", input: steps).stdout.ends_with("\npeak {Int.max_value()}\n")
+  })
+}
+
+test "the order of the inputs doesn't decide whether steps are too large" with scenarios {
+  steps =
+    "all 0 0 {each("x y", "y x")}\nx 1 0 w\nw 9223372036854775792 0\ny 8 9223372036854775785\n"
+  with_tool(() => {
+    expect run_command("-n --align 8", input: steps) == refusal(too_large_once_rounded)
+  })
+}
+
+test "an empty result can start at the last multiple that there is" with scenarios {
+  last = 9223372036854775800
+  stdout = """
+    base\tresult\tscratch\ttop\tstep
+    0\t0\t{last}\t{last}\ta
+    0\t{last}\t{last}\t{last}\tb
+    peak 9223372036854775799
+
+    """
+
+  with_tool(() => {
+    expect run_command("-n --align 8", input: "b 0 0 a\na 9223372036854775799 0\n")
+      == CommandResult { stdout }
   })
 }
 
