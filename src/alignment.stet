@@ -24,7 +24,7 @@ pub const packed = Alignment { bytes: 1 }
 pub spec fn Alignment.divides(self, offset: Int) -> Bool { offset % @bytes == 0 }
 
 // The first multiple that's at or after `size`. It may not fit in an Int.
-pub spec fn Alignment.padded(self, size: ByteCount) -> Int {
+pub spec fn Alignment.padded(self, size: Int) -> Int {
   opaque
 
   claim @divides(result) and size <= result < size + @bytes

@@ -5,9 +5,7 @@ import ./layout {
   has_too_high_a_top, is_highest_end, is_highest_top, top_of, rows_in, rows_left,
 }
 import ./listing { ByteCount }
-import ./ordering {
-  Branch, TooLarge, is_arrangement, is_measured, is_order, never_fits, peak_in, steps_of,
-}
+import ./ordering { Branch, TooLarge, is_arrangement, is_measured, is_order, peak_in, steps_of }
 import ./tree { Step, Tree, kept_in, is_breadth_first }
 
 part proofs/schedule
@@ -53,10 +51,11 @@ pub spec fn row_of(turn: Turn) -> Row {
 
 pub spec fn Schedule.rows(self) -> [Row] { @turns.map(turn => row_of(turn)) }
 
-spec fn has_lowest_peak(tree: Tree, alignment: Alignment, order: [Int]) -> Bool {
-  is_order(tree, order) and every other: List<Int> {
-    if is_order(tree, other) {
-      peak_in(tree.steps, alignment, order, 0) <= peak_in(tree.steps, alignment, other, 0)
+// Whether even the lowest peak is 2^63 or more, once it's rounded up to a multiple.
+spec fn is_too_large(tree: Tree, alignment: Alignment) -> Bool {
+  every order: List<Int> {
+    if is_order(tree, order) {
+      alignment.padded(peak_in(tree.steps, alignment, order, 0)) > Int.max_value()
     }
   }
 }
@@ -90,6 +89,16 @@ pub fn Schedule.of(tree: Tree, alignment: Alignment) -> Schedule {
     }
   }
 
+  // The peak, rounded up to a multiple, has room for every offset in every row.
+  claim if succeeds {
+    every row in result.rows() {
+      row.offset
+        <= row.built_at
+        <= top_of(tree.steps, alignment, row)
+        <= alignment.padded(result.peak)
+    }
+  }
+
   claim if succeeds and alignment.bytes == 1 {
     is_highest_top(tree.steps, alignment, result.rows(), result.peak)
   }
@@ -107,16 +116,8 @@ pub fn Schedule.of(tree: Tree, alignment: Alignment) -> Schedule {
     }
   }
 
-  // Every tree gets a schedule, unless it's too large in every such order, or an order with the
-  // lowest peak has a gap that ends too high.
-  claim if never_fits(tree, alignment, 0) { fails }
-  claim if fails and not never_fits(tree, alignment, 0) {
-    alignment.bytes > 1 and any order: List<Int> {
-      has_lowest_peak(tree, alignment, order)
-        and has_too_high_a_top(tree.steps, alignment, rows_in(tree.steps, alignment, order, 0, 0))
-    }
-  }
-
+  // Every tree gets a schedule, unless it's too large. So no tie between orders can decide that.
+  claim fails == is_too_large(tree, alignment)
   claim never panics
   claim terminates
 
