@@ -1,7 +1,7 @@
 # Notes
 
 ## Open questions about the spec
-1. With `--align`, is the gap before a scratch or a result of size 0 part of the peak? The ticket aligns every start, and says that no step reads or writes a gap, so such a row's `top` can lie above every byte that's used. Rule 3 decides it for now: the row is printed as the ticket says, and `peak` leaves the gap out. So `a 1 0` with `--align 8` has a `top` of 8 and a peak of 1.
+None.
 
 ## Rules that must always hold
 1. No other order that finishes one branch at a time, and runs each step after its inputs, has a lower peak with the same alignment.
@@ -15,13 +15,14 @@
 9. Without `--align`, or with `--align 1`, nothing is padded.
 10. The same steps give the same output, whichever line ends they have, and with or without byte-order marks at the starts of lines.
 11. No control character from the input reaches standard output or standard error unescaped.
+12. The order of lines or inputs never decides whether steps are accepted.
+13. No offset exceeds the peak, rounded up to a multiple of N.
 
 ## Other rules
 - A keeper's branches are settled from last to first. Of those whose result isn't used anywhere in another unsettled branch, the one whose peak exceeds its result least goes last. Of those that tie, it's the latest in the keeper's list of inputs. Kept steps that it doesn't list count as listed before the rest, in byte order of their names. A branch's peak leaves out the shared results below it.
 - With `--align N`, that result is rounded up to a multiple of N, so the order can change with N. A branch that uses no bytes at all counts as exceeding its result by 1 - N, which is the least that any can.
 - A step does stand-in work on real bytes: it reads all of the inputs that it lists, writes and reads all of its scratch, and writes all of its result. It doesn't read a result that it only keeps. No other program is started.
 - A result is never built on top of its inputs. So a running step holds its inputs, all that it keeps, its result and its scratch at once.
-- Steps are too large if the order with the lowest peak would have an offset of 2^63 or more, even one where only a scratch or a result of size 0 starts.
 - N is plain decimal digits, as a size is. If `--align` is given twice, the last one counts.
 - To plan several final steps, list them as the inputs of a step of size 0.
 - The region has no cap, so one short line can ask for all of the machine's memory.

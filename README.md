@@ -75,7 +75,9 @@ Results are packed end to end, unless you give `--align N`, where N is a power o
 
 Offsets count from the start of the region. A step gets just the sizes that it asked for, so `top` isn't rounded up, and no step reads or writes a gap. The checksum is the same for every N. The order may not be, since it's the one with the lowest peak once the gaps are counted.
 
-**A row with no scratch can have a `top` above `peak`,** by less than N. Its empty scratch is aligned like any other, but `peak` is still the highest byte used, and the gap isn't used. So with `--align 8`, the step `a 1 0` has a `top` of 8 and a peak of 1.
+**A row with no scratch can have a `top` above `peak`,** by less than N. Its empty scratch is aligned like any other, but `peak` is still the highest byte used, and the gap isn't used. So with `--align 8`, the step `a 1 0` has a `top` of 8 and a peak of 1. An empty result can start above `peak` in the same way, and `used` leaves those gaps out too. **A tool that slices a region by the rows should allow `peak` rounded up to a multiple of N,** which no offset exceeds.
+
+Steps are too large just when their lowest peak, rounded up in that way, is 2^63 or more.
 
 ## How sure it is
 A step's *branch* is the step and the branches of all that it keeps. An *order* here is one that finishes one branch at a time, and runs each step after its inputs. An order that switches between unfinished branches, or frees a shared result before its keeper finishes, can need less memory. All of this holds for every N, which is 1 without `--align`.
@@ -85,9 +87,9 @@ A step's *branch* is the step and the branches of all that it keeps. An *order* 
 - Every step has exactly one row, after the rows of all its inputs, however many steps use it.
 - Each result lies between its keeper's `base` and `result`, and below the `base` of any other user. Every row that runs while it waits for one of those stays above it.
 - Every `base`, `result` and `scratch` is a multiple of N, and each gap is shorter than N. Those are offsets: nothing is claimed of the region's own address.
-- `peak` is where the highest byte of any result or scratch ends. If N is 1, that's the highest `top` of any row.
+- `peak` is where the highest byte of any result or scratch ends. If N is 1, that's the highest `top` of any row. No offset exceeds `peak` rounded up to a multiple of N.
 - The rows finish one branch at a time, and no other order that does so has a lower peak with the same N.
-- The steps are refused as too large if they need 2^63 bytes or more in every order. If N is above 1, they may also be refused when an order with the lowest peak has a `top` of 2^63 or more, even if another order would fit. Otherwise they're scheduled, with no panic, overflow or recursion, if there's memory to do so.
+- The steps are refused as too large just when their lowest peak, rounded up to a multiple of N, is 2^63 or more. Otherwise they're scheduled, with no panic, overflow or recursion, if there's memory to do so.
 - What's printed is those rows, each with its step's name, then the `keep` lines in the same order, and then the peak. A write that fails is always passed on to the code that chooses the exit code.
 
 Reading the steps and their names, and handing them to the proved code, are only tested. So is that printing never panics.

@@ -190,6 +190,7 @@ pub proof fn rows_are_right(steps: [Step], alignment: Alignment, order: [Int]) {
   spec peak = peak_in(steps, alignment, order, 0)
   claim is_highest_end(steps, alignment, rows, peak)
   claim every row in rows { top_of(steps, alignment, row) < peak + alignment.bytes }
+  claim every row in rows { top_of(steps, alignment, row) <= alignment.padded(peak) }
   claim if alignment.bytes == 1 { is_highest_top(steps, alignment, rows, peak) }
 
   kept = kept_in(order, steps[0])

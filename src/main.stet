@@ -78,7 +78,7 @@ fn plan_and_run(options: Options) {
   graph = Graph.of(listing) catch flaw { fail Failure.bad_steps(describe_flaw(flaw, listed_names)) }
   tree = Tree.of(graph, listed_names)
   schedule = Schedule.of(tree, options.align) catch ordering.TooLarge {} {
-    fail Failure.bad_steps("finishing one branch at a time needs more than {Int.max_value()} bytes")
+    fail Failure.bad_steps(describe_too_large(options.align))
   }
 
   names = Names.in_run_order(listed_names, tree, schedule)
@@ -117,6 +117,12 @@ fn describe_flaw(flaw: Flaw, names: [[u8]]) -> Text {
       "nothing uses {quoted(names[a])} or {quoted(names[b])}, but there must be just one final step"
     :cycle(at) => "step {quoted(names[at])} depends on itself"
   }
+}
+
+fn describe_too_large(alignment: Alignment) -> Text {
+  need = "finishing one branch at a time needs more than {Int.max_value()} bytes"
+  if alignment == packed { return need }
+  "{need}, once the peak is rounded up to a multiple of {alignment.bytes}"
 }
 
 // A character that isn't ASCII may be invisible or look like another, so such a word is spelled

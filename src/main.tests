@@ -639,24 +639,35 @@ test "steps that are too large only once they're padded are refused" with scenar
 
   with_tool(() => {
     expect run_command("-n", input: steps).exit_code == 0
-    expect run_command("-n --align 8", input: steps)
-      == CommandResult { exit_code: 1, stderr: "lowpeak: {too_large}\n" }
+    expect run_command("-n --align 8", input: steps) == refusal(too_large_once_rounded)
   })
 }
 
-// Running x first would fit, but its peak would be 4 bytes higher.
-test "a higher peak isn't chosen to keep an empty scratch's offset in range" with scenarios {
+// With x first, every offset would fit, but the peak would be 4 bytes higher.
+test "it's the rounded peak that has to fit, and not just some order's offsets" with scenarios {
   steps = "all 0 0 x y\nx 1 0 w\nw 9223372036854775792 0\ny 8 9223372036854775789"
   with_tool(() => {
-    expect run_command("-n --align 8", input: steps)
-      == CommandResult { exit_code: 1, stderr: "lowpeak: {too_large}\n" }
+    expect run_command("-n --align 8", input: steps) == refusal(too_large_once_rounded)
   })
 }
 
-test "an aligned scratch can end at the last offset that there is" with scenarios {
+test "a peak that fits is refused if it doesn't once it's rounded up" with scenarios {
   steps = each("a 9223372036854775793 7", "a 1 9223372036854775799")
   with_tool(() => {
-    expect run_command("-n --align 8", input: steps).stdout.ends_with("\npeak {Int.max_value()}\n")
+    expect run_command("-n --align 8", input: steps) == refusal(too_large_once_rounded)
+  })
+}
+
+test "for every alignment, the peak can be the last multiple, and not a byte more" with scenarios {
+  with_tool(() => {
+    for shift in 1..=30 {
+      align = 1 << shift
+      last = Int.max_value() - align + 1
+      fits = run_command("-n --align {align}", input: "a 1 {last - align}")
+      expect fits.stdout.ends_with("\t{last}\ta\npeak {last}\n")
+      expect run_command("-n --align {align}", input: "a 1 {last - align + 1}")
+        == refusal("{too_large}, once the peak is rounded up to a multiple of {align}")
+    }
   })
 }
 

@@ -33,7 +33,7 @@ fn Branch.excess(self, alignment: Alignment) -> Int {
   if @peak == 0 { 1 - alignment.bytes } else { @peak - @result - alignment.gap_after(@result) }
 }
 
-// Even the lowest peak doesn't fit in an Int, or an offset on the way to it doesn't.
+// Even the lowest peak doesn't fit in an Int, or it doesn't once it's rounded up to a multiple.
 pub data TooLarge {}
 
 // A choice, for each step, of how to arrange its children. It's written as a list of steps, in

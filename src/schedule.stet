@@ -122,6 +122,11 @@ pub fn Schedule.of(tree: Tree, alignment: Alignment) -> Schedule {
   claim terminates
 
   branches = ordering.order_branches(tree, alignment)
+  peak = branches[0].peak
+
+  // No offset is above the rounded peak, so they all fit if it does.
+  if alignment.add_padded(0, peak) is none { fail TooLarge {} }
+
   var turns = List.filled(branches.size, Turn { step: 0, offset: 0, built_at: 0 })
   var starts = List.filled(branches.size, Start { turn: 0, offset: 0 })
 
@@ -138,9 +143,7 @@ pub fn Schedule.of(tree: Tree, alignment: Alignment) -> Schedule {
     }
 
     invariant every position, row in whole {
-      if row.step < at {
-        row_of(turns[position]) == row and top_of(steps, alignment, row) <= Int.max_value()
-      }
+      if row.step < at { row_of(turns[position]) == row }
     }
 
     start = starts[at]
@@ -170,18 +173,15 @@ pub fn Schedule.of(tree: Tree, alignment: Alignment) -> Schedule {
         child,
       )
       starts[child.step] = next
-      offset = alignment.add_padded(next.offset, child.result) else fail TooLarge {}
+      offset = next.offset + child.result + alignment.gap_after(child.result)
       next = Start { turn: next.turn + child.step_count, offset }
     }
 
     proof ends_with_the_step(steps, alignment, order, at, start.offset, next)
-
-    // The peak fits, but it leaves out a gap that has only an empty scratch above it.
-    if alignment.add_padded(next.offset, step.result) is none { fail TooLarge {} }
     turns[next.turn] = Turn { step: u32(at), offset: start.offset, built_at: next.offset }
   }
 
   proof layout.orders_find_their_inputs(tree, alignment, order)
   prove turns.map(turn => row_of(turn)) == whole
-  Schedule { turns, peak: branches[0].peak, alignment }
+  Schedule { turns, peak, alignment }
 }

@@ -58,16 +58,13 @@ proof fn passes_one_child(
   require steps.size <= u32.max_value(), is_breadth_first(steps), is_arrangement(steps, order)
   require kept.size > 0, kept[0] == child.step, 0 <= at < child.step, is_measured(steps, child)
   require goes_on_at(steps, alignment, order, at, kept, base, next)
+  require not has_too_high_a_top(steps, alignment, rows_in(steps, alignment, order, 0, 0))
 
   spec turn = next.turn + child.step_count
   spec offset = next.offset + alignment.padded(child.result)
   claim starts_at(steps, alignment, order, child.step, next)
-  claim turn <= u32.max_value()
-  claim if offset <= Int.max_value() {
-    goes_on_at(steps, alignment, order, at, kept[1..], base, Start { turn: u32(turn), offset })
-  } else {
-    has_too_high_a_top(steps, alignment, rows_in(steps, alignment, order, 0, 0))
-  }
+  claim turn <= u32.max_value() and offset <= Int.max_value()
+  claim goes_on_at(steps, alignment, order, at, kept[1..], base, Start { turn: u32(turn), offset })
 
   whole = rows_in(steps, alignment, order, 0, 0)
   rest = rows_left(steps, alignment, order, at, kept[1..], base, offset)
