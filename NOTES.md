@@ -26,7 +26,6 @@ None.
 - N is plain decimal digits, as a size is. If `--align` is given twice, the last one counts.
 - To plan several final steps, list them as the inputs of a step of size 0.
 - The region has no cap, so one short line can ask for all of the machine's memory.
-- Input that was cut short isn't noticed. If what arrived is a valid list of steps, it runs.
 - The order of the lines changes nothing on standard output.
 - The checksum depends on the steps' names, sizes and inputs, even beneath a result of size 0, and not on the order of lines or inputs.
 - A refusal escapes control characters, marks that change the direction of text, and bytes that aren't UTF-8, as in `\x1b`, `\xc2\x9b` and `\x{ff}`.

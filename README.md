@@ -37,6 +37,11 @@ Spaces, tabs and form feeds separate words. A word that begins with # starts a c
 
 When a refusal quotes a word that has a byte above 127, it also spells the word with those bytes in hex, since a character may be invisible. So a no-break space after `lib` shows as `(lib\xc2\xa0)`.
 
+**Three mistakes can't be told from good input,** so they can give a wrong peak with exit code 0.
+- Input that was cut short runs if what arrived is valid. `a 10 5000`, cut off after `a 10 50`, has a peak of 60.
+- A file with no last line end, joined to another, merges two lines. If the first of them has a comment, it hides the second.
+- A name that begins with # starts a comment. So `#b 900 0 a` isn't a step.
+
 ## Shared results
 Any number of steps may use one result. It's built once, and each of them reads it where it lies.
 
@@ -90,9 +95,9 @@ A step's *branch* is the step and the branches of all that it keeps. An *order* 
 - `peak` is where the highest byte of any result or scratch ends. If N is 1, that's the highest `top` of any row. No offset exceeds `peak` rounded up to a multiple of N.
 - The rows finish one branch at a time, and no other order that does so has a lower peak with the same N.
 - The steps are refused as too large just when their lowest peak, rounded up to a multiple of N, is 2^63 or more. Otherwise they're scheduled, with no panic, overflow or recursion, if there's memory to do so.
-- What's printed is those rows, each with its step's name, then the `keep` lines in the same order, and then the peak. A write that fails is always passed on to the code that chooses the exit code.
+- What's printed is those rows, each with its step's name, then the `keep` lines in the same order, and then the peak. Each of those names has passed the check for control characters. A write that fails is always passed on to the code that chooses the exit code.
 
-Reading the steps and their names, and handing them to the proved code, are only tested. So is that printing never panics.
+Reading the steps and their names, and handing them to the proved code, are only tested. So are which bytes that check finds, and that printing never panics.
 
 **Proved of a run,** unless it runs out of memory or panics first
 - The steps run in the order of the rows, and a run that finishes has run them all.
@@ -106,12 +111,12 @@ Reading the steps and their names, and handing them to the proved code, are only
 - The predicted peak equals the highest byte actually used. That's measured as the highest byte that isn't zero.
 
 **Only tested**
-- Splitting the text into names and sizes, finding every name that's there, refusing a repeated one, reading N, the reason that a refusal gives, the `used` and `checksum` lines, and the exit codes.
+- Splitting the text into lines, names and sizes, skipping byte-order marks, finding every name that's there, refusing a repeated one, reading N, the reason that a refusal gives and how it escapes and spells a word, the `used` and `checksum` lines, and the exit codes.
 - That the stand-in work hashes every byte of an input, and writes every byte that it's given with something other than zero.
 - That the checksum changes with any name, size, input or damaged byte, even beneath a result of size 0, and not with N or the order of lines or inputs. It has 64 bits and isn't cryptographic, so two builds can share one.
 - Which order is printed, where several have the lowest peak.
-- On generated steps, with and without shared results, and with N from 1 to 64, the whole output matches a plain model that gives each buffer its own memory. With up to seven steps, the peak is also compared with that of every order.
+- On generated steps, with and without shared results, and with N from 1 to 64, the whole output matches a plain model that gives each buffer its own memory. With an N of 1, it also does under any mix of line ends, comments and byte-order marks. With up to seven steps, the peak is also compared with that of every order.
 - test/million.py runs a million steps as a chain, a star, a comb and a random tree. It replays each printed row, and compares the dry run and the checksum. test/shared.py runs five shapes with shared results, replays their rows and `keep` lines, and compares the checksum. Each also runs one shape with `--align`. No limit on time is proved. The expected checksums come from slow/checksums.py, a model that shares no code with the program. That takes about seven minutes, so run it by hand if the work or the shapes change.
 
 ## The code
-In src/, a run goes through parser, graph, tree, ordering, schedule, report and runner, in that order. The tree has each step under its keeper, which keepers.stet finds. For the ordering, waits.stet finds which branches must wait for others, and settling.stet arranges those. The allocator is stack.stet, alignment.stet works out the gaps, and the stand-in work is work.stet. layout.stet defines what the schedule claims of its rows, and src/proofs/ has the lemmas.
+In src/, a run goes through lines, parser, graph, tree, ordering, schedule, report and runner, in that order. The tree has each step under its keeper, which keepers.stet finds. For the ordering, waits.stet finds which branches must wait for others, and settling.stet arranges those. The allocator is stack.stet, alignment.stet works out the gaps, and the stand-in work is work.stet. layout.stet defines what the schedule claims of its rows, and src/proofs/ has the lemmas.

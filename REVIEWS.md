@@ -51,3 +51,6 @@ These go on from the five above. Each was seen, and the likeliest are first.
    - `a 1 0\n`, joined to a byte-order mark and `#old 900 0 a\n`, has a peak of 901 and not 1, since the comment runs as a step.
 10. **Two builds can be given one checksum on purpose,** in seconds. `generated_header 8 8` and `x0051442q1sFDROM 8 8` both give 27d748890fc835fa. README.md allows that. It matters if the checksum is used as a cache key for someone else's steps.
 11. **README.md doesn't list exit code 101.** With its address space limited to 16 MB, the program stops with that code and "the system refused memory for the stack". With 64 MB it runs 100,000 steps.
+
+## Since those reviews
+The ticket "Fix five faults in reading and refusing steps" settled items 1, 3, 4, 5, 8 and 9. Each was either fixed or is now a limit in README.md. Items 2, 6, 7, 10 and 11 are still open.

@@ -490,6 +490,14 @@ test "files that begin with byte-order marks can be joined" with scenarios {
   })
 }
 
+test "the three mistakes that can't be told from good input still run" with scenarios {
+  (steps, peak) = each(("a 10 50", 60), ("a 1 0 # leafb 900 0 a\n", 1), ("a 1 0\n#b 900 0 a\n", 1))
+
+  with_tool(() => {
+    expect run_command("-n", input: steps).stdout.ends_with("\ta\npeak {peak}\n")
+  })
+}
+
 test "a name that would clear the screen is refused, and shown escaped" with scenarios {
   with_tool(() => {
     expect run_command("", input: "a\u{1b}[2J 1 1\n")

@@ -43,6 +43,16 @@ printf '\377 1 0 \376\n\376 2 0\n' > raw
 expect_exit 0 "$PROGRAM" --dry-run raw
 printf 'base\tresult\tscratch\ttop\tstep\n0\t0\t2\t2\t\376\n0\t2\t3\t3\t\377\npeak 3\n' | cmp - out
 
+# A million lines give the same output with other line ends, comments and byte-order marks.
+chain() {
+  awk -v end="$1" 'BEGIN { for (i = 1; i <= 1e6; i++) printf "s%d 1 1 s%d%s", i, i - 1, end }'
+  echo 's0 1 1'
+}
+chain '\n' | "$PROGRAM" > plain
+for end in ' # a comment\r' '\r\n\357\273\277'; do
+  chain "$end" | "$PROGRAM" | cmp - plain
+done
+
 # A cycle of a million steps is refused, and nothing is printed.
 awk 'BEGIN { print "all 1 1"; for (i = 0; i < 1e6; i++) print "s" i, 1, 1, "s" (i + 1) % 1e6 }' > ring
 expect_exit 1 "$PROGRAM" ring
