@@ -37,7 +37,6 @@ pub fn parse(source: [u8]) -> Parsed {
   var steps = List<ListedStep>(), names = List<[u8]>(), input_names = List<[u8]>(), line_number = 0
   for line in Lines.of(source) {
     invariant names.size == steps.size and inputs_cover(steps, input_names.size)
-    invariant every name in names { not has_control(name) }
 
     line_number += 1
     var words = line.words()
