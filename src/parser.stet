@@ -18,6 +18,8 @@ pub type Problem =
   | unknown_input(name: List<u8>)
   | too_many_steps
 
+const printable_ascii = ascii_set_where(byte => byte is ' '..='~')
+
 // A control character is a byte below 32, byte 127, or U+0080 to U+009F in UTF-8.
 pub fn has_control(name: [u8]) -> Bool {
   any at, byte in name {
@@ -63,6 +65,10 @@ fn uncommented(word: [u8]?) -> [u8]? {
 }
 
 fn check_name(name: [u8], line: Int) {
+  claim fails == has_control(name)
+
+  // Most names are all printable ASCII, which can be checked many bytes at a time.
+  if name.skip(0, printable_ascii) == name.size { return }
   if has_control(name) { fail Problem.control_character(line, name) }
 }
 
