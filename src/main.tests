@@ -1,38 +1,39 @@
 // These tests run the real main on a simulated machine.
 import random
 import server/scenarios { CommandResult, run_command, start_command, write_file }
+import ./command/helpers { expect_printed, expect_refusal, printed, refusal }
 import ./model { Build, Draft, Model }
 import ./samples { Shift, Sketches, checksum_of, inputs_of, name_of, peak_of }
+
+with scenarios
 
 const app: [u8] = embed "../examples/app.steps"
 
 const app_schedule = """
-  base\tresult\tscratch\ttop\tstep
-  0\t0\t40\t940\tmain.o
-  40\t40\t100\t300\tparser.o
-  0\t100\t200\t220\tcode
-  100\t100\t500\t550\tassets
-  0\t500\t800\t900\tapp
+  0 0 40 940 main.o
+  40 40 100 300 parser.o
+  0 100 200 220 code
+  100 100 500 550 assets
+  0 500 800 900 app
   peak 940
-
   """
 
-fn with_tool(scene: fn()) {
+pub fn with_tool(scene: fn()) {
   scenarios.run(main, autostart: false, files: [("app.steps", app.utf8_lossy())], scene)
 }
 
 // The offsets were worked out by hand, and the checksum by slow/checksums.py.
-test "the example" with scenarios {
+test "the example" {
   with_tool(() => {
-    expect run_command("--dry-run app.steps") == CommandResult { stdout: app_schedule }
-    expect run_command("-n -", input: app.utf8_lossy()) == CommandResult { stdout: app_schedule }
+    expect run_command("--dry-run app.steps") == printed(app_schedule)
+    expect run_command("-n -", input: app.utf8_lossy()) == printed(app_schedule)
     expect run_command("app.steps")
-      == CommandResult { stdout: "{app_schedule}used 940\nchecksum 317e11cf128a409b\n" }
+      == printed("{app_schedule}\nused 940\nchecksum 317e11cf128a409b")
     expect run_command("--align 1 app.steps") == run_command("app.steps")
   })
 }
 
-test "a shared header is built once, and kept until its users come together" with scenarios {
+test "a shared header is built once, and kept until its users come together" {
   steps = """
     app 300 100 assets code
     assets 400 50
@@ -40,30 +41,25 @@ test "a shared header is built once, and kept until its users come together" wit
     parser.o 60 200 config.h
     main.o 40 900 config.h
     config.h 30 10
-
     """
 
-  stdout = """
-    base\tresult\tscratch\ttop\tstep
-    0\t0\t30\t40\tconfig.h
-    30\t30\t70\t970\tmain.o
-    70\t70\t130\t330\tparser.o
-    0\t130\t230\t250\tcode
-    100\t100\t500\t550\tassets
-    0\t500\t800\t900\tapp
+  lines = """
+    0 0 30 40 config.h
+    30 30 70 970 main.o
+    70 70 130 330 parser.o
+    0 130 230 250 code
+    100 100 500 550 assets
+    0 500 800 900 app
     keep config.h until code
     peak 970
     used 970
     checksum bbe013415a577df4
-
     """
 
-  with_tool(() => {
-    expect run_command("", input: steps) == CommandResult { stdout }
-  })
+  expect_printed("", steps, lines)
 }
 
-test "a shared result isn't always built first" with scenarios {
+test "a shared result isn't always built first" {
   steps = """
     all 1 0 docs a b big
     docs 100 500
@@ -71,29 +67,23 @@ test "a shared result isn't always built first" with scenarios {
     b 10 0 h
     h 5 0
     big 1 1012
-
     """
 
-  stdout = """
-    base\tresult\tscratch\ttop\tstep
-    0\t0\t1\t1013\tbig
-    1\t1\t6\t6\th
-    6\t6\t16\t1016\ta
-    16\t16\t116\t616\tdocs
-    116\t116\t126\t126\tb
-    0\t126\t127\t127\tall
+  lines = """
+    0 0 1 1013 big
+    1 1 6 6 h
+    6 6 16 1016 a
+    16 16 116 616 docs
+    116 116 126 126 b
+    0 126 127 127 all
     keep h until all
     peak 1016
-
     """
 
-  with_tool(() => {
-    expect run_command("-n", input: steps) == CommandResult { stdout }
-  })
+  expect_printed("-n", steps, lines)
 }
 
-test "shared results have keepers at different depths, and one of those is also a user"
-    with scenarios {
+test "shared results have keepers at different depths, and one of those is also a user" {
   steps = """
     dist 8 4 tool tests lib
     tool 20 30 lib gen.h
@@ -103,34 +93,29 @@ test "shared results have keepers at different depths, and one of those is also 
     y.o 24 40 private.h
     private.h 6 2
     gen.h 12 5
-
     """
 
-  stdout = """
-    base\tresult\tscratch\ttop\tstep
-    0\t0\t12\t17\tgen.h
-    12\t12\t18\t20\tprivate.h
-    18\t18\t34\t104\tx.o
-    34\t34\t58\t98\ty.o
-    12\t58\t108\t118\tlib
-    62\t62\t62\t152\ttests
-    62\t62\t82\t112\ttool
-    0\t82\t90\t94\tdist
+  lines = """
+    0 0 12 17 gen.h
+    12 12 18 20 private.h
+    18 18 34 104 x.o
+    34 34 58 98 y.o
+    12 58 108 118 lib
+    62 62 62 152 tests
+    62 62 82 112 tool
+    0 82 90 94 dist
     keep gen.h until dist
     keep private.h until lib
     keep lib until dist
     peak 152
     used 152
     checksum 88d5cbb4434ca9d2
-
     """
 
-  with_tool(() => {
-    expect run_command("", input: steps) == CommandResult { stdout }
-  })
+  expect_printed("", steps, lines)
 }
 
-test "in a tie, steps that their keeper doesn't list go first, by name" with scenarios {
+test "in a tie, steps that their keeper doesn't list go first, by name" {
   steps = """
     top 1 0 q p m
     p 1 0 z a m
@@ -138,138 +123,113 @@ test "in a tie, steps that their keeper doesn't list go first, by name" with sce
     z 1 0
     m 1 0
     a 1 0
-
     """
 
-  stdout = """
-    base\tresult\tscratch\ttop\tstep
-    0\t0\t1\t1\ta
-    1\t1\t2\t2\tz
-    2\t2\t3\t3\tm
-    3\t3\t4\t4\tq
-    4\t4\t5\t5\tp
-    0\t5\t6\t6\ttop
+  lines = """
+    0 0 1 1 a
+    1 1 2 2 z
+    2 2 3 3 m
+    3 3 4 4 q
+    4 4 5 5 p
+    0 5 6 6 top
     keep a until top
     keep z until top
     keep m until top
     peak 6
-
     """
 
-  with_tool(() => {
-    expect run_command("-n", input: steps) == CommandResult { stdout }
-  })
+  expect_printed("-n", steps, lines)
 }
 
-test "a shared result of size 0 is kept like any other" with scenarios {
+test "a shared result of size 0 is kept like any other" {
   steps = """
     top 2 0 p solo q
     p 3 7 h
     q 3 7 h
     solo 4 7
     h 0 1
-
     """
 
-  stdout = """
-    base\tresult\tscratch\ttop\tstep
-    0\t0\t0\t1\th
-    0\t0\t3\t10\tp
-    3\t3\t7\t14\tsolo
-    7\t7\t10\t17\tq
-    0\t10\t12\t12\ttop
+  lines = """
+    0 0 0 1 h
+    0 0 3 10 p
+    3 3 7 14 solo
+    7 7 10 17 q
+    0 10 12 12 top
     keep h until top
     peak 17
     used 17
     checksum 101a20753b0ebea0
-
     """
 
-  with_tool(() => {
-    expect run_command("", input: steps) == CommandResult { stdout }
-  })
+  expect_printed("", steps, lines)
 }
 
-test "the example, aligned to 8 bytes" with scenarios {
-  stdout = """
-    base\tresult\tscratch\ttop\tstep
-    0\t0\t40\t940\tmain.o
-    40\t40\t104\t304\tparser.o
-    0\t104\t208\t228\tcode
-    104\t104\t504\t554\tassets
-    0\t504\t808\t908\tapp
+test "the example, aligned to 8 bytes" {
+  lines = """
+    0 0 40 940 main.o
+    40 40 104 304 parser.o
+    0 104 208 228 code
+    104 104 504 554 assets
+    0 504 808 908 app
     peak 940
     used 940
     checksum 317e11cf128a409b
-
     """
 
-  with_tool(() => {
-    expect run_command("--align 8 app.steps") == CommandResult { stdout }
-  })
+  with_tool(() => { expect run_command("--align 8 app.steps") == printed(lines) })
 }
 
-test "a shared result is aligned like any other" with scenarios {
-  stdout = """
-    base\tresult\tscratch\ttop\tstep
-    0\t0\t64\t74\tconfig.h
-    64\t64\t128\t1028\tmain.o
-    128\t128\t192\t392\tparser.o
-    0\t192\t320\t340\tcode
+test "a shared result is aligned like any other" {
+  steps = """
+    code 100 20 parser.o main.o
+    parser.o 60 200 config.h
+    main.o 40 900 config.h
+    config.h 30 10
+    """
+
+  lines = """
+    0 0 64 74 config.h
+    64 64 128 1028 main.o
+    128 128 192 392 parser.o
+    0 192 320 340 code
     keep config.h until code
     peak 1028
     used 1028
     checksum a62f4128865dad0b
-
     """
 
-  with_tool(() => {
-    expect run_command(
-      "--align 64",
-      input: "code 100 20 parser.o main.o\nparser.o 60 200 config.h\nmain.o 40 900 config.h\nconfig.h 30 10\n",
-    ) == CommandResult { stdout }
-  })
+  expect_printed("--align 64", steps, lines)
 }
 
-test "no gap follows a size that's a multiple, and a top isn't rounded up" with scenarios {
-  stdout = """
-    base\tresult\tscratch\ttop\tstep
-    0\t0\t16\t17\ta
-    0\t16\t48\t64\tb
-    0\t32\t64\t67\tc
+test "no gap follows a size that's a multiple, and a top isn't rounded up" {
+  lines = """
+    0 0 16 17 a
+    0 16 48 64 b
+    0 32 64 67 c
     peak 67
     used 67
     checksum 6280148c03e1c101
-
     """
 
-  with_tool(() => {
-    expect run_command("--align 16", input: "c 17 3 b\nb 32 16 a\na 16 1\n")
-      == CommandResult { stdout }
-  })
+  expect_printed("--align 16", "c 17 3 b\nb 32 16 a\na 16 1\n", lines)
 }
 
-test "a dry run can plan with the largest alignment" with scenarios {
-  stdout = """
-    base\tresult\tscratch\ttop\tstep
-    0\t0\t1073741824\t1073741825\ta
-    0\t1073741824\t2147483648\t2147483649\tb
+test "a dry run can plan with the largest alignment" {
+  lines = """
+    0 0 1073741824 1073741825 a
+    0 1073741824 2147483648 2147483649 b
     peak 2147483649
-
     """
 
-  with_tool(() => {
-    expect run_command("-n --align 1073741824", input: "b 1 1 a\na 1 1\n")
-      == CommandResult { stdout }
-  })
+  expect_printed("-n --align 1073741824", "b 1 1 a\na 1 1\n", lines)
 }
 
-test "an empty result or scratch is aligned, but the gap before it isn't used" with scenarios {
+test "an empty result or scratch is aligned, but the gap before it isn't used" {
   steps = "b 0 0 a\na 1 0"
-  rows = "base\tresult\tscratch\ttop\tstep\n0\t0\t8\t8\ta\n0\t8\t8\t8\tb\n"
   with_tool(() => {
     expect run_command("--align 8", input: steps)
-      == CommandResult { stdout: "{rows}peak 1\nused 1\nchecksum {printed_checksum(steps)}" }
+      == printed("0 0 8 8 a\n0 8 8 8 b\npeak 1\nused 1\nchecksum {printed_checksum(steps)}")
   })
 }
 
@@ -284,31 +244,29 @@ fn text_of(sketches: Sketches) -> Text {
   text
 }
 
-test "the output is what the model gives for the order that's printed" (sketches: Sketches)
-    with scenarios {
+test "the output is what the model gives for the order that's printed" (sketches: Sketches) {
   with_tool(() => {
     outcome = run_command("", input: text_of(sketches))
     order = outcome.stdout.lines().filter_map(line => line.cut_text("\ts").1?.to_int())
     expect order.sorted() == List.filled_by(sketches.size, at => at)
 
-    var expected = "base\tresult\tscratch\ttop\tstep\n", alive = 0
+    var lines = "", alive = 0
     for at in order {
       base = alive - inputs_of(sketches, at).sum(input => Int(sketches[input].result))
       scratch_at = alive + sketches[at].result
       top = scratch_at + sketches[at].scratch
-      expected.add("{base}\t{alive}\t{scratch_at}\t{top}\t{name_of(at)}\n")
+      lines.add("{base} {alive} {scratch_at} {top} {name_of(at)}\n")
       alive = base + sketches[at].result
     }
 
     peak = peak_of(sketches, order)
     checksum = checksum_of(sketches, 0)
-    expected.add("peak {peak}\nused {peak}\nchecksum {checksum.hex(16)}\n")
-    expect outcome == CommandResult { stdout: expected }
+    lines.add("peak {peak}\nused {peak}\nchecksum {checksum.hex(16)}\n")
+    expect outcome == printed(lines)
   })
 }
 
-test "the order of the lines changes nothing that's printed" (sketches: Sketches, seed: u64)
-    with scenarios {
+test "the order of the lines changes nothing that's printed" (sketches: Sketches, seed: u64) {
   text = text_of(sketches)
   var lines = text.lines(), rng = random.new(seed)
   rng.shuffle(edit lines)
@@ -328,22 +286,20 @@ fn shuffled_text_of(build: Build, seed: u64) -> Text {
   lines.join("\n")
 }
 
-test "with shared results, the output is just the model's, in any order of the lines" (draft: Draft)
-    with scenarios {
+test "with shared results, the output is just the model's, in any order of the lines" (
+  draft: Draft,
+) {
   build = Build.of(draft)
-  with_tool(() => {
-    expect run_command("", input: shuffled_text_of(build, draft.seed))
-      == CommandResult { stdout: Model.of(build).output() }
-  })
+  expect_printed("", shuffled_text_of(build, draft.seed), Model.of(build).output())
 }
 
-test "with any alignment, the output is just the model's" (draft: Draft, shift: Shift)
-    with scenarios {
+test "with any alignment, the output is just the model's" (draft: Draft, shift: Shift) {
   build = Build.of(draft)
-  with_tool(() => {
-    expect run_command("--align {1 << shift}", input: shuffled_text_of(build, draft.seed))
-      == CommandResult { stdout: Model.of(build, 1 << shift).output() }
-  })
+  expect_printed(
+    "--align {1 << shift}",
+    shuffled_text_of(build, draft.seed),
+    Model.of(build, 1 << shift).output(),
+  )
 }
 
 table LineEnd | text: Str {
@@ -380,7 +336,7 @@ test "how the lines are written changes neither the output nor a refusal's line 
   draft: Draft,
   styles: LineStyles,
   blank_lines: List<u8>,
-) with scenarios {
+) {
   build = Build.of(draft)
   plain = shuffled_text_of(build, draft.seed)
   var lines = plain.lines()
@@ -388,7 +344,7 @@ test "how the lines are written changes neither the output nor a refusal's line 
 
   text = styled(lines, styles)
   with_tool(() => {
-    expect run_command("", input: text) == CommandResult { stdout: Model.of(build).output() }
+    expect run_command("", input: text) == printed(Model.of(build).output())
     expect run_command("", input: concat([text, "last 1"]))
       == refusal("line {lines.size + 1}: expected a name, a result size and a scratch size")
   })
@@ -398,7 +354,7 @@ fn printed_checksum(steps: Str) -> Text {
   run_command("", input: steps).stdout.cut_text("\nchecksum ").1 else panic("the steps didn't run")
 }
 
-test "the checksum sees beneath a result of size 0" with scenarios {
+test "the checksum sees beneath a result of size 0" {
   with_tool(() => {
     expect printed_checksum("a 8 0 b\nb 0 0 c\nc 5 5")
       != printed_checksum("a 8 0 b\nb 0 9 d\nd 7 5")
@@ -406,7 +362,7 @@ test "the checksum sees beneath a result of size 0" with scenarios {
   })
 }
 
-test "the checksum depends on every name, size and input, and not on their order" with scenarios {
+test "the checksum depends on every name, size and input, and not on their order" {
   size = each(0, 1, 8)
   with_tool(() => {
     trees = [
@@ -425,10 +381,6 @@ test "the checksum depends on every name, size and input, and not on their order
     expect Set.of(checksums).size == trees.size
     expect printed_checksum("e 0 0\nd 0 0\nb {size} 0 d c\nc 0 0\na {size} 0 e b") == checksums[0]
   })
-}
-
-fn refusal(message: Str) -> CommandResult {
-  CommandResult { exit_code: 1, stderr: "lowpeak: {message}\n" }
 }
 
 const too_large = "finishing one branch at a time needs more than 9223372036854775807 bytes"
@@ -450,47 +402,40 @@ table BadSteps | input: Str                               | message: Str {
   enormous     | "a 9223372036854775807 1"                | too_large
 }
 
-test "bad steps are refused before anything is printed or run" with scenarios {
+test "bad steps are refused before anything is printed or run" {
   bad = each(BadSteps.all)
-  with_tool(() => {
-    expect run_command("", input: bad.input)
-      == CommandResult { exit_code: 1, stderr: "lowpeak: {bad.message}\n" }
-  })
+  expect_refusal("", bad.input, bad.message)
 }
 
-test "a lone CR ends a line, and its comment" with scenarios {
-  stdout = """
-    base\tresult\tscratch\ttop\tstep
-    0\t0\t10\t15\ta
-    0\t10\t30\t930\tb
+test "a lone CR ends a line, and its comment" {
+  lines = """
+    0 0 10 15 a
+    0 10 30 930 b
     peak 930
     used 930
     checksum 68c2dcaf6f0a57f1
-
     """
 
   with_tool(() => {
-    expect run_command("", input: "a 10 5 # first\rb 20 900 a\r") == CommandResult { stdout }
+    expect run_command("", input: "a 10 5 # first\rb 20 900 a\r") == printed(lines)
     expect run_command("-n", input: "a 1 1\r\nb 1 1 a\rc 1\n")
       == refusal("line 3: expected a name, a result size and a scratch size")
   })
 }
 
-test "files that begin with byte-order marks can be joined" with scenarios {
-  heading = "base\tresult\tscratch\ttop\tstep\n"
+test "files that begin with byte-order marks can be joined" {
   with_tool(() => {
-    expect run_command("-n", input: "a 1 0\n\u{feff}#old 900 0 a\n")
-      == CommandResult { stdout: "{heading}0\t0\t1\t1\ta\npeak 1\n" }
+    expect run_command("-n", input: "a 1 0\n\u{feff}#old 900 0 a\n") == printed("0 0 1 1 a\npeak 1")
     expect run_command("-n", input: "app 1 1 lib\n\u{feff}lib 1 1\n")
-      == CommandResult { stdout: "{heading}0\t0\t1\t2\tlib\n0\t1\t2\t3\tapp\npeak 3\n" }
+      == printed("0 0 1 2 lib\n0 1 2 3 app\npeak 3")
     expect run_command(
       "-n",
       input: "\u{feff}app 1 1 café\n\u{feff}#old\u{1b} 900 0 app\r\n\u{feff}\u{feff}café 2 3\n",
-    ) == CommandResult { stdout: "{heading}0\t0\t2\t5\tcafé\n0\t2\t3\t4\tapp\npeak 5\n" }
+    ) == printed("0 0 2 5 café\n0 2 3 4 app\npeak 5")
   })
 }
 
-test "the three mistakes that can't be told from good input still run" with scenarios {
+test "the three mistakes that can't be told from good input still run" {
   (steps, peak) = each(("a 10 50", 60), ("a 1 0 # leafb 900 0 a\n", 1), ("a 1 0\n#b 900 0 a\n", 1))
 
   with_tool(() => {
@@ -498,7 +443,7 @@ test "the three mistakes that can't be told from good input still run" with scen
   })
 }
 
-test "a name that would clear the screen is refused, and shown escaped" with scenarios {
+test "a name that would clear the screen is refused, and shown escaped" {
   with_tool(() => {
     expect run_command("", input: "a\u{1b}[2J 1 1\n")
       == refusal(`line 1: the name 'a\x1b[2J' has a control character`)
@@ -509,7 +454,7 @@ test "a name that would clear the screen is refused, and shown escaped" with sce
   })
 }
 
-test "wherever a control character is, it never reaches either stream unescaped" with scenarios {
+test "wherever a control character is, it never reaches either stream unescaped" {
   controls = List.filled_by(0xa0, code => Char(u8(code))).filter(c => c is not ' '..='~')
 
   // Each ? stands for the character.
@@ -533,12 +478,13 @@ test "wherever a control character is, it never reaches either stream unescaped"
   })
 }
 
-test "a refusal shows an invisible space after an input" with scenarios {
+test "a refusal shows an invisible space after an input" {
   (space, spelling) = each(("\u{a0}", `\xc2\xa0`), ("\u{200b}", `\xe2\x80\x8b`))
-  with_tool(() => {
-    expect run_command("-n", input: "app 1 1 lib{space}\nlib 1 1\n")
-      == refusal("input 'lib{space}' (lib{spelling}) isn't a step")
-  })
+  expect_refusal(
+    "-n",
+    "app 1 1 lib{space}\nlib 1 1\n",
+    "input 'lib{space}' (lib{spelling}) isn't a step",
+  )
 }
 
 // Each refusal that quotes a word. A ? stands for a drawn word.
@@ -559,8 +505,7 @@ fn unspelled(spelling: Str) -> List<u8>? {
   spelling.bytes.replace(`\x`, "%").percent_decode()
 }
 
-test "every refusal spells out a word that has a byte above 127, and no other" (drawn: List<u8>)
-    with scenarios {
+test "every refusal spells out a word that has a byte above 127, and no other" (drawn: List<u8>) {
   // Letters take the place of the other ASCII bytes.
   word = concat(["w", drawn.map(byte => if byte < 128 { 'a' + byte % 26 } else { byte })])
 
@@ -577,7 +522,7 @@ test "every refusal spells out a word that has a byte above 127, and no other" (
   })
 }
 
-test "a refusal shows each byte of a word that isn't UTF-8" with scenarios {
+test "a refusal shows each byte of a word that isn't UTF-8" {
   // Each ? stands for the byte, and each ! for its spelling.
   (steps, words) = each(
     ("a 1 2?", "'2?' (2!)"),
@@ -598,18 +543,13 @@ test "a refusal shows each byte of a word that isn't UTF-8" with scenarios {
   })
 }
 
-test "a dry run can plan for more memory than the machine has" with scenarios {
+test "a dry run can plan for more memory than the machine has" {
   result = each(1, Int.max_value() - 1)
-  with_tool(() => {
-    most = Int.max_value()
-    expect run_command("-n", input: "a {result} {most - result}") == CommandResult {
-      stdout: "base\tresult\tscratch\ttop\tstep\n0\t0\t{result}\t{most}\ta\npeak {most}\n",
-    }
-  })
+  most = Int.max_value()
+  expect_printed("-n", "a {result} {most - result}", "0 0 {result} {most} a\npeak {most}")
 }
 
-test "a tree that fits in just one order is planned, and with a byte more it's refused"
-    with scenarios {
+test "a tree that fits in just one order is planned, and with a byte more it's refused" {
   with_tool(() => {
     fits = run_command(
       "-n",
@@ -620,23 +560,17 @@ test "a tree that fits in just one order is planned, and with a byte more it's r
     expect run_command(
       "-n",
       input: "all 0 0 a\na 0 0 b c\nb 1 9223372036854775806\nc 1 9223372036854775806",
-    ) == CommandResult { exit_code: 1, stderr: "lowpeak: {BadSteps.enormous.message}\n" }
+    ) == refusal(too_large)
   })
 }
 
 // Running x, y, a, b and then all would fit, even on a stack, but it leaves a's branch unfinished.
-test "a refusal as too large speaks only of the orders that were considered" with scenarios {
+test "a refusal as too large speaks only of the orders that were considered" {
   most = Int.max_value()
-  with_tool(() => {
-    expect run_command("-n", input: "all 0 0 a b\na 1 0 x\nb 1 0 y\nx 0 {most}\ny 0 {most}")
-      == CommandResult {
-        exit_code: 1,
-        stderr: "lowpeak: finishing one branch at a time needs more than {most} bytes\n",
-      }
-  })
+  expect_refusal("-n", "all 0 0 a b\na 1 0 x\nb 1 0 y\nx 0 {most}\ny 0 {most}", too_large)
 }
 
-test "steps that are too large only once they're padded are refused" with scenarios {
+test "steps that are too large only once they're padded are refused" {
   steps = each(
     "a 9223372036854775801 1",
     "a 9223372036854775801 0",
@@ -652,21 +586,17 @@ test "steps that are too large only once they're padded are refused" with scenar
 }
 
 // With x first, every offset would fit, but the peak would be 4 bytes higher.
-test "it's the rounded peak that has to fit, and not just some order's offsets" with scenarios {
+test "it's the rounded peak that has to fit, and not just some order's offsets" {
   steps = "all 0 0 x y\nx 1 0 w\nw 9223372036854775792 0\ny 8 9223372036854775789"
-  with_tool(() => {
-    expect run_command("-n --align 8", input: steps) == refusal(too_large_once_rounded)
-  })
+  expect_refusal("-n --align 8", steps, too_large_once_rounded)
 }
 
-test "a peak that fits is refused if it doesn't once it's rounded up" with scenarios {
+test "a peak that fits is refused if it doesn't once it's rounded up" {
   steps = each("a 9223372036854775793 7", "a 1 9223372036854775799")
-  with_tool(() => {
-    expect run_command("-n --align 8", input: steps) == refusal(too_large_once_rounded)
-  })
+  expect_refusal("-n --align 8", steps, too_large_once_rounded)
 }
 
-test "for every alignment, the peak can be the last multiple, and not a byte more" with scenarios {
+test "for every alignment, the peak can be the last multiple, and not a byte more" {
   with_tool(() => {
     for shift in 1..=30 {
       align = 1 << shift
@@ -679,31 +609,24 @@ test "for every alignment, the peak can be the last multiple, and not a byte mor
   })
 }
 
-test "the order of the inputs doesn't decide whether steps are too large" with scenarios {
+test "the order of the inputs doesn't decide whether steps are too large" {
   steps =
     "all 0 0 {each("x y", "y x")}\nx 1 0 w\nw 9223372036854775792 0\ny 8 9223372036854775785\n"
-  with_tool(() => {
-    expect run_command("-n --align 8", input: steps) == refusal(too_large_once_rounded)
-  })
+  expect_refusal("-n --align 8", steps, too_large_once_rounded)
 }
 
-test "an empty result can start at the last multiple that there is" with scenarios {
+test "an empty result can start at the last multiple that there is" {
   last = 9223372036854775800
-  stdout = """
-    base\tresult\tscratch\ttop\tstep
-    0\t0\t{last}\t{last}\ta
-    0\t{last}\t{last}\t{last}\tb
+  lines = """
+    0 0 {last} {last} a
+    0 {last} {last} {last} b
     peak 9223372036854775799
-
     """
 
-  with_tool(() => {
-    expect run_command("-n --align 8", input: "b 0 0 a\na 9223372036854775799 0\n")
-      == CommandResult { stdout }
-  })
+  expect_printed("-n --align 8", "b 0 0 a\na 9223372036854775799 0\n", lines)
 }
 
-test "an alignment has to be a power of two from 1 to 2^30, in decimal" with scenarios {
+test "an alignment has to be a power of two from 1 to 2^30, in decimal" {
   word = each("12", "0", "-8", "+8", "0x10", "8.0", "8k", "2147483648", "18446744073709551616", "")
   with_tool(() => {
     outcome = run_command("app.steps --align {word}")
@@ -712,7 +635,7 @@ test "an alignment has to be a power of two from 1 to 2^30, in decimal" with sce
   })
 }
 
-test "a missing file, a bad option, and help" with scenarios {
+test "a missing file, a bad option, and help" {
   with_tool(() => {
     expect run_command("x")
       == CommandResult { exit_code: 2, stderr: "lowpeak: \"x\": no such file or folder\n" }
@@ -722,7 +645,7 @@ test "a missing file, a bad option, and help" with scenarios {
   })
 }
 
-test "a reader that goes away ends the tool with 141" with scenarios {
+test "a reader that goes away ends the tool with 141" {
   with_tool(() => {
     process = start_command("app.steps")
     process.close_output()

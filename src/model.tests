@@ -167,10 +167,10 @@ fn Model.checksum(self) -> u64 {
   checksums[0]
 }
 
-// Returns all that a run should print.
+// Returns all that a run should print below the heading.
 pub fn Model.output(self) -> Text {
   order = @order_of(0)
-  var text = "base\tresult\tscratch\ttop\tstep\n"
+  var text = ""
   for place in @places(order) {
     Place { step, base, result, scratch, top } = place
     text.add("{base}\t{result}\t{scratch}\t{top}\t{@steps[step].name}\n")
