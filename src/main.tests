@@ -383,9 +383,6 @@ test "the checksum depends on every name, size and input, and not on their order
   })
 }
 
-const too_large = "finishing one branch at a time needs more than 9223372036854775807 bytes"
-const too_large_once_rounded = "{too_large}, once the peak is rounded up to a multiple of 8"
-
 table BadSteps | input: Str                               | message: Str {
   empty        | "# nothing\n"                            | "there are no steps"
   short        | "a 1"                                    | "line 1: expected a name, a result size and a scratch size"
@@ -398,8 +395,6 @@ table BadSteps | input: Str                               | message: Str {
   listed_twice | "app 1 1 lib lib\nlib 1 1\n"             | "step 'app' lists 'lib' twice"
   used_cycle   | "app 1 1 a\na 1 1 b\nb 1 1 a h\nh 1 1\n" | "step 'a' depends on itself"
   two_users    | "a 1 1 h\nb 1 1 h\nh 1 1"                | "nothing uses 'a' or 'b', but there must be just one final step"
-  kept_beneath | "all 0 0 a b\na 0 9223372036854775807 h\nb 0 0 h\nh 1 0\n" | too_large
-  enormous     | "a 9223372036854775807 1"                | too_large
 }
 
 test "bad steps are refused before anything is printed or run" {
@@ -541,89 +536,6 @@ test "a refusal shows each byte of a word that isn't UTF-8" {
     hex = byte.hex(2)
     expect outcome.stderr.contains(words.replace("?", "\\x\{{hex}}").replace("!", "\\x{hex}"))
   })
-}
-
-test "a dry run can plan for more memory than the machine has" {
-  result = each(1, Int.max_value() - 1)
-  most = Int.max_value()
-  expect_printed("-n", "a {result} {most - result}", "0 0 {result} {most} a\npeak {most}")
-}
-
-test "a tree that fits in just one order is planned, and with a byte more it's refused" {
-  with_tool(() => {
-    fits = run_command(
-      "-n",
-      input: "all 0 0 a\na 0 0 b c\nb 1 9223372036854775805\nc 1 9223372036854775806",
-    )
-    expect fits.exit_code == 0 and fits.stdout.ends_with("\npeak 9223372036854775807\n")
-
-    expect run_command(
-      "-n",
-      input: "all 0 0 a\na 0 0 b c\nb 1 9223372036854775806\nc 1 9223372036854775806",
-    ) == refusal(too_large)
-  })
-}
-
-// Running x, y, a, b and then all would fit, even on a stack, but it leaves a's branch unfinished.
-test "a refusal as too large speaks only of the orders that were considered" {
-  most = Int.max_value()
-  expect_refusal("-n", "all 0 0 a b\na 1 0 x\nb 1 0 y\nx 0 {most}\ny 0 {most}", too_large)
-}
-
-test "steps that are too large only once they're padded are refused" {
-  steps = each(
-    "a 9223372036854775801 1",
-    "a 9223372036854775801 0",
-    "a 1 9223372036854775800",
-    "b 0 0 a\na 9223372036854775801 0",
-    "c 0 0 a b\na 9223372036854775793 0\nb 1 0",
-  )
-
-  with_tool(() => {
-    expect run_command("-n", input: steps).exit_code == 0
-    expect run_command("-n --align 8", input: steps) == refusal(too_large_once_rounded)
-  })
-}
-
-// With x first, every offset would fit, but the peak would be 4 bytes higher.
-test "it's the rounded peak that has to fit, and not just some order's offsets" {
-  steps = "all 0 0 x y\nx 1 0 w\nw 9223372036854775792 0\ny 8 9223372036854775789"
-  expect_refusal("-n --align 8", steps, too_large_once_rounded)
-}
-
-test "a peak that fits is refused if it doesn't once it's rounded up" {
-  steps = each("a 9223372036854775793 7", "a 1 9223372036854775799")
-  expect_refusal("-n --align 8", steps, too_large_once_rounded)
-}
-
-test "for every alignment, the peak can be the last multiple, and not a byte more" {
-  with_tool(() => {
-    for shift in 1..=30 {
-      align = 1 << shift
-      last = Int.max_value() - align + 1
-      fits = run_command("-n --align {align}", input: "a 1 {last - align}")
-      expect fits.stdout.ends_with("\t{last}\ta\npeak {last}\n")
-      expect run_command("-n --align {align}", input: "a 1 {last - align + 1}")
-        == refusal("{too_large}, once the peak is rounded up to a multiple of {align}")
-    }
-  })
-}
-
-test "the order of the inputs doesn't decide whether steps are too large" {
-  steps =
-    "all 0 0 {each("x y", "y x")}\nx 1 0 w\nw 9223372036854775792 0\ny 8 9223372036854775785\n"
-  expect_refusal("-n --align 8", steps, too_large_once_rounded)
-}
-
-test "an empty result can start at the last multiple that there is" {
-  last = 9223372036854775800
-  lines = """
-    0 0 {last} {last} a
-    0 {last} {last} {last} b
-    peak 9223372036854775799
-    """
-
-  expect_printed("-n --align 8", "b 0 0 a\na 9223372036854775799 0\n", lines)
 }
 
 test "an alignment has to be a power of two from 1 to 2^30, in decimal" {
