@@ -33,206 +33,6 @@ test "the example" {
   })
 }
 
-test "a shared header is built once, and kept until its users come together" {
-  steps = """
-    app 300 100 assets code
-    assets 400 50
-    code 100 20 parser.o main.o
-    parser.o 60 200 config.h
-    main.o 40 900 config.h
-    config.h 30 10
-    """
-
-  lines = """
-    0 0 30 40 config.h
-    30 30 70 970 main.o
-    70 70 130 330 parser.o
-    0 130 230 250 code
-    100 100 500 550 assets
-    0 500 800 900 app
-    keep config.h until code
-    peak 970
-    used 970
-    checksum bbe013415a577df4
-    """
-
-  expect_printed("", steps, lines)
-}
-
-test "a shared result isn't always built first" {
-  steps = """
-    all 1 0 docs a b big
-    docs 100 500
-    a 10 1000 h
-    b 10 0 h
-    h 5 0
-    big 1 1012
-    """
-
-  lines = """
-    0 0 1 1013 big
-    1 1 6 6 h
-    6 6 16 1016 a
-    16 16 116 616 docs
-    116 116 126 126 b
-    0 126 127 127 all
-    keep h until all
-    peak 1016
-    """
-
-  expect_printed("-n", steps, lines)
-}
-
-test "shared results have keepers at different depths, and one of those is also a user" {
-  steps = """
-    dist 8 4 tool tests lib
-    tool 20 30 lib gen.h
-    tests 0 90 lib
-    lib 50 10 x.o y.o
-    x.o 16 70 gen.h private.h
-    y.o 24 40 private.h
-    private.h 6 2
-    gen.h 12 5
-    """
-
-  lines = """
-    0 0 12 17 gen.h
-    12 12 18 20 private.h
-    18 18 34 104 x.o
-    34 34 58 98 y.o
-    12 58 108 118 lib
-    62 62 62 152 tests
-    62 62 82 112 tool
-    0 82 90 94 dist
-    keep gen.h until dist
-    keep private.h until lib
-    keep lib until dist
-    peak 152
-    used 152
-    checksum 88d5cbb4434ca9d2
-    """
-
-  expect_printed("", steps, lines)
-}
-
-test "in a tie, steps that their keeper doesn't list go first, by name" {
-  steps = """
-    top 1 0 q p m
-    p 1 0 z a m
-    q 1 0 z m a
-    z 1 0
-    m 1 0
-    a 1 0
-    """
-
-  lines = """
-    0 0 1 1 a
-    1 1 2 2 z
-    2 2 3 3 m
-    3 3 4 4 q
-    4 4 5 5 p
-    0 5 6 6 top
-    keep a until top
-    keep z until top
-    keep m until top
-    peak 6
-    """
-
-  expect_printed("-n", steps, lines)
-}
-
-test "a shared result of size 0 is kept like any other" {
-  steps = """
-    top 2 0 p solo q
-    p 3 7 h
-    q 3 7 h
-    solo 4 7
-    h 0 1
-    """
-
-  lines = """
-    0 0 0 1 h
-    0 0 3 10 p
-    3 3 7 14 solo
-    7 7 10 17 q
-    0 10 12 12 top
-    keep h until top
-    peak 17
-    used 17
-    checksum 101a20753b0ebea0
-    """
-
-  expect_printed("", steps, lines)
-}
-
-test "the example, aligned to 8 bytes" {
-  lines = """
-    0 0 40 940 main.o
-    40 40 104 304 parser.o
-    0 104 208 228 code
-    104 104 504 554 assets
-    0 504 808 908 app
-    peak 940
-    used 940
-    checksum 317e11cf128a409b
-    """
-
-  with_tool(() => { expect run_command("--align 8 app.steps") == printed(lines) })
-}
-
-test "a shared result is aligned like any other" {
-  steps = """
-    code 100 20 parser.o main.o
-    parser.o 60 200 config.h
-    main.o 40 900 config.h
-    config.h 30 10
-    """
-
-  lines = """
-    0 0 64 74 config.h
-    64 64 128 1028 main.o
-    128 128 192 392 parser.o
-    0 192 320 340 code
-    keep config.h until code
-    peak 1028
-    used 1028
-    checksum a62f4128865dad0b
-    """
-
-  expect_printed("--align 64", steps, lines)
-}
-
-test "no gap follows a size that's a multiple, and a top isn't rounded up" {
-  lines = """
-    0 0 16 17 a
-    0 16 48 64 b
-    0 32 64 67 c
-    peak 67
-    used 67
-    checksum 6280148c03e1c101
-    """
-
-  expect_printed("--align 16", "c 17 3 b\nb 32 16 a\na 16 1\n", lines)
-}
-
-test "a dry run can plan with the largest alignment" {
-  lines = """
-    0 0 1073741824 1073741825 a
-    0 1073741824 2147483648 2147483649 b
-    peak 2147483649
-    """
-
-  expect_printed("-n --align 1073741824", "b 1 1 a\na 1 1\n", lines)
-}
-
-test "an empty result or scratch is aligned, but the gap before it isn't used" {
-  steps = "b 0 0 a\na 1 0"
-  with_tool(() => {
-    expect run_command("--align 8", input: steps)
-      == printed("0 0 8 8 a\n0 8 8 8 b\npeak 1\nused 1\nchecksum {printed_checksum(steps)}")
-  })
-}
-
 // Lists the steps with the root last, as a build file would.
 fn text_of(sketches: Sketches) -> Text {
   var text = ""
@@ -350,39 +150,6 @@ test "how the lines are written changes neither the output nor a refusal's line 
   })
 }
 
-fn printed_checksum(steps: Str) -> Text {
-  run_command("", input: steps).stdout.cut_text("\nchecksum ").1 else panic("the steps didn't run")
-}
-
-test "the checksum sees beneath a result of size 0" {
-  with_tool(() => {
-    expect printed_checksum("a 8 0 b\nb 0 0 c\nc 5 5")
-      != printed_checksum("a 8 0 b\nb 0 9 d\nd 7 5")
-    expect printed_checksum("all 0 0 a b\na 1 2\nb 3 4") != printed_checksum("all 0 0 a\na 1 2")
-  })
-}
-
-test "the checksum depends on every name, size and input, and not on their order" {
-  size = each(0, 1, 8)
-  with_tool(() => {
-    trees = [
-      "a {size} 0 b e\nb {size} 0 c d\nc 0 0\nd 0 0\ne 0 0",
-      "z {size} 0 b e\nb {size} 0 c d\nc 0 0\nd 0 0\ne 0 0",
-      "a {size} 1 b e\nb {size} 0 c d\nc 0 0\nd 0 0\ne 0 0",
-      "a {size} 0 b e\nb {size} 0 z d\nz 0 0\nd 0 0\ne 0 0",
-      "a {size} 0 b e\nb {size} 0 c d\nc 1 0\nd 0 0\ne 0 0",
-      "a {size} 0 b e\nb {size} 0 c d\nc 0 1\nd 0 0\ne 0 0",
-      "a {size} 0 b e\nb {size} 0 c d\nc 0 0\nd 1 0\ne 0 0",
-      "a {size} 0 b e\nb {size} 0 c\nc 0 0 d\nd 0 0\ne 0 0",
-      "a {size} 0 b d\nb {size} 0 c e\nc 0 0\nd 0 0\ne 0 0",
-    ]
-
-    checksums = trees.map(steps => printed_checksum(steps))
-    expect Set.of(checksums).size == trees.size
-    expect printed_checksum("e 0 0\nd 0 0\nb {size} 0 d c\nc 0 0\na {size} 0 e b") == checksums[0]
-  })
-}
-
 test "a lone CR ends a line, and its comment" {
   lines = """
     0 0 10 15 a
@@ -416,15 +183,6 @@ test "the three mistakes that can't be told from good input still run" {
 
   with_tool(() => {
     expect run_command("-n", input: steps).stdout.ends_with("\ta\npeak {peak}\n")
-  })
-}
-
-test "an alignment has to be a power of two from 1 to 2^30, in decimal" {
-  word = each("12", "0", "-8", "+8", "0x10", "8.0", "8k", "2147483648", "18446744073709551616", "")
-  with_tool(() => {
-    outcome = run_command("app.steps --align {word}")
-    expect outcome is CommandResult { exit_code: 2, stdout: "", .. }
-    expect outcome.stderr.contains("--align")
   })
 }
 

@@ -28,3 +28,8 @@ pub fn expect_refusal(options: Str, steps: Str, message: Str) {
     expect run_command(options, input: steps) == refusal(message)
   })
 }
+
+// Call this inside `with_tool`.
+pub fn printed_checksum(steps: Str) -> Text {
+  run_command("", input: steps).stdout.cut_text("\nchecksum ").1 else panic("the steps didn't run")
+}
