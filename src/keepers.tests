@@ -1,5 +1,5 @@
-import ./model { Build, Draft }
-import ./samples { listing_of }
+import ./build_model { keepers_of }
+import ./samples { Build, Draft, listing_of }
 
 test "a keeper may be the only user, one of several, or a step that isn't a user" {
   expect find_keepers(Graph.of(listing_of([[1], [2], []]))) == [0, 0, 1]
@@ -9,7 +9,7 @@ test "a keeper may be the only user, one of several, or a step that isn't a user
 
 test "each keeper is the nearest step that no path can avoid" (draft: Draft) {
   build = Build.of(draft)
-  expected = build.keepers()
+  expected = keepers_of(build)
   graph = Graph.of(build.listing())
   for at, keeper in find_keepers(graph) {
     if at > 0 {

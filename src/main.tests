@@ -2,8 +2,9 @@
 import random
 import server/scenarios { CommandResult, run_command, start_command }
 import ./command/helpers { expect_printed, printed, refusal }
-import ./model { Build, Draft, Model }
-import ./samples { Shift, Sketches, checksum_of, inputs_of, name_of, peak_of }
+import ./build_model { Model }
+import ./samples { Build, Draft, Shift, Sketches, inputs_of, name_of }
+import ./tree_model { checksum_of, peak_of }
 
 with scenarios
 

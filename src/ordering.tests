@@ -1,7 +1,8 @@
 import ./alignment { packed }
 import ./listing { ListedStep, Listing }
-import ./model { Build, Draft, Model }
-import ./samples { Shift, Sketch, Sketches, all_orders, peak_of, tree_of, tree_of_listing }
+import ./build_model { Model }
+import ./samples { Build, Draft, Shift, Sketch, Sketches, tree_of, tree_of_listing }
+import ./tree_model { all_orders, peak_of }
 
 test "the branch that exceeds its result by most goes first, even if its peak isn't the highest" {
   branches = order_branches(

@@ -2,10 +2,11 @@ import runtime
 import sim
 import tasks
 import ./alignment { Alignment, packed }
-import ./model { Build, Draft, Model }
+import ./build_model { Model }
 import ./samples {
-  Shift, Sketch, Sketches, checksum_of, listing_of, name_of, peak_of, tree_of, tree_of_listing,
+  Build, Draft, Shift, Sketch, Sketches, listing_of, name_of, tree_of, tree_of_listing,
 }
+import ./tree_model { checksum_of, peak_of }
 
 fn run_sketches(sketches: [Sketch], schedule: Schedule) -> Outcome {
   run_tree(tree_of(sketches), schedule)

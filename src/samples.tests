@@ -1,9 +1,8 @@
-// Trees for tests, and a slow, plain model of what they need, which shares only the steps'
-// work with the real code.
+// Builds for tests.
+import random
 import ./graph { Graph }
 import ./listing { ListedStep, Listing }
 import ./tree { Tree }
-import ./work
 
 // Sizes run from nothing to a few words, so that ties and unaligned offsets are common.
 pub type SmallSize = Int where 0 <= it <= 40
@@ -62,41 +61,46 @@ pub fn tree_of_listing(listing: Listing) -> Tree {
   Tree.of(graph, names.map(name => name.bytes))
 }
 
-// Returns every order that finishes these branches one at a time.
-pub fn all_orders(sketches: [Sketch], branches: [Int]) -> List<List<Int>> {
-  if branches.is_empty() { return [[]] }
-  var orders = List<List<Int>>()
-  for first in branches {
-    tails = all_orders(sketches, branches.filter(other => other != first))
-    for head in all_orders(sketches, inputs_of(sketches, first)) {
-      for tail in tails { orders.push(head + [first] + tail) }
-    }
-  }
-
-  orders
-}
-
-// Returns the most bytes that are alive at once, if the steps run in this order.
-pub fn peak_of(sketches: [Sketch], order: [Int]) -> Int {
-  var alive = 0, peak = 0
-  for at in order {
-    alive += sketches[at].result
-    peak = max(peak, alive + sketches[at].scratch)
-    alive -= inputs_of(sketches, at).sum(input => Int(sketches[input].result))
-  }
-
-  peak
-}
-
 pub fn name_of(step: Int) -> Text { "s{step}" }
 
-// Returns a result's checksum, giving every buffer its own memory and taking the inputs as listed.
-pub fn checksum_of(sketches: [Sketch], step: Int) -> u64 {
-  var inputs_sum = u64(0)
-  for input in inputs_of(sketches, step) { inputs_sum = inputs_sum +% checksum_of(sketches, input) }
+// A tree, with more uses added to it. Each pair chooses two steps by their remainders. The seed
+// shuffles the names and each list of inputs, and `is_tiny` makes ties common.
+pub data Draft { sketches: Sketches, more_uses: List<(u8, u8)>, seed: u64, is_tiny: Bool }
 
-  var output = List.filled(sketches[step].result, u8(0))
-  var scratch = List.filled(sketches[step].scratch, u8(0))
-  stamp = work.perform(name_of(step), inputs_sum, edit output, edit scratch)
-  work.checksum(output, stamp)
+pub data BuildStep { name: Text, result: Int, scratch: Int, inputs: List<Int> }
+
+// The final step is first, and each step's inputs are after it.
+pub data Build { steps: List<BuildStep> }
+
+pub fn Build.of(draft: Draft) -> Build {
+  size = draft.sketches.size
+  var inputs = List.filled_by(size, at => inputs_of(draft.sketches, at))
+  for (first, second) in draft.more_uses {
+    (a, b) = (Int(first) % size, Int(second) % size)
+    if a != b { inputs[min(a, b)].push_unique(max(a, b)) }
+  }
+
+  var rng = random.new(draft.seed), names = List.filled_by(size, at => name_of(at))
+  rng.shuffle(edit names)
+  for edit listed in inputs { rng.shuffle(edit listed) }
+
+  limit = if draft.is_tiny { 2 } else { Int.max_value() }
+  steps = List.filled_by(size, at => BuildStep {
+    name: names[at],
+    result: draft.sketches[at].result % limit,
+    scratch: draft.sketches[at].scratch % limit,
+    inputs: inputs[at],
+  })
+
+  Build { steps }
+}
+
+pub fn Build.listing(self) -> Listing {
+  var listing = listing_of(@steps.map(step => step.inputs.map(input => u32(input))))
+  for at, step in @steps {
+    listing.steps[at].result = step.result
+    listing.steps[at].scratch = step.scratch
+  }
+
+  listing
 }

@@ -1,6 +1,7 @@
 import ./alignment { packed }
-import ./model { Build, Draft, Model }
-import ./samples { Shift, Sketch, Sketches, inputs_of, peak_of, tree_of, tree_of_listing }
+import ./build_model { Model }
+import ./samples { Build, Draft, Shift, Sketch, Sketches, inputs_of, tree_of, tree_of_listing }
+import ./tree_model { peak_of }
 
 test "offsets, worked by hand" {
   schedule = Schedule.of(
