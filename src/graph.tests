@@ -1,24 +1,24 @@
-import ./samples { listing_of }
+import ./samples { Build }
 
 test "steps are renumbered from the final step, each after all of its users" {
-  graph = Graph.of(listing_of([[], [0], [0, 3, 1], []]))
+  graph = Build.of_inputs([[], [0], [0, 3, 1], []]).graph()
   expect graph.listed_at == [2, 3, 1, 0]
   expect graph.steps.map(step => step.inputs(graph.inputs).list()) == [[3, 1, 2], [], [3], []]
 }
 
 test "what isn't one build is refused" {
-  expect Graph.of(listing_of([])) fails :empty
-  expect Graph.of(listing_of([[1, 1], []])) fails :listed_twice(0, 1)
-  expect Graph.of(listing_of([[1, 2], [2, 3, 2], [], []])) fails :listed_twice(1, 2)
-  expect Graph.of(listing_of([[], [0], []])) fails :two_roots(1, 2)
-  expect Graph.of(listing_of([[], [0], [0]])) fails :two_roots(1, 2)
-  expect Graph.of(listing_of([[0]])) fails :cycle(0)
+  expect Build.of_inputs([]).graph() fails :empty
+  expect Build.of_inputs([[1, 1], []]).graph() fails :listed_twice(0, 1)
+  expect Build.of_inputs([[1, 2], [2, 3, 2], [], []]).graph() fails :listed_twice(1, 2)
+  expect Build.of_inputs([[], [0], []]).graph() fails :two_roots(1, 2)
+  expect Build.of_inputs([[], [0], [0]]).graph() fails :two_roots(1, 2)
+  expect Build.of_inputs([[0]]).graph() fails :cycle(0)
 }
 
 test "a cycle is reported by a step that's on it, and not one that feeds it or uses it" {
-  expect Graph.of(listing_of([[], [2, 0], [1]])) fails :cycle(1)
-  expect Graph.of(listing_of([[], [], [3, 1], [2]])) fails :cycle(2)
-  expect Graph.of(listing_of([[], [2], [1, 0], [0, 1, 2]])) fails :cycle(2)
+  expect Build.of_inputs([[], [2, 0], [1]]).graph() fails :cycle(1)
+  expect Build.of_inputs([[], [], [3, 1], [2]]).graph() fails :cycle(2)
+  expect Build.of_inputs([[], [2], [1, 0], [0, 1, 2]]).graph() fails :cycle(2)
 }
 
 // Whether some step depends on all the others, and none depends on itself.
@@ -32,7 +32,7 @@ fn is_one_build_slowly(rows: [List<u32>]) -> Bool {
 
 // Whether what a refusal says of the steps is true.
 fn has_flaw(rows: [List<u32>], flaw: Flaw) -> Bool {
-  inputs = listing_of(rows).inputs
+  inputs = rows.flat_map(row => row)
   match flaw {
     :empty => rows.is_empty()
     :listed_twice(user, step) => rows[user].count(input => input == step) > 1
@@ -55,7 +55,7 @@ test "of all graphs of three or four steps, exactly the builds are accepted, wit
       List.filled_by(size, to => u32(to)).filter(to => (edges >> (size * from + Int(to))) & 1 == 1)
     })
 
-    graph = Graph.of(listing_of(rows)) catch flaw {
+    graph = Build.of_inputs(rows).graph() catch flaw {
       expect not is_one_build_slowly(rows) and has_flaw(rows, flaw)
       continue
     }
@@ -78,7 +78,7 @@ test "of all ways to give five steps a consumer or none, each refusal names a re
       [u32(0), 1, 2, 3, 4].filter(step => choices / 6.pow(step) % 6 == consumer)
     })
 
-    _ = Graph.of(listing_of(rows)) catch flaw {
+    _ = Build.of_inputs(rows).graph() catch flaw {
       expect has_flaw(rows, flaw)
       continue
     }

@@ -1,9 +1,8 @@
 // These tests run the real main on a simulated machine.
-import random
 import server/scenarios { CommandResult, run_command, start_command }
 import ./command/helpers { expect_printed, printed, refusal }
 import ./build_model { Model }
-import ./samples { Build, Draft, Shift, Sketches, inputs_of, name_of }
+import ./samples { Build, DrawnBuild, DrawnTree, Shift }
 import ./tree_model { checksum_of, peak_of }
 
 with scenarios
@@ -34,71 +33,50 @@ test "the example" {
   })
 }
 
-// Lists the steps with the root last, as a build file would.
-fn text_of(sketches: Sketches) -> Text {
-  var text = ""
-  for at, sketch in reverse sketches {
-    inputs = inputs_of(sketches, at).map(input => name_of(input)).join(" ")
-    text.add("{name_of(at)} {sketch.result} {sketch.scratch} {inputs}\n")
-  }
-
-  text
-}
-
-test "the output is what the model gives for the order that's printed" (sketches: Sketches) {
+test "the output is what the model gives for the order that's printed" (drawn: DrawnTree) {
+  build = Build.of_tree(drawn)
   with_tool(() => {
-    outcome = run_command("", input: text_of(sketches))
+    outcome = run_command("", input: build.text())
     order = outcome.stdout.lines().filter_map(line => line.cut_text("\ts").1?.to_int())
-    expect order.sorted() == List.filled_by(sketches.size, at => at)
+    expect order.sorted() == List.filled_by(build.steps.size, at => at)
 
     var lines = "", alive = 0
     for at in order {
-      base = alive - inputs_of(sketches, at).sum(input => Int(sketches[input].result))
-      scratch_at = alive + sketches[at].result
-      top = scratch_at + sketches[at].scratch
-      lines.add("{base} {alive} {scratch_at} {top} {name_of(at)}\n")
-      alive = base + sketches[at].result
+      step = build.steps[at]
+      base = alive - step.inputs.sum(input => build.steps[input].result)
+      scratch_at = alive + step.result
+      top = scratch_at + step.scratch
+      lines.add("{base} {alive} {scratch_at} {top} {step.name}\n")
+      alive = base + step.result
     }
 
-    peak = peak_of(sketches, order)
-    checksum = checksum_of(sketches, 0)
+    peak = peak_of(build, order)
+    checksum = checksum_of(build, 0)
     lines.add("peak {peak}\nused {peak}\nchecksum {checksum.hex(16)}\n")
     expect outcome == printed(lines)
   })
 }
 
-test "the order of the lines changes nothing that's printed" (sketches: Sketches, seed: u64) {
-  text = text_of(sketches)
-  var lines = text.lines(), rng = random.new(seed)
-  rng.shuffle(edit lines)
+test "the order of the lines changes nothing that's printed" (drawn: DrawnTree, seed: u64) {
+  build = Build.of_tree(drawn)
   with_tool(() => {
-    expect run_command("", input: lines.join("\n")) == run_command("", input: text)
+    expect run_command("", input: build.text(shuffled_by: seed))
+      == run_command("", input: build.text())
   })
-}
-
-fn shuffled_text_of(build: Build, seed: u64) -> Text {
-  var lines = build.steps.map(step => {
-    inputs = step.inputs.map(input => build.steps[input].name).join(" ")
-    "{step.name} {step.result} {step.scratch} {inputs}"
-  })
-
-  var rng = random.new(seed)
-  rng.shuffle(edit lines)
-  lines.join("\n")
 }
 
 test "with shared results, the output is just the model's, in any order of the lines" (
-  draft: Draft,
+  drawn: DrawnBuild,
 ) {
-  build = Build.of(draft)
-  expect_printed("", shuffled_text_of(build, draft.seed), Model.of(build).output())
+  build = Build.of(drawn)
+  expect_printed("", build.text(shuffled_by: drawn.seed), Model.of(build).output())
 }
 
-test "with any alignment, the output is just the model's" (draft: Draft, shift: Shift) {
-  build = Build.of(draft)
+test "with any alignment, the output is just the model's" (drawn: DrawnBuild, shift: Shift) {
+  build = Build.of(drawn)
   expect_printed(
     "--align {1 << shift}",
-    shuffled_text_of(build, draft.seed),
+    build.text(shuffled_by: drawn.seed),
     Model.of(build, 1 << shift).output(),
   )
 }
@@ -134,12 +112,12 @@ fn styled(lines: [Str], styles: LineStyles) -> List<u8> {
 }
 
 test "how the lines are written changes neither the output nor a refusal's line number" (
-  draft: Draft,
+  drawn: DrawnBuild,
   styles: LineStyles,
   blank_lines: List<u8>,
 ) {
-  build = Build.of(draft)
-  plain = shuffled_text_of(build, draft.seed)
+  build = Build.of(drawn)
+  plain = build.text(shuffled_by: drawn.seed)
   var lines = plain.lines()
   for at in blank_lines { lines.insert(Int(at) % (lines.size + 1), "") }
 

@@ -1,18 +1,10 @@
 import ./alignment { packed }
 import ./build_model { Model }
-import ./samples { Build, Draft, Shift, Sketch, Sketches, inputs_of, tree_of, tree_of_listing }
+import ./samples { Build, DrawnBuild, DrawnTree, Shift, two_branches }
 import ./tree_model { peak_of }
 
 test "offsets, worked by hand" {
-  schedule = Schedule.of(
-    tree_of([
-      Sketch { result: 1, scratch: 0 },
-      Sketch { result: 20, scratch: 1 },
-      Sketch { result: 2, scratch: 10 },
-    ]),
-    packed,
-  )
-
+  schedule = Schedule.of(two_branches.tree(), packed)
   expect schedule.peak == 23
   expect schedule.turns.map(turn => (turn.step, turn.offset, turn.built_at))
     == [(2, 0, 0), (1, 2, 2), (0, 0, 22)]
@@ -20,12 +12,7 @@ test "offsets, worked by hand" {
 
 test "aligned offsets, worked by hand" {
   alignment = Alignment { bytes: 8 }
-  tree = tree_of([
-    Sketch { result: 1, scratch: 0 },
-    Sketch { result: 20, scratch: 1 },
-    Sketch { result: 2, scratch: 10 },
-  ])
-
+  tree = two_branches.tree()
   schedule = Schedule.of(tree, alignment)
   expect schedule.peak == 33
   expect schedule.turns.map(turn => (turn.step, turn.offset, turn.built_at))
@@ -34,33 +21,34 @@ test "aligned offsets, worked by hand" {
 }
 
 test "every step has one turn, and finds just its own inputs on top of the stack" (
-  sketches: Sketches,
+  drawn: DrawnTree,
 ) {
-  tree = tree_of(sketches)
+  build = Build.of_tree(drawn)
+  tree = build.tree()
   schedule = Schedule.of(tree, packed)
   order = schedule.turns.map(turn => Int(tree.listed_at[turn.step]))
-  expect order.sorted() == List.filled_by(sketches.size, at => at)
+  expect order.sorted() == List.filled_by(build.steps.size, at => at)
 
   var stack = List<Int>()
   for position, at in order {
-    inputs = inputs_of(sketches, at)
-    expect schedule.turns[position].built_at == stack.sum(held => Int(sketches[held].result))
+    inputs = build.steps[at].inputs
+    expect schedule.turns[position].built_at == stack.sum(held => build.steps[held].result)
     expect stack.split_off(stack.size - inputs.size).sorted() == inputs
-    expect schedule.turns[position].offset == stack.sum(held => Int(sketches[held].result))
+    expect schedule.turns[position].offset == stack.sum(held => build.steps[held].result)
     stack.push(at)
   }
 
-  expect peak_of(sketches, order) == schedule.peak
+  expect peak_of(build, order) == schedule.peak
   expect schedule.turns.map(turn => turn.top(tree.steps[turn.step], packed)).max() == schedule.peak
 }
 
 test "with shared results, the turns are one of the allowed orders, and none has a lower peak" (
-  draft: Draft,
+  drawn: DrawnBuild,
   shift: Shift,
 ) {
   // Seven steps have at most 720 orders.
-  build = Build.of(Draft { ..draft, sketches: draft.sketches.first_items(7).list() })
-  tree = tree_of_listing(build.listing())
+  build = Build.of(DrawnBuild { ..drawn, tree: drawn.tree.first_items(7).list() })
+  tree = build.tree()
   schedule = Schedule.of(tree, Alignment { bytes: 1 << shift })
 
   model = Model.of(build, 1 << shift)
