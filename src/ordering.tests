@@ -1,6 +1,5 @@
 import ./alignment { packed }
-import ./build_model { Model }
-import ./samples { Build, DrawnBuild, DrawnTree, Shift, two_branches }
+import ./samples { Build, DrawnTree, two_branches }
 import ./tree_model { all_orders, peak_of }
 
 test "the branch that exceeds its result by most goes first, even if its peak isn't the highest" {
@@ -51,14 +50,4 @@ test "a branch's peak has the gap before its scratch, which can change the order
 test "a gap with no bytes above it isn't part of the peak, so the widest goes last" {
   build = Build.star([(0, 0), (0, 0), (1, 0), (7, 0)])
   expect aligned_order(build)[0] == (0, 9)
-}
-
-test "with any alignment and shared results, no order has a lower peak" (
-  drawn: DrawnBuild,
-  shift: Shift,
-) {
-  build = Build.of(DrawnBuild { ..drawn, tree: drawn.tree.first_items(7).list() })
-  model = Model.of(build, 1 << shift)
-  whole = order_branches(build.tree(), Alignment { bytes: 1 << shift })[0]
-  expect model.all_orders([]).map(order => model.peak_of(order)).min() == whole.peak
 }

@@ -49,10 +49,12 @@ test "with shared results, the turns are one of the allowed orders, and none has
   // Seven steps have at most 720 orders.
   build = Build.of(DrawnBuild { ..drawn, tree: drawn.tree.first_items(7).list() })
   tree = build.tree()
-  schedule = Schedule.of(tree, Alignment { bytes: 1 << shift })
+  alignment = Alignment { bytes: 1 << shift }
+  schedule = Schedule.of(tree, alignment)
 
   model = Model.of(build, 1 << shift)
   orders = model.all_orders([])
   expect orders.has(schedule.turns.map(turn => Int(tree.listed_at[turn.step])))
   expect orders.map(order => model.peak_of(order)).min() == schedule.peak
+  expect ordering.order_branches(tree, alignment)[0].peak == schedule.peak
 }
