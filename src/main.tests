@@ -1,6 +1,6 @@
 // These tests run the real main on a simulated machine, and cover its command line and streams.
 // Those in command/ run it in the same way, with a file for each subject.
-import server/scenarios { CommandResult, run_command, start_command }
+import server/scenarios { CommandResult, run_command, start_command, write_file }
 import ./command/helpers { printed }
 
 with scenarios
@@ -28,6 +28,26 @@ test "the example" {
     expect run_command("app.steps")
       == printed("{app_schedule}\nused 940\nchecksum 317e11cf128a409b")
     expect run_command("--align 1 app.steps") == run_command("app.steps")
+  })
+}
+
+test "standard input isn't used if a file is named, even one that's missing" {
+  lines = """
+    0 0 7 37 lib#2
+    7 7 27 27 main.o
+    0 27 37 42 app
+    peak 42
+    used 42
+    checksum 934cc4dfcc6d66c3
+    """
+
+  with_tool(() => {
+    write_file("build.steps", "main.o\t020\t0\napp 10 5\u{c}main.o lib#2 # link\n\n  lib#2 007 30")
+    expect run_command("build.steps", input: "other 1 1\n") == printed(lines)
+
+    missing = run_command("missing.steps", input: "a 1 1\n")
+    expect missing is CommandResult { exit_code: 2, stdout: "", .. }
+    expect missing.stderr.contains("missing.steps")
   })
 }
 

@@ -81,3 +81,16 @@ test "an alignment has to be a power of two from 1 to 2^30, in decimal" {
     expect outcome.stderr.contains("--align")
   })
 }
+
+test "if --align is given twice, the last one counts" {
+  steps = "all 2 0 x y\nx 1 0 w\nw 15 0\ny 8 12\n"
+  lines = """
+    0 0 8 20 y
+    8 8 24 24 w
+    8 24 32 32 x
+    0 16 24 24 all
+    peak 25
+    """
+
+  expect_printed("--dry-run --align 1 --align 8 -", steps, lines)
+}

@@ -1,9 +1,21 @@
 // What changes the checksum, and what doesn't.
 import server/scenarios
 import /src/main { with_tool }
-import ./helpers { printed_checksum }
+import ./helpers { expect_printed, printed_checksum }
 
 with scenarios
+
+test "steps that use no bytes at all still run, and have a checksum" {
+  lines = """
+    0 0 0 0 a
+    0 0 0 0 all
+    peak 0
+    used 0
+    checksum 34b0014d927c92e3
+    """
+
+  expect_printed("", "all 0 0 a\na 0 0\n", lines)
+}
 
 test "the checksum sees beneath a result of size 0" {
   with_tool(() => {

@@ -7,20 +7,23 @@ with scenarios
 
 table BadSteps | input: Str                               | message: Str {
   empty        | "# nothing\n"                            | "there are no steps"
+  blank        | "# nothing yet\n\n"                      | "there are no steps"
   short        | "a 1"                                    | "line 1: expected a name, a result size and a scratch size"
   negative     | "\na 1 -2"                               | "line 2: '-2' isn't a size from 0 to 9223372036854775807"
+  suffixed     | "# sizes\napp 1 1 lib\nlib 4K 1\n"       | "line 3: '4K' isn't a size from 0 to 9223372036854775807"
   repeated     | "a 1 1\na 1 1"                           | "step 'a' is defined twice"
+  used_repeat  | "app 1 1 lib\nlib 1 1\nlib 1 1\n"        | "step 'lib' is defined twice"
   unknown      | "a 1 1 b"                                | "input 'b' isn't a step"
-  forest       | "a 1 1\nb 1 1"                           | "nothing uses 'a' or 'b', but there must be just one final step"
-  circular     | "a 1 1\nb 1 1 c\nc 1 1 b"                | "step 'b' depends on itself"
   listed_twice | "app 1 1 lib lib\nlib 1 1\n"             | "step 'app' lists 'lib' twice"
-  used_cycle   | "app 1 1 a\na 1 1 b\nb 1 1 a h\nh 1 1\n" | "step 'a' depends on itself"
+  forest       | "a 1 1\nb 1 1"                           | "nothing uses 'a' or 'b', but there must be just one final step"
   two_users    | "a 1 1 h\nb 1 1 h\nh 1 1"                | "nothing uses 'a' or 'b', but there must be just one final step"
+  circular     | "a 1 1\nb 1 1 c\nc 1 1 b"                | "step 'b' depends on itself"
+  used_cycle   | "app 1 1 a\na 1 1 b\nb 1 1 a h\nh 1 1\n" | "step 'a' depends on itself"
 }
 
 test "bad steps are refused before anything is printed or run" {
   bad = each(BadSteps.all)
-  expect_refusal("", bad.input, bad.message)
+  expect_refusal(each("", "-n"), bad.input, bad.message)
 }
 
 test "a name that would clear the screen is refused, and shown escaped" {

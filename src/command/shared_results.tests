@@ -54,6 +54,21 @@ test "a shared result isn't always built first" {
   expect_printed("-n", steps, lines)
 }
 
+// Running x before h would need only 1000 bytes, but it leaves a's branch unfinished.
+test "a shared result is built before the whole branch that uses it" {
+  lines = """
+    0 0 1000 1000 h
+    1000 1000 1000 2000 x
+    1000 1000 1000 1000 a
+    1000 1000 1000 1000 b
+    0 1000 1000 1000 all
+    keep h until all
+    peak 2000
+    """
+
+  expect_printed("-n", "all 0 0 a b\na 0 0 x h\nb 0 0 h\nx 0 1000\nh 1000 0\n", lines)
+}
+
 test "shared results have keepers at different depths, and one of those is also a user" {
   steps = """
     dist 8 4 tool tests lib
