@@ -116,7 +116,7 @@ Reading the steps and their names, and handing them to the proved code, are only
 - That the checksum changes with any name, size, input or damaged byte, even beneath a result of size 0, and not with N or the order of lines or inputs. It has 64 bits and isn't cryptographic, so two builds can share one.
 - Which order is printed, where several have the lowest peak.
 - On generated steps, with and without shared results, and with N from 1 to 64, the whole output matches a plain model that gives each buffer its own memory. With an N of 1, it also does under any mix of line ends, comments and byte-order marks. With up to seven steps, the peak is also compared with that of every order.
-- test/million.py runs a million steps as a chain, a star, a comb and a random tree. It replays each printed row, and compares the dry run and the checksum. test/shared.py runs five shapes with shared results, replays their rows and `keep` lines, and compares the checksum. Each also runs one shape with `--align`. No limit on time is proved. The expected checksums come from slow/checksums.py, a model that shares no code with the program. That takes about seven minutes, so run it by hand if the work or the shapes change.
+- test/million.py runs a million steps as four trees and five shapes with shared results, and one of each with `--align`. It replays the rows and `keep` lines, and compares the checksum. No limit on time is proved. The expected checksums come from slow/checksums.py, a model that shares no code with the program. That takes about seven minutes, so run it by hand if the work or the shapes change.
 
 ## The code
 In src/, a run goes through lines, parser, graph, tree, ordering, schedule, report and runner, in that order. The tree has each step under its keeper, which keepers.stet finds. For the ordering, waits.stet finds which branches must wait for others, and settling.stet arranges those. The allocator is stack.stet, alignment.stet works out the gaps, and the stand-in work is work.stet. layout.stet defines what the schedule claims of its rows, and src/proofs/ has the lemmas.

@@ -9,8 +9,7 @@ import sys
 
 PROJECT = pathlib.Path(__file__).resolve().parent.parent
 sys.path.insert(0, str(PROJECT / "test"))
-import million
-import shared
+import shapes
 
 MASK = 2**64 - 1
 P1, P2, P3 = 0x9E3779B185EBCA87, 0xC2B2AE3D27D4EB4F, 0x165667B19E3779F9
@@ -60,7 +59,7 @@ def pattern(size, seed):
 
 
 def checksum(names, results, scratches, inputs):
-    """Step 0 is the root, and each step's inputs come after it."""
+    """Step 0 is the final one, and each step's inputs come after it."""
     checksums = [0] * len(names)
     for step in reversed(range(len(names))):
         seed = xxh64(names[step].encode(), sum(checksums[i] for i in inputs[step]) & MASK)
@@ -77,7 +76,6 @@ example = checksum(
 )
 assert f"checksum {example}" in (PROJECT / "src/main.tests").read_text(), example
 
-names = [f"s{step}" for step in range(million.COUNT)]
-for script in [million, shared]:
-    found = {shape: checksum(names, *script.make_steps(shape)) for shape in script.SHAPES}
-    assert found == script.CHECKSUMS, found
+names = [f"s{step}" for step in shapes.STEPS]
+found = {name: checksum(names, *shapes.make_steps(name)) for name in shapes.SHAPES}
+assert found == {name: shape.checksum for name, shape in shapes.SHAPES.items()}, found

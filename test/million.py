@@ -1,47 +1,13 @@
 #!/usr/bin/env python3
-"""Runs a million steps of each shape through $PROGRAM, and replays its output on a plain stack.
-
-`million.py SHAPE` only prints that shape's steps, which is handy for timing.
-"""
+"""Runs a million steps of each shape through $PROGRAM, and replays its output on a plain stack."""
+import concurrent.futures
 import os
-import random
 import subprocess
-import sys
 
-COUNT = 1_000_000
+from shapes import COUNT, SHAPES, STEPS, TREES, make_steps, text_of
 
-# Each shape gives the consumer of a step. Step 0 is the root.
-SHAPES = {
-    "chain": lambda step: step - 1,
-    "star": lambda step: 0,
-    "comb": lambda step: (step - 1) // 2 * 2,
-    "random": lambda step: int(random.random() * step),
-}
-
-# These come from the model in slow/checksums.py, and not from the program.
-CHECKSUMS = {
-    "chain": "09a426614cb176f4",
-    "star": "239e0199557f39c7",
-    "comb": "0ffe8a8a180e38b1",
-    "random": "d8f0a4560a71db8f",
-}
-
-
-def make_steps(shape):
-    random.seed(shape)
-    inputs = [[] for _ in range(COUNT)]
-    for step in range(1, COUNT):
-        inputs[SHAPES[shape](step)].append(step)
-    return random.randbytes(COUNT), random.randbytes(COUNT), inputs
-
-
-def text_of(results, scratches, inputs):
-    lines = [
-        f"s{step} {results[step]} {scratches[step]}{''.join([f' s{i}' for i in inputs[step]])}\n"
-        for step in range(COUNT)
-    ]
-    random.shuffle(lines)
-    return "".join(lines)
+# Each is a shape's name and an alignment.
+RUNS = [("random_tree", 64), ("shared_random", 16)] + [(name, 1) for name in SHAPES]
 
 
 def padded(size, align):
@@ -56,8 +22,9 @@ def end_of(built_at, result, scratch, align):
 
 
 def lowest_peak(results, scratches, inputs, align):
+    """Only for a tree."""
     peaks = [0] * COUNT
-    for step in reversed(range(COUNT)):
+    for step in reversed(STEPS):
         held = peak = 0
         # A branch that uses no bytes adds nothing, wherever it goes.
         branches = [i for i in inputs[step] if peaks[i]]
@@ -73,38 +40,62 @@ def output_lines(text, align, *options):
     return subprocess.check_output(command, input=text, text=True).splitlines()
 
 
-def check(shape, align):
-    results, scratches, inputs = steps = make_steps(shape)
-    text = text_of(*steps)
-    *schedule, used_line, checksum_line = output_lines(text, align)
-    assert checksum_line == f"checksum {CHECKSUMS[shape]}", (shape, checksum_line)
-    assert output_lines(text, align, "--dry-run") == schedule, shape
-
-    _, *rows, peak_line = schedule
-    assert len(rows) == COUNT, (shape, len(rows))
-
-    stack, height, peak = [], 0, 0
+def replay(rows, keepers, results, scratches, inputs, align):
+    """Checks every row, and returns the order of the steps and its peak."""
+    order, stack, is_held, height, peak = [], [], bytearray(COUNT), 0, 0
     for row in rows:
         step = int(row.rpartition("s")[2])
-        consumed = [stack.pop() for _ in inputs[step]]
-        assert sorted(consumed) == inputs[step], (shape, row)
-        base = height - sum([padded(results[i], align) for i in consumed])
+        assert all([is_held[i] for i in inputs[step]]), row
+        base = height
+        while stack and keepers[stack[-1]] == step:
+            is_held[stack[-1]] = False
+            base -= padded(results[stack.pop()], align)
         scratch_at = padded(height + results[step], align)
         top = scratch_at + scratches[step]
-        assert row == f"{base}\t{height}\t{scratch_at}\t{top}\ts{step}", (shape, row)
+        assert row == f"{base}\t{height}\t{scratch_at}\t{top}\ts{step}", row
+        order.append(step)
         stack.append(step)
+        is_held[step] = True
         peak = max(peak, end_of(height, results[step], scratches[step], align))
         height = padded(base + results[step], align)
 
-    assert stack == [0], shape
-    assert peak == lowest_peak(*steps, align), shape
-    assert (peak_line, used_line) == (f"peak {peak}", f"used {peak}"), shape
+    # A result that wasn't on top at its keeper's turn would still be here.
+    assert stack == [0]
+    assert len(set(order)) == COUNT
+    return order, peak
+
+
+def check(name, align):
+    _, _, inputs = steps = make_steps(name)
+    text = text_of(*steps)
+    *schedule, used_line, checksum_line = output_lines(text, align)
+    assert checksum_line == f"checksum {SHAPES[name].checksum}", checksum_line
+
+    _, *lines, peak_line = schedule
+    rows, keep_lines = lines[:COUNT], lines[COUNT:]
+
+    # A step's keeper is its only user, unless a keep line names one.
+    keepers, user_counts, kept = [None] * COUNT, [0] * COUNT, []
+    for step in STEPS:
+        for i in inputs[step]:
+            keepers[i] = step
+            user_counts[i] += 1
+    for line in keep_lines:
+        step, keeper = map(int, line.removeprefix("keep s").split(" until s"))
+        keepers[step] = keeper
+        kept.append(step)
+
+    order, peak = replay(rows, keepers, *steps, align)
+    assert kept == [step for step in order if user_counts[step] > 1]
+    assert (peak_line, used_line) == (f"peak {peak}", f"used {peak}")
+    if name in TREES:
+        assert peak == lowest_peak(*steps, align)
+        assert output_lines(text, align, "--dry-run") == schedule
 
 
 if __name__ == "__main__":
-    if len(sys.argv) > 1:
-        sys.stdout.write(text_of(*make_steps(sys.argv[1])))
-    else:
-        for name in SHAPES:
-            check(name, 1)
-        check("random", 64)
+    with concurrent.futures.ProcessPoolExecutor(4) as pool:
+        checks = [pool.submit(check, name, align) for name, align in RUNS]
+        for (name, align), done in zip(RUNS, checks):
+            if error := done.exception():
+                raise AssertionError(f"{name}, aligned to {align}") from error
