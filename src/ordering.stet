@@ -33,9 +33,6 @@ fn Branch.excess(self, alignment: Alignment) -> Int {
   if @peak == 0 { 1 - alignment.bytes } else { @peak - @result - alignment.gap_after(@result) }
 }
 
-// Even the lowest peak doesn't fit in an Int, or it doesn't once it's rounded up to a multiple.
-pub data TooLarge {}
-
 // A choice, for each step, of how to arrange its children. It's written as a list of steps, in
 // which each step's range of children is rearranged.
 pub spec fn is_arrangement(steps: [Step], order: [Int]) -> Bool {
@@ -92,11 +89,16 @@ pub spec fn peak_left(
   )
 }
 
-pub spec fn never_fits(tree: Tree, alignment: Alignment, at: Int) -> Bool {
+// Whether even the lowest peak is 2^63 or more, once it's rounded up to a multiple.
+pub spec fn is_too_large(tree: Tree, alignment: Alignment) -> Bool {
   every order: List<Int> {
-    if is_order(tree, order) { peak_in(tree.steps, alignment, order, at) > Int.max_value() }
+    if is_order(tree, order) {
+      alignment.padded(peak_in(tree.steps, alignment, order, 0)) > Int.max_value()
+    }
   }
 }
+
+pub data TooLarge {}
 
 pub spec fn steps_of(branches: [Branch]) -> [Int] { branches.map(branch => Int(branch.step)) }
 
@@ -127,8 +129,8 @@ pub fn order_branches(tree: Tree, alignment: Alignment) -> List<Branch> {
     }
   }
 
-  // It refuses a tree just when the whole of it is too large in every order.
-  claim fails == never_fits(tree, alignment, 0)
+  // Only the lowest peak decides a refusal, so no tie between orders can.
+  claim fails == is_too_large(tree, alignment)
   claim never panics
 
   steps = tree.steps
@@ -172,7 +174,7 @@ pub fn order_branches(tree: Tree, alignment: Alignment) -> List<Branch> {
       prove kept_in(branches, steps[done]) == kept_in(before, steps[done])
     }
 
-    prove if joined is none { never_fits(tree, alignment, 0) } by {
+    prove if joined is none { is_too_large(tree, alignment) } by {
       cannot_fit(tree, alignment, by_step, branches, at)
     }
 
@@ -202,6 +204,8 @@ pub fn order_branches(tree: Tree, alignment: Alignment) -> List<Branch> {
     is_lowest(tree, alignment, by_step, branches, other, 0)
   }
 
+  // The peak fits, but it also has to once it's rounded up, since an offset can be that high.
+  if alignment.add_padded(0, branches[0].peak) is none { fail TooLarge {} }
   branches
 }
 

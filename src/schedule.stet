@@ -5,7 +5,7 @@ import ./layout {
   has_too_high_a_top, is_highest_end, is_highest_top, top_of, rows_in, rows_left,
 }
 import ./listing { ByteCount }
-import ./ordering { Branch, TooLarge, is_arrangement, is_measured, is_order, peak_in, steps_of }
+import ./ordering { Branch, is_arrangement, is_measured, is_order, is_too_large, peak_in, steps_of }
 import ./tree { Step, Tree, kept_in, is_breadth_first }
 
 part proofs/schedule
@@ -50,15 +50,6 @@ pub spec fn row_of(turn: Turn) -> Row {
 }
 
 pub spec fn Schedule.rows(self) -> [Row] { @turns.map(turn => row_of(turn)) }
-
-// Whether even the lowest peak is 2^63 or more, once it's rounded up to a multiple.
-spec fn is_too_large(tree: Tree, alignment: Alignment) -> Bool {
-  every order: List<Int> {
-    if is_order(tree, order) {
-      alignment.padded(peak_in(tree.steps, alignment, order, 0)) > Int.max_value()
-    }
-  }
-}
 
 pub fn Schedule.of(tree: Tree, alignment: Alignment) -> Schedule {
   // Every step has exactly one turn.
@@ -116,17 +107,12 @@ pub fn Schedule.of(tree: Tree, alignment: Alignment) -> Schedule {
     }
   }
 
-  // Every tree gets a schedule, unless it's too large. So no tie between orders can decide that.
+  // Every tree gets a schedule, unless it's too large.
   claim fails == is_too_large(tree, alignment)
   claim never panics
   claim terminates
 
   branches = ordering.order_branches(tree, alignment)
-  peak = branches[0].peak
-
-  // No offset is above the rounded peak, so they all fit if it does.
-  if alignment.add_padded(0, peak) is none { fail TooLarge {} }
-
   var turns = List.filled(branches.size, Turn { step: 0, offset: 0, built_at: 0 })
   var starts = List.filled(branches.size, Start { turn: 0, offset: 0 })
 
@@ -183,5 +169,5 @@ pub fn Schedule.of(tree: Tree, alignment: Alignment) -> Schedule {
 
   proof layout.orders_find_their_inputs(tree, alignment, order)
   prove turns.map(turn => row_of(turn)) == whole
-  Schedule { turns, peak, alignment }
+  Schedule { turns, peak: branches[0].peak, alignment }
 }

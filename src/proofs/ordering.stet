@@ -340,7 +340,7 @@ proof fn cannot_fit(
   require stacked_peak(alignment, kept_in(branches, tree.steps[at]), tree.steps[at])
     > Int.max_value()
 
-  claim never_fits(tree, alignment, 0)
+  claim is_too_large(tree, alignment)
 
   prove every order: List<Int> {
     if is_order(tree, order) { peak_in(tree.steps, alignment, order, 0) > Int.max_value() }
