@@ -94,10 +94,6 @@ pub spec fn are_aligned(steps: [Step], alignment: Alignment, rows: [Row]) -> Boo
   }
 }
 
-pub spec fn has_too_high_a_top(steps: [Step], alignment: Alignment, rows: [Row]) -> Bool {
-  any row in rows { top_of(steps, alignment, row) > Int.max_value() }
-}
-
 pub spec fn is_highest_top(steps: [Step], alignment: Alignment, rows: [Row], peak: Int) -> Bool {
   (every row in rows { top_of(steps, alignment, row) <= peak })
     and any row in rows { top_of(steps, alignment, row) == peak }
@@ -189,7 +185,6 @@ pub proof fn rows_are_right(steps: [Step], alignment: Alignment, order: [Int]) {
 
   spec peak = peak_in(steps, alignment, order, 0)
   claim is_highest_end(steps, alignment, rows, peak)
-  claim every row in rows { top_of(steps, alignment, row) < peak + alignment.bytes }
   claim every row in rows { top_of(steps, alignment, row) <= alignment.padded(peak) }
   claim if alignment.bytes == 1 { is_highest_top(steps, alignment, rows, peak) }
 

@@ -2,7 +2,7 @@
 import ./alignment { Alignment }
 import ./layout {
   Row, all_find_their_children, all_find_their_inputs, are_aligned, has_each_step_once,
-  has_too_high_a_top, is_highest_end, is_highest_top, top_of, rows_in, rows_left,
+  is_highest_end, is_highest_top, top_of, rows_in, rows_left,
 }
 import ./listing { ByteCount }
 import ./ordering { Branch, is_arrangement, is_measured, is_order, is_too_large, peak_in, steps_of }
@@ -61,23 +61,19 @@ pub fn Schedule.of(tree: Tree, alignment: Alignment) -> Schedule {
   // Each result stays in place until its keeper's turn, and is among those that it slides over.
   claim if succeeds { all_find_their_children(tree.steps, result.rows()) }
 
-  // Every result and scratch starts at a multiple of the alignment, and no offset is too large.
+  // Every result and scratch starts at a multiple of the alignment.
   claim if succeeds {
     result.alignment == alignment and are_aligned(tree.steps, alignment, result.rows())
   }
 
-  claim if succeeds { not has_too_high_a_top(tree.steps, alignment, result.rows()) }
-
-  // The peak is where the highest byte of any result or scratch ends. A top can be above that only
-  // by a gap, so with no gaps, it's the highest top of any turn.
+  // The peak is where the highest byte of any result or scratch ends. With no gaps, that's the
+  // highest top of any turn.
   claim if succeeds {
     is_highest_end(tree.steps, alignment, result.rows(), result.peak)
   }
 
-  claim if succeeds {
-    every row in result.rows() {
-      top_of(tree.steps, alignment, row) < result.peak + alignment.bytes
-    }
+  claim if succeeds and alignment.bytes == 1 {
+    is_highest_top(tree.steps, alignment, result.rows(), result.peak)
   }
 
   // The peak, rounded up to a multiple, has room for every offset in every row.
@@ -88,10 +84,6 @@ pub fn Schedule.of(tree: Tree, alignment: Alignment) -> Schedule {
         <= top_of(tree.steps, alignment, row)
         <= alignment.padded(result.peak)
     }
-  }
-
-  claim if succeeds and alignment.bytes == 1 {
-    is_highest_top(tree.steps, alignment, result.rows(), result.peak)
   }
 
   // The turns finish one branch at a time, and no other order that does so has a lower peak.
@@ -107,7 +99,7 @@ pub fn Schedule.of(tree: Tree, alignment: Alignment) -> Schedule {
     }
   }
 
-  // Every tree gets a schedule, unless it's too large.
+  // Every tree gets a schedule, unless it's too large. So the rounded peak fits in an Int.
   claim fails == is_too_large(tree, alignment)
   claim never panics
   claim terminates

@@ -58,7 +58,7 @@ proof fn passes_one_child(
   require steps.size <= u32.max_value(), is_breadth_first(steps), is_arrangement(steps, order)
   require kept.size > 0, kept[0] == child.step, 0 <= at < child.step, is_measured(steps, child)
   require goes_on_at(steps, alignment, order, at, kept, base, next)
-  require not has_too_high_a_top(steps, alignment, rows_in(steps, alignment, order, 0, 0))
+  require alignment.padded(peak_in(steps, alignment, order, 0)) <= Int.max_value()
 
   spec turn = next.turn + child.step_count
   spec offset = next.offset + alignment.padded(child.result)
