@@ -5,7 +5,7 @@
 
 part proofs/ancestry
 
-// Whether each step but the root has a keeper that comes before it.
+// Whether each step but the final step has a keeper that comes before it.
 pub spec fn are_keepers(keepers: [u32]) -> Bool {
   0 < keepers.size <= u32.max_value() and every step in 1..keepers.size { keepers[step] < step }
 }
@@ -26,11 +26,11 @@ pub spec fn has_both(keepers: [u32], branch: Int, first: Int, second: Int) -> Bo
 
 data Link { keeper: u32, jump: u32, depth: u32 }
 
-// Steps are numbered in the order that they're added, from the root at 0.
+// Steps are numbered in the order that they're added, from the final step at 0.
 pub type Ancestry { links: List<Link>, pub readonly keepers: ProofOnly<List<u32>> }
   claim are_keepers(@keepers) and are_linked(@links, @keepers)
 
-// Starts with just the root.
+// Starts with just the final step.
 pub fn Ancestry.new(capacity: u32) -> Ancestry {
   claim result.keepers == [0]
 

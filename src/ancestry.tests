@@ -4,7 +4,7 @@ test "it finds what climbing one step at a time does, in deep trees and bushy on
   reach = each(1, 3, 200)
   var rng = random.new(seed), ancestry = Ancestry.new(0)
 
-  // Each step's path down from the root.
+  // Each step's path down from the final step.
   var paths: List<List<u32>> = [[0]]
   for step in 1..200 {
     keeper = step - 1 - rng.below(min(step, reach))

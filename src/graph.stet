@@ -9,7 +9,7 @@ part proofs/graph
 const prefetch_distance = 16
 
 // Each number is a step's position in the listing.
-pub type Flaw = empty | listed_twice(user: u32, input: u32) | two_roots(u32, u32) | cycle(u32)
+pub type Flaw = empty | listed_twice(user: u32, input: u32) | two_final_steps(u32, u32) | cycle(u32)
 
 // Each step's inputs.
 pub spec fn uses_of(listing: Listing) -> [List<u32>] {
@@ -17,9 +17,9 @@ pub spec fn uses_of(listing: Listing) -> [List<u32>] {
 }
 
 // Whether this step is never an input, and every other step is.
-pub spec fn is_root(uses: [List<u32>], root: u32) -> Bool {
-  root < uses.size and every step: u32 {
-    if step < uses.size { is_used(uses, step) == (step != root) }
+pub spec fn is_final_step(uses: [List<u32>], final: u32) -> Bool {
+  final < uses.size and every step: u32 {
+    if step < uses.size { is_used(uses, step) == (step != final) }
   }
 }
 
@@ -32,7 +32,7 @@ pub spec fn lists_none_twice(listing: Listing) -> Bool {
 pub spec fn is_one_build(listing: Listing) -> Bool {
   lists_none_twice(listing)
     and has_no_cycle(uses_of(listing))
-    and any root: u32 { is_root(uses_of(listing), root) }
+    and any final: u32 { is_final_step(uses_of(listing), final) }
 }
 
 // Whether these are the numbers in `0..count`, in any order.
@@ -100,12 +100,12 @@ pub fn Graph.of(take listing: Listing) -> Graph {
   spec uses = uses_of(listing)
   proof uses_are_the_inputs(listing)
   var countdown = Countdown.of(u32(listing.steps.size), listing.inputs, proof_only(uses))
-  spec roots = countdown.unused
-  prove every root in roots {
-    roots.has(root) and root < uses.size and not is_used(uses, root)
+  spec final_steps = countdown.unused
+  prove every final in final_steps {
+    final_steps.has(final) and final < uses.size and not is_used(uses, final)
   }
 
-  if countdown.unused is [first, second, ..] { fail Flaw.two_roots(first, second) }
+  if countdown.unused is [first, second, ..] { fail Flaw.two_final_steps(first, second) }
 
   // The unused steps are the search's queue, so a step is only reached after all of its users.
   var steps = List<ListedStep>(), inputs = List<u32>()
@@ -149,7 +149,7 @@ pub fn Graph.of(take listing: Listing) -> Graph {
   positions = positions_in(listed_at)
   for edit input in inputs { input = positions[input] }
   proof is_sorted_graph(listing, steps, copied, listed_at, positions, inputs)
-  proof has_one_root(uses, listed_at, roots)
+  proof has_one_final_step(uses, listed_at, final_steps)
   proof has_depths(uses, listed_at, positions)
   prove every step: u32 { inputs.has(step) == (0 < step < steps.size) } by {
     is_still_used(listing, steps, copied, listed_at, positions, inputs, step)

@@ -10,8 +10,8 @@ test "what isn't one build is refused" {
   expect Build.of_inputs([]).graph() fails :empty
   expect Build.of_inputs([[1, 1], []]).graph() fails :listed_twice(0, 1)
   expect Build.of_inputs([[1, 2], [2, 3, 2], [], []]).graph() fails :listed_twice(1, 2)
-  expect Build.of_inputs([[], [0], []]).graph() fails :two_roots(1, 2)
-  expect Build.of_inputs([[], [0], [0]]).graph() fails :two_roots(1, 2)
+  expect Build.of_inputs([[], [0], []]).graph() fails :two_final_steps(1, 2)
+  expect Build.of_inputs([[], [0], [0]]).graph() fails :two_final_steps(1, 2)
   expect Build.of_inputs([[0]]).graph() fails :cycle(0)
 }
 
@@ -26,7 +26,7 @@ fn is_one_build_slowly(rows: [List<u32>]) -> Bool {
   steps = List.filled_by(rows.size, at => u32(at))
   steps.all(step => not depends_on(rows, step, step, rows.size))
     and steps.any(
-      root => steps.all(step => step == root or depends_on(rows, root, step, rows.size))
+      final => steps.all(step => step == final or depends_on(rows, final, step, rows.size))
     )
 }
 
@@ -36,7 +36,7 @@ fn has_flaw(rows: [List<u32>], flaw: Flaw) -> Bool {
   match flaw {
     :empty => rows.is_empty()
     :listed_twice(user, step) => rows[user].count(input => input == step) > 1
-    :two_roots(a, b) => a != b and not inputs.has(a) and not inputs.has(b)
+    :two_final_steps(a, b) => a != b and not inputs.has(a) and not inputs.has(b)
     :cycle(step) => depends_on(rows, step, step, rows.size)
   }
 }
@@ -71,11 +71,11 @@ test "of all graphs of three or four steps, exactly the builds are accepted, wit
   expect build_count == expected_count
 }
 
-test "of all ways to give five steps a consumer or none, each refusal names a real flaw" {
+test "of all ways to give five steps a user or none, each refusal names a real flaw" {
   var tree_count = 0
   for choices in 0..6.pow(5) {
-    rows = List.filled_by(5, consumer => {
-      [u32(0), 1, 2, 3, 4].filter(step => choices / 6.pow(step) % 6 == consumer)
+    rows = List.filled_by(5, user => {
+      [u32(0), 1, 2, 3, 4].filter(step => choices / 6.pow(step) % 6 == user)
     })
 
     _ = Build.of_inputs(rows).graph() catch flaw {

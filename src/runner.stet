@@ -10,7 +10,7 @@ import ./work { Stamp }
 
 pub data Outcome {
   used: Size,     // Measured from the region's bytes, after the last step.
-  checksum: u64,  // Of the root's result, and through its stamp, of all that any step read.
+  checksum: u64,  // Of the final result, and through its stamp, of all that any step read.
 }
 
 // A result on the stack, waiting for its keeper.
@@ -78,8 +78,8 @@ fn Runner.new(schedule: Schedule, step_count: Size) -> Runner {
 fn Runner.checksum(self) -> u64 {
   claim before Held.read(held, bytes) { bytes == held.written }
 
-  [root] = @held else panic("the run didn't end with one result")
-  root.read(@stack.bytes[root.offset..root.offset + root.size])
+  [final] = @held else panic("the run didn't end with one result")
+  final.read(@stack.bytes[final.offset..final.offset + final.size])
 }
 
 fn Runner.run_step(edit self, turn: Turn, step: Step, inputs: [u32], name: [u8]) {

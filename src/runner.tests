@@ -41,7 +41,7 @@ test "damage to any byte of a waiting result changes the checksum, however small
   expect checksum_after_damage(chain, each(0..11)) != checksum_after_damage(chain, none)
 }
 
-// Flips a bit in one byte of the first step's result, while it waits for its consumer. That's
+// Flips a bit in one byte of the first step's result, while it waits for its user. That's
 // proved not to happen in a real run, so it stands for a fault in the machine or the compiler.
 fn checksum_after_damage(build: Build, damaged: Int?) -> u64 {
   tree = build.tree()

@@ -52,13 +52,13 @@ pub spec fn kept_cover(steps: [Step], end: Int) -> Bool {
   }
 }
 
-// The steps in breadth-first order. The root is first, and each step's children are side by side,
-// somewhere after it. So a backward loop meets children before their keeper, and a forward loop
-// meets the keeper first. Children are in the order that breaks ties between their branches.
+// The steps in breadth-first order. The final step is first, and each step's children are side by
+// side, somewhere after it. So a backward loop meets children before their keeper, and a forward
+// loop meets the keeper first. Children are in the order that breaks ties between their branches.
 pub type Tree {
   pub readonly steps: List<Step>,
   pub readonly inputs: List<u32>,     // Positions in `steps`.
-  pub readonly keepers: List<u32>,    // Each step's keeper, or 0 for the root.
+  pub readonly keepers: List<u32>,    // Each step's keeper, or 0 for the final step.
   pub readonly listed_at: List<u32>,  // Each step's position in the listing.
   pub readonly has_shared_results: Bool,
   pub readonly graph_at: ProofOnly<List<u32>>,  // Each step's position in the graph.
@@ -94,7 +94,7 @@ pub spec fn Tree.is_used_in(self, input: Int, branch: Int) -> Bool {
   any user in 0..@steps.size { is_within(@keepers, user, branch) and @is_input(input, user) }
 }
 
-// Whether each step but the root is in its keeper's range of children.
+// Whether each step but the final step is in its keeper's range of children.
 pub spec fn match_children(keepers: [u32], steps: [Step]) -> Bool {
   keepers.size == steps.size and are_keepers(keepers) and every child in 1..steps.size {
     steps[keepers[child]].kept_start <= child < steps[keepers[child]].kept_end

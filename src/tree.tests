@@ -1,6 +1,6 @@
 import ./samples { Build }
 
-test "steps are renumbered breadth first, from the root" {
+test "steps are renumbered breadth first, from the final step" {
   tree = Build.of_inputs([[], [0], [3, 1], []]).tree()
   expect tree.listed_at == [2, 3, 1, 0]
   expect tree.steps.map(step => (step.kept_start, step.kept_end))

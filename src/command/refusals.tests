@@ -15,7 +15,7 @@ table BadSteps | input: Str                               | message: Str {
   used_repeat  | "app 1 1 lib\nlib 1 1\nlib 1 1\n"        | "step 'lib' is defined twice"
   unknown      | "a 1 1 b"                                | "input 'b' isn't a step"
   listed_twice | "app 1 1 lib lib\nlib 1 1\n"             | "step 'app' lists 'lib' twice"
-  forest       | "a 1 1\nb 1 1"                           | "nothing uses 'a' or 'b', but there must be just one final step"
+  two_finals   | "a 1 1\nb 1 1"                           | "nothing uses 'a' or 'b', but there must be just one final step"
   two_users    | "a 1 1 h\nb 1 1 h\nh 1 1"                | "nothing uses 'a' or 'b', but there must be just one final step"
   circular     | "a 1 1\nb 1 1 c\nc 1 1 b"                | "step 'b' depends on itself"
   used_cycle   | "app 1 1 a\na 1 1 b\nb 1 1 a h\nh 1 1\n" | "step 'a' depends on itself"

@@ -70,11 +70,11 @@ proof fn copies_one_more(
   claim are_copied(listing, steps + [step], all, done + [next])
 }
 
-proof fn has_one_root(uses: [List<u32>], order: [u32], roots: [u32]) {
+proof fn has_one_final_step(uses: [List<u32>], order: [u32], final_steps: [u32]) {
   require uses.size > 0, has_each_once(order, uses.size), has_users_first(uses, order)
-  require are_the_unused(roots, uses), roots.size <= 1
+  require are_the_unused(final_steps, uses), final_steps.size <= 1
 
-  claim is_root(uses, order[0])
+  claim is_final_step(uses, order[0])
 }
 
 // A step's position in the graph serves as its depth.

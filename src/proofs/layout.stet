@@ -203,7 +203,7 @@ pub proof fn has_a_row_for_each_step(
   counts_the_rows_left(steps, alignment, order, at, kept_in(order, steps[at]), base, base)
 }
 
-// The root has a row, and any other step has one before its keeper's.
+// The final step has a row, and any other step has one before its keeper's.
 proof fn none_is_left_out(steps: [Step], rows: [Row], step: Int) {
   require is_breadth_first(steps), all_find_their_children(steps, rows), 0 <= step < steps.size
   require rows.size > 0, rows[rows.size - 1].step == 0

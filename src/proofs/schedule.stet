@@ -2,7 +2,7 @@
 // and `starts` has where that stretch begins.
 part of schedule
 
-// The steps before this one are the root, and the inputs of the steps before `at`.
+// The steps before this one are the final step, and the children of the steps before `at`.
 spec fn queue_end(steps: [Step], at: Int) -> Int {
   step = steps.get(at) else return steps.size
   step.kept_start

@@ -156,7 +156,7 @@ proof fn children_are_new(
   pigeonhole_in_range(longer, step => Int(step), 0, keepers.size)
 }
 
-// A step's keepers lead up to the root, and the search follows them back down.
+// A step's keepers lead up to the final step, and the search follows them back down.
 proof fn is_reached(graph: Graph, keepers: [u32], steps: [Step], queue: [u32], step: u32) {
   require is_searching(graph, keepers, steps, queue), steps.size == queue.size, step < keepers.size
   decreases step
