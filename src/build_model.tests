@@ -92,10 +92,10 @@ fn Model.excess_of(self, branch: Int, order: [Int]) -> Int {
 
 // Returns the steps of a branch, in the order that should be printed.
 fn Model.order_of(self, keeper: Int) -> List<Int> {
-  listed = @steps[keeper].inputs
-  unlisted = @kept[keeper].filter(child => not listed.has(child))
-  var unsettled = unlisted.sorted_by(child => @steps[child].name[..])
-    + listed.filter(input => @kept[keeper].has(input))
+  inputs = @steps[keeper].inputs
+  indirect = @kept[keeper].filter(child => not inputs.has(child))
+  var unsettled = indirect.sorted_by(child => @steps[child].name[..])
+    + inputs.filter(input => @kept[keeper].has(input))
   orders = Map.of(unsettled, child => (child, @order_of(child)))
 
   var order: List<Int> = [keeper]

@@ -9,7 +9,11 @@ part proofs/graph
 const prefetch_distance = 16
 
 // Each number is a step's position in the listing.
-pub type Flaw = empty | listed_twice(user: u32, input: u32) | two_final_steps(u32, u32) | cycle(u32)
+pub type Flaw =
+  | empty
+  | repeated_input(user: u32, input: u32)
+  | two_final_steps(u32, u32)
+  | cycle(u32)
 
 // Each step's inputs.
 pub spec fn uses_of(listing: Listing) -> [List<u32>] {
@@ -23,14 +27,14 @@ pub spec fn is_final_step(uses: [List<u32>], final: u32) -> Bool {
   }
 }
 
-pub spec fn lists_none_twice(listing: Listing) -> Bool {
+pub spec fn repeats_no_input(listing: Listing) -> Bool {
   every step in listing.steps {
     inputs_in(listing.inputs, step).all_distinct(input => Int(input))
   }
 }
 
 pub spec fn is_one_build(listing: Listing) -> Bool {
-  lists_none_twice(listing)
+  repeats_no_input(listing)
     and has_no_cycle(uses_of(listing))
     and any final: u32 { is_final_step(uses_of(listing), final) }
 }
@@ -67,7 +71,7 @@ pub type Graph {
 
 pub spec fn Graph.is_input(self, input: Int, user: Int) -> Bool {
   step = @steps.get(user) else return false
-  any listed in inputs_in(@inputs, step) { listed == input }
+  any named in inputs_in(@inputs, step) { named == input }
 }
 
 pub fn Graph.of(take listing: Listing) -> Graph {
@@ -180,31 +184,31 @@ pub fn positions_in(numbers: [u32]) -> List<u32> {
 fn refuse_repeated_inputs(listing: Listing) {
   proved require is_well_formed(listing)
 
-  claim succeeds == lists_none_twice(listing)
+  claim succeeds == repeats_no_input(listing)
   claim never panics
 
-  var is_listed = List.filled(listing.steps.size, false)
+  var is_named = List.filled(listing.steps.size, false)
   for user, step in listing.steps {
     inputs = step.inputs(listing.inputs)
     for at, input in inputs {
-      invariant is_listed.size == listing.steps.size
+      invariant is_named.size == listing.steps.size
         and inputs[..at].all_distinct(other => Int(other))
-      invariant every other, flag in is_listed {
+      invariant every other, flag in is_named {
         flag == any earlier in 0..at { inputs[earlier] == other }
       }
 
-      if is_listed[input] { fail Flaw.listed_twice(u32(user), input) }
-      is_listed[input] = true
+      if is_named[input] { fail Flaw.repeated_input(u32(user), input) }
+      is_named[input] = true
     }
 
     for at, input in inputs {
-      invariant every other, flag in is_listed {
+      invariant every other, flag in is_named {
         if flag {
           any later in at..inputs.size { inputs[later] == other }
         }
       }
 
-      is_listed[input] = false
+      is_named[input] = false
     }
   }
 }

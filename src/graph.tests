@@ -8,8 +8,8 @@ test "steps are renumbered from the final step, each after all of its users" {
 
 test "what isn't one build is refused" {
   expect Build.of_inputs([]).graph() fails :empty
-  expect Build.of_inputs([[1, 1], []]).graph() fails :listed_twice(0, 1)
-  expect Build.of_inputs([[1, 2], [2, 3, 2], [], []]).graph() fails :listed_twice(1, 2)
+  expect Build.of_inputs([[1, 1], []]).graph() fails :repeated_input(0, 1)
+  expect Build.of_inputs([[1, 2], [2, 3, 2], [], []]).graph() fails :repeated_input(1, 2)
   expect Build.of_inputs([[], [0], []]).graph() fails :two_final_steps(1, 2)
   expect Build.of_inputs([[], [0], [0]]).graph() fails :two_final_steps(1, 2)
   expect Build.of_inputs([[0]]).graph() fails :cycle(0)
@@ -35,7 +35,7 @@ fn has_flaw(rows: [List<u32>], flaw: Flaw) -> Bool {
   inputs = rows.flat_map(row => row)
   match flaw {
     :empty => rows.is_empty()
-    :listed_twice(user, step) => rows[user].count(input => input == step) > 1
+    :repeated_input(user, step) => rows[user].count(input => input == step) > 1
     :two_final_steps(a, b) => a != b and not inputs.has(a) and not inputs.has(b)
     :cycle(step) => depends_on(rows, step, step, rows.size)
   }

@@ -112,7 +112,7 @@ fn describe_problem(problem: Problem) -> Text {
 fn describe_flaw(flaw: Flaw, names: [[u8]]) -> Text {
   match flaw {
     :empty => "there are no steps"
-    :listed_twice(user, input) => "step {quoted(names[user])} lists {quoted(names[input])} twice"
+    :repeated_input(user, input) => "step {quoted(names[user])} lists {quoted(names[input])} twice"
     :two_final_steps(a, b) =>
       "nothing uses {quoted(names[a])} or {quoted(names[b])}, but there must be just one final step"
     :cycle(at) => "step {quoted(names[at])} depends on itself"

@@ -7,7 +7,7 @@ test "the branch that exceeds its result by most goes first, even if its peak is
   expect branches.map(branch => (branch.step, branch.peak)) == [(0, 23), (2, 12), (1, 21)]
 }
 
-test "branches that tie stay in the order that they were listed, however many there are" {
+test "branches that tie stay in the order of their user's inputs, however many there are" {
   build = Build.star(List.filled_by(300, at => (at % 7, at % 2)))
   inputs = order_branches(build.tree(), packed)[1..].map(branch => Int(branch.step))
   expect inputs == List.filled_by(150, i => 2 * i + 1) + List.filled_by(149, i => 2 * i + 2)

@@ -86,7 +86,7 @@ fn Runner.run_step(edit self, turn: Turn, step: Step, inputs: [u32], name: [u8])
   // What a step reads of an input is exactly what that input's step wrote.
   claim before Held.read(input, bytes) { bytes == input.written }
 
-  // It reads only the inputs that it lists, one after another.
+  // It reads only its own inputs, one after another.
   claim before Held.read(input, _) { inputs.get(Held.read.calls.size) == input.step }
 
   // Its work is done once, after it has read them all, with just the room that it asked for.

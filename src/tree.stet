@@ -84,7 +84,7 @@ pub type Tree {
 
 pub spec fn Tree.is_input(self, input: Int, user: Int) -> Bool {
   step = @steps.get(user) else return false
-  any listed in step.inputs_in(@inputs) { listed == input }
+  any named in step.inputs_in(@inputs) { named == input }
 }
 
 // Whether a step's result is used anywhere in the branch that `branch` ends.
@@ -184,7 +184,7 @@ fn tree_of_keepers(graph: Graph, names: [[u8]]) -> Tree {
   claim never panics
 
   keepers = find_keepers(graph)
-  (steps, graph_at) = search(graph, keepers, unlisted_children(graph, keepers, names))
+  (steps, graph_at) = search(graph, keepers, indirect_children(graph, keepers, names))
   positions = positions_in(graph_at)
   inputs = graph.inputs.map(input => positions[input])
   tree_keepers = graph_at.map(step => positions[keepers[step]])
@@ -200,8 +200,8 @@ fn tree_of_keepers(graph: Graph, names: [[u8]]) -> Tree {
 }
 
 // Returns the tree's steps, and the position of each in the graph.
-fn search(graph: Graph, keepers: [u32], unlisted: Map<u32, List<u32>>) -> (List<Step>, List<u32>) {
-  proved require are_unlisted(graph, keepers, unlisted)
+fn search(graph: Graph, keepers: [u32], indirect: Map<u32, List<u32>>) -> (List<Step>, List<u32>) {
+  proved require are_indirect(graph, keepers, indirect)
 
   claim is_searching(graph, keepers, result.0, result.1)
     and result.0.size == keepers.size
@@ -219,7 +219,7 @@ fn search(graph: Graph, keepers: [u32], unlisted: Map<u32, List<u32>>) -> (List<
     keeper = queue[steps.size]
     kept_start = u32(queue.size)
     spec before = queue
-    add_children(edit queue, graph, keepers, unlisted, keeper)
+    add_children(edit queue, graph, keepers, indirect, keeper)
     proof children_are_new(graph, keepers, steps, before, queue)
     step = Step.new(graph.steps[keeper], kept_start, u32(queue.size))
     steps.push(step)
@@ -233,16 +233,16 @@ fn add_children(
   edit queue: List<u32>,
   graph: Graph,
   keepers: [u32],
-  unlisted: Map<u32, List<u32>>,
+  indirect: Map<u32, List<u32>>,
   keeper: u32,
 ) {
-  proved require are_unlisted(graph, keepers, unlisted), keeper < keepers.size
+  proved require are_indirect(graph, keepers, indirect), keeper < keepers.size
 
   claim (old queue).is_prefix_of(queue) and are_children(queue[old queue.size..], keepers, keeper)
   claim never panics
 
-  if unlisted.get(keeper) is some(children) { queue.extend(children) }
-  spec var added = group_in(unlisted, keeper)
+  if indirect.get(keeper) is some(children) { queue.extend(children) }
+  spec var added = group_in(indirect, keeper)
   inputs = graph.steps[keeper].inputs(graph.inputs)
   for at, input in inputs {
     invariant every child: u32 {
@@ -261,51 +261,52 @@ fn add_children(
   prove queue[old queue.size..] == added
 }
 
-// Returns the steps that each keeper doesn't list as inputs, in byte order of their names.
-fn unlisted_children(graph: Graph, keepers: [u32], names: [[u8]]) -> Map<u32, List<u32>> {
+// A child is direct if it's one of its keeper's inputs. Returns each keeper's other children, in
+// byte order of their names.
+fn indirect_children(graph: Graph, keepers: [u32], names: [[u8]]) -> Map<u32, List<u32>> {
   proved require keepers.size == graph.steps.size, are_keepers(keepers)
   proved require every listed in graph.listed_at { listed < names.size }
 
-  claim are_unlisted(graph, keepers, result)
+  claim are_indirect(graph, keepers, result)
   claim never panics
 
-  var is_listed = List.filled(graph.steps.size, false)
+  var is_direct = List.filled(graph.steps.size, false)
   for user, step in graph.steps {
-    invariant is_listed.size == keepers.size and every child, flag in is_listed {
+    invariant is_direct.size == keepers.size and every child, flag in is_direct {
       flag == (keepers[child] < user and graph.is_input(child, keepers[child]))
     }
 
     inputs = step.inputs(graph.inputs)
-    spec before = is_listed
+    spec before = is_direct
     for at, input in inputs {
-      invariant is_listed.size == keepers.size and every child, flag in is_listed {
+      invariant is_direct.size == keepers.size and every child, flag in is_direct {
         flag
           == (before[child]
             or (keepers[child] == user and any done in 0..at { inputs[done] == child }))
       }
 
-      if keepers[input] == user { is_listed[input] = true }
+      if keepers[input] == user { is_direct[input] = true }
     }
   }
 
-  var unlisted = List<u32>()
+  var indirect = List<u32>()
   for step in 1..graph.steps.size {
-    invariant unlisted.all_distinct(child => Int(child))
-      and every child in unlisted { child < step }
+    invariant indirect.all_distinct(child => Int(child))
+      and every child in indirect { child < step }
     invariant every child: u32 {
-      unlisted.has(child) == (0 < child < step and not is_listed[child])
+      indirect.has(child) == (0 < child < step and not is_direct[child])
     }
 
-    if not is_listed[step] { unlisted.push(u32(step)) }
+    if not is_direct[step] { indirect.push(u32(step)) }
   }
 
-  spec unsorted = unlisted
-  unlisted.sort_by(step => names[graph.listed_at[step]])
-  prove every child: u32 { unlisted.has(child) == unsorted.has(child) }
-  prove unlisted.all_distinct(child => Int(child))
-  groups = unlisted.group_by(step => keepers[step])
+  spec unsorted = indirect
+  indirect.sort_by(step => names[graph.listed_at[step]])
+  prove every child: u32 { indirect.has(child) == unsorted.has(child) }
+  prove indirect.all_distinct(child => Int(child))
+  groups = indirect.group_by(step => keepers[step])
   prove every keeper: u32 {
-    group_in(groups, keeper) == unlisted.filter(step => keepers[step] == keeper)
+    group_in(groups, keeper) == indirect.filter(step => keepers[step] == keeper)
   }
 
   groups

@@ -14,7 +14,7 @@ test "a shared step is its keeper's child, and still its users' input" {
   expect tree.steps.map(step => step.inputs(tree.inputs).list()) == [[1], [3, 4], [], [2], [2]]
 }
 
-test "children that aren't listed come first, in byte order of their names" {
+test "children that aren't their keeper's inputs come first, in byte order of their names" {
   graph = Build.of_inputs([[2, 6, 1], [3, 4, 5, 6, 7], [7, 6, 5, 4, 3], [], [], [], [], []]).graph()
   names = ["top", "p", "q", "é", "ab", "Z", "A", "a"]
   expect Tree.of(graph, names.map(name => name.bytes)).listed_at.map(at => names[at])

@@ -5,20 +5,20 @@ import ./helpers { expect_refusal, refusal }
 
 with scenarios
 
-table BadSteps | input: Str                               | message: Str {
-  empty        | "# nothing\n"                            | "there are no steps"
-  blank        | "# nothing yet\n\n"                      | "there are no steps"
-  short        | "a 1"                                    | "line 1: expected a name, a result size and a scratch size"
-  negative     | "\na 1 -2"                               | "line 2: '-2' isn't a size from 0 to 9223372036854775807"
-  suffixed     | "# sizes\napp 1 1 lib\nlib 4K 1\n"       | "line 3: '4K' isn't a size from 0 to 9223372036854775807"
-  repeated     | "a 1 1\na 1 1"                           | "step 'a' is defined twice"
-  used_repeat  | "app 1 1 lib\nlib 1 1\nlib 1 1\n"        | "step 'lib' is defined twice"
-  unknown      | "a 1 1 b"                                | "input 'b' isn't a step"
-  listed_twice | "app 1 1 lib lib\nlib 1 1\n"             | "step 'app' lists 'lib' twice"
-  two_finals   | "a 1 1\nb 1 1"                           | "nothing uses 'a' or 'b', but there must be just one final step"
-  two_users    | "a 1 1 h\nb 1 1 h\nh 1 1"                | "nothing uses 'a' or 'b', but there must be just one final step"
-  circular     | "a 1 1\nb 1 1 c\nc 1 1 b"                | "step 'b' depends on itself"
-  used_cycle   | "app 1 1 a\na 1 1 b\nb 1 1 a h\nh 1 1\n" | "step 'a' depends on itself"
+table BadSteps   | input: Str                               | message: Str {
+  empty          | "# nothing\n"                            | "there are no steps"
+  blank          | "# nothing yet\n\n"                      | "there are no steps"
+  short          | "a 1"                                    | "line 1: expected a name, a result size and a scratch size"
+  negative       | "\na 1 -2"                               | "line 2: '-2' isn't a size from 0 to 9223372036854775807"
+  suffixed       | "# sizes\napp 1 1 lib\nlib 4K 1\n"       | "line 3: '4K' isn't a size from 0 to 9223372036854775807"
+  defined_twice  | "a 1 1\na 1 1"                           | "step 'a' is defined twice"
+  used_repeat    | "app 1 1 lib\nlib 1 1\nlib 1 1\n"        | "step 'lib' is defined twice"
+  unknown        | "a 1 1 b"                                | "input 'b' isn't a step"
+  repeated_input | "app 1 1 lib lib\nlib 1 1\n"             | "step 'app' lists 'lib' twice"
+  two_finals     | "a 1 1\nb 1 1"                           | "nothing uses 'a' or 'b', but there must be just one final step"
+  two_users      | "a 1 1 h\nb 1 1 h\nh 1 1"                | "nothing uses 'a' or 'b', but there must be just one final step"
+  circular       | "a 1 1\nb 1 1 c\nc 1 1 b"                | "step 'b' depends on itself"
+  used_cycle     | "app 1 1 a\na 1 1 b\nb 1 1 a h\nh 1 1\n" | "step 'a' depends on itself"
 }
 
 test "bad steps are refused before anything is printed or run" {
@@ -71,15 +71,15 @@ test "a refusal shows an invisible space after an input" {
 }
 
 // Each refusal that quotes a word. A ? stands for a drawn word.
-table Quoting  | input: Str             | words: List<Text> {
-  result       | "a ? 1"                | ["?"]
-  scratch      | "a 1 ?"                | ["?"]
-  control      | "?\u{7} 1 1"           | ["?\u{7}"]
-  repeated     | "? 1 1\n? 1 1"         | ["?"]
-  unknown      | "a 1 1 ?"              | ["?"]
-  listed_twice | "?a 1 1 ?b ?b\n?b 1 1" | ["?a", "?b"]
-  two_finals   | "?a 1 1\n?b 1 1"       | ["?a", "?b"]
-  circular     | "? 1 1 ?"              | ["?"]
+table Quoting    | input: Str             | words: List<Text> {
+  result         | "a ? 1"                | ["?"]
+  scratch        | "a 1 ?"                | ["?"]
+  control        | "?\u{7} 1 1"           | ["?\u{7}"]
+  defined_twice  | "? 1 1\n? 1 1"         | ["?"]
+  unknown        | "a 1 1 ?"              | ["?"]
+  repeated_input | "?a 1 1 ?b ?b\n?b 1 1" | ["?a", "?b"]
+  two_finals     | "?a 1 1\n?b 1 1"       | ["?a", "?b"]
+  circular       | "? 1 1 ?"              | ["?"]
 }
 
 // Reads a spelling back into bytes. Returns none unless it's ASCII, with its hex in lowercase.

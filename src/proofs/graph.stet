@@ -112,7 +112,7 @@ proof fn is_sorted_graph(
   inputs: [u32],
 ) {
   require is_finished(listing, steps, copied, listed_at, positions, inputs)
-  require lists_none_twice(listing), has_users_first(uses_of(listing), listed_at)
+  require repeats_no_input(listing), has_users_first(uses_of(listing), listed_at)
 
   claim every user, step in steps {
     own = inputs_in(inputs, step)

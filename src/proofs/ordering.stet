@@ -372,9 +372,9 @@ pub proof fn has_all_it_keeps(steps: [Step], order: [Int], at: Int) {
   claim every child in kept { at < child < steps.size }
   claim every child in Int(steps[at].kept_start)..steps[at].kept_end { kept.has(child) }
 
-  listed = range_list(steps[at].kept_start, steps[at].kept_end)
+  children = range_list(steps[at].kept_start, steps[at].kept_end)
   prove every child in Int(steps[at].kept_start)..steps[at].kept_end { kept.has(child) } by {
-    prove listed[child - steps[at].kept_start] == child
+    prove children[child - steps[at].kept_start] == child
   }
 }
 

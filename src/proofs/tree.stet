@@ -90,9 +90,9 @@ spec fn group_in(groups: Map<u32, List<u32>>, key: u32) -> [u32] {
   group
 }
 
-spec fn are_unlisted(graph: Graph, keepers: [u32], unlisted: Map<u32, List<u32>>) -> Bool {
+spec fn are_indirect(graph: Graph, keepers: [u32], indirect: Map<u32, List<u32>>) -> Bool {
   keepers.size == graph.steps.size and are_keepers(keepers) and every keeper: u32 {
-    group = group_in(unlisted, keeper)
+    group = group_in(indirect, keeper)
     group.all_distinct(child => Int(child)) and every child: u32 {
       group.has(child) == (is_child(keepers, child, keeper) and not graph.is_input(child, keeper))
     }
