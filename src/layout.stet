@@ -13,7 +13,7 @@ import ./waits { waits_for_a_deeper_step }
 part proofs/layout
 
 // A Turn, with no limit on its numbers, since a poor order's offsets may not fit in an Int.
-pub spec data Row { step: Int, offset: Int, built_at: Int }
+pub spec data Row { step: Int, base: Int, result_at: Int }
 
 // The rows of a step's branch, when it's run in this order on a stack that's `base` bytes high.
 pub spec fn rows_in(
@@ -39,10 +39,10 @@ pub spec fn rows_left(
 ) -> [Row] {
   decreases (steps.size - at, kept.size)
 
-  claim result.last() is some(own) and own.step == at and own.offset == base and own.built_at >= top
+  claim result.last() is some(own) and own.step == at and own.base == base and own.result_at >= top
 
   if kept.size == 0 or not 0 <= at < kept[0] < steps.size {
-    return [Row { step: at, offset: base, built_at: top }]
+    return [Row { step: at, base: base, result_at: top }]
   }
 
   first = kept[0]
@@ -66,17 +66,17 @@ pub spec fn has_each_step_once(steps: [Step], rows: [Row]) -> Bool {
     }
 }
 
-// Where a row's scratch ends. A row writes only from its `offset` up to here.
+// Where a row's scratch ends. A row writes only from its `base` up to here.
 pub spec fn top_of(steps: [Step], alignment: Alignment, row: Row) -> Int {
-  step = steps.get(row.step) else return row.built_at
-  row.built_at + alignment.padded(step.result) + step.scratch
+  step = steps.get(row.step) else return row.result_at
+  row.result_at + alignment.padded(step.result) + step.scratch
 }
 
 // Where the bytes that a row builds end, or 0 if it has neither a result nor a scratch.
 pub spec fn end_of(steps: [Step], alignment: Alignment, row: Row) -> Int {
   step = steps.get(row.step) else return 0
   if step.scratch > 0 { return top_of(steps, alignment, row) }
-  if step.result > 0 { row.built_at + step.result } else { 0 }
+  if step.result > 0 { row.result_at + step.result } else { 0 }
 }
 
 pub spec fn is_highest_end(steps: [Step], alignment: Alignment, rows: [Row], peak: Int) -> Bool {
@@ -88,8 +88,8 @@ pub spec fn is_highest_end(steps: [Step], alignment: Alignment, rows: [Row], pea
 pub spec fn are_aligned(steps: [Step], alignment: Alignment, rows: [Row]) -> Bool {
   every row in rows {
     steps.get(row.step) is some(step)
-      and alignment.divides(row.offset)
-      and alignment.divides(row.built_at)
+      and alignment.divides(row.base)
+      and alignment.divides(row.result_at)
       and alignment.divides(top_of(steps, alignment, row) - step.scratch)
   }
 }
@@ -104,10 +104,10 @@ pub spec fn is_highest_top(steps: [Step], alignment: Alignment, rows: [Row], pea
 pub spec fn is_intact(steps: [Step], rows: [Row], step: Int, low: Int, high: Int) -> Bool {
   0 <= step < steps.size and any made in 0..rows.size {
     rows[made].step == step
-      and low <= rows[made].offset
-      and rows[made].offset + steps[step].result <= high
+      and low <= rows[made].base
+      and rows[made].base + steps[step].result <= high
       and every later in made + 1..rows.size {
-        rows[made].offset + steps[step].result <= rows[later].offset
+        rows[made].base + steps[step].result <= rows[later].base
       }
   }
 }
@@ -115,8 +115,8 @@ pub spec fn is_intact(steps: [Step], rows: [Row], step: Int, low: Int, high: Int
 // Whether the earlier rows left all that this row keeps intact, between its base and its result.
 pub spec fn finds_its_children(steps: [Step], earlier: [Row], row: Row) -> Bool {
   step = steps.get(row.step) else return false
-  row.offset <= row.built_at and every child in Int(step.kept_start)..step.kept_end {
-    is_intact(steps, earlier, child, row.offset, row.built_at)
+  row.base <= row.result_at and every child in Int(step.kept_start)..step.kept_end {
+    is_intact(steps, earlier, child, row.base, row.result_at)
   }
 }
 
@@ -129,9 +129,9 @@ pub spec fn finds_its_inputs(tree: Tree, earlier: [Row], row: Row) -> Bool {
   step = tree.steps.get(row.step) else return false
   every input in step.inputs_in(tree.inputs) {
     if tree.keepers[input] == row.step {
-      is_intact(tree.steps, earlier, input, row.offset, row.built_at)
+      is_intact(tree.steps, earlier, input, row.base, row.result_at)
     } else {
-      is_intact(tree.steps, earlier, input, 0, row.offset)
+      is_intact(tree.steps, earlier, input, 0, row.base)
     }
   }
 }

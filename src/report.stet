@@ -18,7 +18,7 @@ spec fn cell(offset: Int) -> [u8] { signed_decimal(offset) + ['\t'] }
 spec fn cells_of(tree: Tree, alignment: Alignment, turn: Turn) -> [u8] {
   step = tree.steps.get(turn.step) else return []
   top = top_of(tree.steps, alignment, row_of(turn))
-  cell(turn.offset) + cell(turn.built_at) + cell(top - step.scratch) + cell(top)
+  cell(turn.base) + cell(turn.result_at) + cell(top - step.scratch) + cell(top)
 }
 
 // The heading, and the rows of the first `count` turns.
@@ -130,8 +130,8 @@ fn add_row(edit piece: List<u8>, tree: Tree, alignment: Alignment, turn: Turn, n
   claim piece == old piece + (cells_of(tree, alignment, turn) + name + ['\n'])
 
   step = tree.steps[turn.step]
-  add_cell(edit piece, turn.offset)
-  add_cell(edit piece, turn.built_at)
+  add_cell(edit piece, turn.base)
+  add_cell(edit piece, turn.result_at)
   add_cell(edit piece, turn.scratch_at(step, alignment))
   add_cell(edit piece, turn.top(step, alignment))
   piece.extend(name)

@@ -102,8 +102,8 @@ fn Runner.run_step(edit self, turn: Turn, step: Step, inputs: [u32], name: [u8])
   spec alignment = old @stack.alignment
   spec region = old @stack.bytes
   claim before work.perform(_, _, output, scratch) {
-    scratch_at = turn.built_at + alignment.padded(step.result)
-    (output.size == 0 or appears_at(region, output, turn.built_at))
+    scratch_at = turn.result_at + alignment.padded(step.result)
+    (output.size == 0 or appears_at(region, output, turn.result_at))
       and (scratch.size == 0 or appears_at(region, scratch, scratch_at))
   }
 
@@ -111,7 +111,7 @@ fn Runner.run_step(edit self, turn: Turn, step: Step, inputs: [u32], name: [u8])
   claim every work.perform(_, _, output, _) returned _ {
     @held.last() is some(own)
       and own.step == turn.step
-      and turn.offset == if own.size == 0 { alignment.padded(own.offset) } else { own.offset }
+      and turn.base == if own.size == 0 { alignment.padded(own.offset) } else { own.offset }
       and own.written == output
   }
 
@@ -123,7 +123,7 @@ fn Runner.run_step(edit self, turn: Turn, step: Step, inputs: [u32], name: [u8])
   }
 
   offset = if @held.get(first_kept) is some(lowest) { lowest.offset } else { @stack.top }
-  if turn.offset != @aligned(offset) or turn.built_at != @aligned(@stack.top) {
+  if turn.base != @aligned(offset) or turn.result_at != @aligned(@stack.top) {
     panic("a step isn't at its predicted offsets")
   }
 

@@ -62,14 +62,14 @@ fn checksum_after_damage(build: Build, damaged: Int?) -> u64 {
   runner.checksum()
 }
 
-table Mistake    | message: Str {
-  repeated_step  | "a step ran twice"
-  missing_step   | "a step never ran"
-  early_step     | "what a step keeps isn't on top of the stack"
-  wrong_built_at | "a step isn't at its predicted offsets"
-  wrong_offset   | "a step isn't at its predicted offsets"
-  peak_too_high  | "the run didn't reach the predicted peak"
-  peak_too_low   | "a step goes past the predicted peak"
+table Mistake     | message: Str {
+  repeated_step   | "a step ran twice"
+  missing_step    | "a step never ran"
+  early_step      | "what a step keeps isn't on top of the stack"
+  wrong_result_at | "a step isn't at its predicted offsets"
+  wrong_base      | "a step isn't at its predicted offsets"
+  peak_too_high   | "the run didn't reach the predicted peak"
+  peak_too_low    | "a step goes past the predicted peak"
 }
 
 test "a wrong schedule doesn't get past the runner" {
@@ -79,8 +79,8 @@ test "a wrong schedule doesn't get past the runner" {
     :repeated_step => schedule.turns[1] = schedule.turns[0]
     :missing_step => schedule.turns.truncate(2)
     :early_step => schedule.turns.swap(1, 2)
-    :wrong_built_at => schedule.turns[1].built_at += 1
-    :wrong_offset => schedule.turns[1].offset += 1
+    :wrong_result_at => schedule.turns[1].result_at += 1
+    :wrong_base => schedule.turns[1].base += 1
     :peak_too_high => schedule.peak += 1
     :peak_too_low => schedule.peak -= 1
   }

@@ -13,14 +13,15 @@ part proofs/schedule
 // One step's turn. While it runs, the region holds these, from the bottom up:
 //
 //     results for later steps | what it keeps | its result | its scratch
-//                             ^ offset        ^ built_at
+//                             ^ base          ^ result_at  ^ scratch_at  ^ top
 //
-// Each result and scratch starts at the first multiple of the alignment that's free. When the step
-// finishes, its result slides down to `offset`.
-pub data Turn { step: u32, offset: ByteCount, built_at: ByteCount }
+// Its row prints those four offsets under `base`, `result`, `scratch` and `top`. Each result and
+// scratch starts at the first multiple of the alignment that's free. When the step finishes, its
+// result slides down to `base`.
+pub data Turn { step: u32, base: ByteCount, result_at: ByteCount }
 
 pub fn Turn.scratch_at(self, step: Step, alignment: Alignment) -> ByteCount {
-  @built_at + step.result + alignment.gap_after(step.result)
+  @result_at + step.result + alignment.gap_after(step.result)
 }
 
 pub fn Turn.top(self, step: Step, alignment: Alignment) -> ByteCount {
@@ -30,7 +31,7 @@ pub fn Turn.top(self, step: Step, alignment: Alignment) -> ByteCount {
 // Where the bytes that it builds end, or 0 if there are none. A gap isn't among them.
 pub fn Turn.end(self, step: Step, alignment: Alignment) -> ByteCount {
   if step.scratch > 0 { return @top(step, alignment) }
-  if step.result > 0 { @built_at + step.result } else { 0 }
+  if step.result > 0 { @result_at + step.result } else { 0 }
 }
 
 pub data Schedule { turns: List<Turn>, peak: ByteCount, alignment: Alignment }
@@ -46,7 +47,7 @@ pub fn Schedule.prefetch_step(self, tree: Tree, current_turn: Size) {
 data Start { turn: u32, offset: ByteCount }
 
 pub spec fn row_of(turn: Turn) -> Row {
-  Row { step: turn.step, offset: turn.offset, built_at: turn.built_at }
+  Row { step: turn.step, base: turn.base, result_at: turn.result_at }
 }
 
 pub spec fn Schedule.rows(self) -> [Row] { @turns.map(turn => row_of(turn)) }
@@ -79,8 +80,8 @@ pub fn Schedule.of(tree: Tree, alignment: Alignment) -> Schedule {
   // The peak, rounded up to a multiple, has room for every offset in every row.
   claim if succeeds {
     every row in result.rows() {
-      row.offset
-        <= row.built_at
+      row.base
+        <= row.result_at
         <= top_of(tree.steps, alignment, row)
         <= alignment.padded(result.peak)
     }
@@ -105,7 +106,7 @@ pub fn Schedule.of(tree: Tree, alignment: Alignment) -> Schedule {
   claim terminates
 
   branches = ordering.order_branches(tree, alignment)
-  var turns = List.filled(branches.size, Turn { step: 0, offset: 0, built_at: 0 })
+  var turns = List.filled(branches.size, Turn { step: 0, base: 0, result_at: 0 })
   var starts = List.filled(branches.size, Start { turn: 0, offset: 0 })
 
   spec steps = tree.steps
@@ -156,7 +157,7 @@ pub fn Schedule.of(tree: Tree, alignment: Alignment) -> Schedule {
     }
 
     proof ends_with_the_step(steps, alignment, order, at, start.offset, next)
-    turns[next.turn] = Turn { step: u32(at), offset: start.offset, built_at: next.offset }
+    turns[next.turn] = Turn { step: u32(at), base: start.offset, result_at: next.offset }
   }
 
   proof layout.orders_find_their_inputs(tree, alignment, order)

@@ -6,7 +6,7 @@ import ./tree_model { peak_of }
 test "offsets, worked by hand" {
   schedule = Schedule.of(two_branches.tree(), packed)
   expect schedule.peak == 23
-  expect schedule.turns.map(turn => (turn.step, turn.offset, turn.built_at))
+  expect schedule.turns.map(turn => (turn.step, turn.base, turn.result_at))
     == [(2, 0, 0), (1, 2, 2), (0, 0, 22)]
 }
 
@@ -15,7 +15,7 @@ test "aligned offsets, worked by hand" {
   tree = two_branches.tree()
   schedule = Schedule.of(tree, alignment)
   expect schedule.peak == 33
-  expect schedule.turns.map(turn => (turn.step, turn.offset, turn.built_at))
+  expect schedule.turns.map(turn => (turn.step, turn.base, turn.result_at))
     == [(2, 0, 0), (1, 8, 8), (0, 0, 32)]
   expect schedule.turns.map(turn => turn.top(tree.steps[turn.step], alignment)) == [18, 33, 40]
 }
@@ -32,9 +32,9 @@ test "every step has one turn, and finds just its own inputs on top of the stack
   var stack = List<Int>()
   for position, at in order {
     inputs = build.steps[at].inputs
-    expect schedule.turns[position].built_at == stack.sum(held => build.steps[held].result)
+    expect schedule.turns[position].result_at == stack.sum(held => build.steps[held].result)
     expect stack.split_off(stack.size - inputs.size).sorted() == inputs
-    expect schedule.turns[position].offset == stack.sum(held => build.steps[held].result)
+    expect schedule.turns[position].base == stack.sum(held => build.steps[held].result)
     stack.push(at)
   }
 

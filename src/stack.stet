@@ -65,16 +65,16 @@ pub fn Stack.combine(
   claim @top == slid_to + result_size and @alignment == alignment
 
   offset = start_after(@top - kept_size, result_size, @alignment)
-  built_at = start_after(@top, result_size, @alignment)
-  built_end = built_at + result_size
-  scratch_at = start_after(built_end, scratch_size, @alignment)
+  result_at = start_after(@top, result_size, @alignment)
+  result_end = result_at + result_size
+  scratch_at = start_after(result_end, scratch_size, @alignment)
   _ = do_work(
-    @bytes[..built_at][..@top],
-    edit @bytes[built_at..scratch_at][..result_size],
+    @bytes[..result_at][..@top],
+    edit @bytes[result_at..scratch_at][..result_size],
     edit @bytes[scratch_at..scratch_at + scratch_size],
     work,
   )
-  slide_down(edit @bytes[offset..built_end], built_at - offset)
+  slide_down(edit @bytes[offset..result_end], result_at - offset)
   @top = offset + result_size
 }
 

@@ -79,7 +79,7 @@ proof fn stays_above_its_base(
   require may_be_left(steps, order, at, kept), base <= top
   decreases (steps.size - at, kept.size)
 
-  claim every row in rows_left(steps, alignment, order, at, kept, base, top) { base <= row.offset }
+  claim every row in rows_left(steps, alignment, order, at, kept, base, top) { base <= row.base }
 
   if kept.first() is some(first) {
     stays_above_its_base(steps, alignment, order, first, kept_in(order, steps[first]), top, top)
@@ -215,7 +215,7 @@ proof fn none_is_left_out(steps: [Step], rows: [Row], step: Int) {
     keeper = keeper_of(steps, step)
     none_is_left_out(steps, rows, keeper)
     if rows.find_where(row => row.step == keeper) is some(at) {
-      prove is_intact(steps, rows[..at], step, rows[at].offset, rows[at].built_at)
+      prove is_intact(steps, rows[..at], step, rows[at].base, rows[at].result_at)
     }
   }
 }
@@ -253,7 +253,7 @@ proof fn comes_from_further_out(tree: Tree, branch: Int, input: Int) {
 }
 
 proof fn stays_intact(steps: [Step], done: [Row], more: [Row], step: Int, low: Int, high: Int) {
-  require every row in more { high <= row.offset }
+  require every row in more { high <= row.base }
 
   claim if is_intact(steps, done, step, low, high) {
     is_intact(steps, done + more, step, low, high)
@@ -325,7 +325,7 @@ proof fn inputs_are_found(
         and tree.keepers[input] <= at
     }
 
-    prove finds_its_inputs(tree, done, Row { step: at, offset: base, built_at: top })
+    prove finds_its_inputs(tree, done, Row { step: at, base: base, result_at: top })
   }
 }
 
