@@ -5,10 +5,11 @@ import cli
 import io
 import system
 import ./alignment { Alignment, packed }
-import ./graph { Flaw, Graph }
+import ./graph { Graph }
 import ./names { Names }
 import ./ordering
-import ./parser { Problem }
+import ./parser
+import ./refusals { describe_flaw, describe_problem, describe_too_large }
 import ./report
 import ./runner
 import ./schedule { Schedule }
@@ -96,49 +97,6 @@ fn read_source(file: cli.FileOrDash?) -> List<u8> { io.reader_or_stdin(file?.pat
 fn output_failure(e: io.Error) -> Failure {
   // A reader such as `head` has seen all that it wants.
   if e.reason is :closed { :output_closed } else { :write_failed("the output is incomplete: {e}") }
-}
-
-fn describe_problem(problem: Problem) -> Text {
-  match problem {
-    :missing_size(line) => "line {line}: expected a name, a result size and a scratch size"
-    :bad_size(line, word) => "line {line}: {quoted(word)} isn't a size from 0 to {Int.max_value()}"
-    :control_character(line, name) => "line {line}: the name {quoted(name)} has a control character"
-    :defined_twice(name) => "step {quoted(name)} is defined twice"
-    :unknown_input(name) => "input {quoted(name)} isn't a step"
-    :too_many_steps => "there are more than {u32.max_value()} steps or inputs"
-  }
-}
-
-fn describe_flaw(flaw: Flaw, names: [[u8]]) -> Text {
-  match flaw {
-    :empty => "there are no steps"
-    :repeated_input(user, input) => "step {quoted(names[user])} lists {quoted(names[input])} twice"
-    :two_final_steps(a, b) =>
-      "nothing uses {quoted(names[a])} or {quoted(names[b])}, but there must be just one final step"
-    :cycle(at) => "step {quoted(names[at])} depends on itself"
-  }
-}
-
-fn describe_too_large(alignment: Alignment) -> Text {
-  need = "finishing one branch at a time needs more than {Int.max_value()} bytes"
-  if alignment == packed { return need }
-  "{need}, once the peak is rounded up to a multiple of {alignment.bytes}"
-}
-
-// A character that isn't ASCII may be invisible or look like another, so such a word is spelled
-// out too. Between the quotes, `report_error` shows a byte that isn't UTF-8 like this: \x{ff}.
-fn quoted(word: [u8]) -> Text {
-  in_quotes = "'{system.decode_file_name(word)}'"
-  if word.is_ascii() { in_quotes } else { "{in_quotes} ({spelling(word)})" }
-}
-
-fn spelling(word: [u8]) -> Text {
-  var text = ""
-  for byte in word {
-    if byte < 128 { text.push(byte) } else { text.add("\\x{byte.hex(2)}") }
-  }
-
-  text
 }
 
 // Prints the message on standard error, with any control characters escaped, and returns the code.
