@@ -3,10 +3,9 @@ import ./countdown {
   Countdown, are_the_unused, are_uses, has_no_cycle, is_left, is_used, only_a_cycle_stops_it,
 }
 import ./listing { ListedStep, Listing, inputs_cover, inputs_in, is_well_formed, user_at }
+import ./prefetch { prefetch_distance }
 
 part proofs/graph
-
-const prefetch_distance = 16
 
 // Each number is a step's position in the listing.
 pub type Flaw =

@@ -3,8 +3,7 @@
 // Each lookup in a large table misses the cache three times: for its slot, for the name's place and
 // for the name's bytes. A Map waits for those one by one. Here they're prefetched, in passes.
 import siphash
-
-const prefetch_distance = 16
+import ./prefetch { prefetch_distance }
 
 // Part of a name's hash, and its position plus one. An empty slot has 0 there.
 data Slot { tag: u32 = 0, number: u32 = 0 }

@@ -2,13 +2,12 @@
 //
 // In the source they're scattered, and fetching each one as it was needed took more than half of a
 // large run. So they're copied side by side once, in loops that can wait for many at a time.
+import ./prefetch { prefetch_distance }
 import ./schedule { Schedule }
 import ./tree { Tree }
 
 // `bounds` has where each name starts, and then where the last one ends.
 pub type Names { bytes: List<u8>, bounds: List<Size> }
-
-const prefetch_distance = 16
 
 spec fn has_name(bytes: [u8], bounds: [Size], at: Int, name: [u8]) -> Bool {
   0 <= at < bounds.size - 1

@@ -6,6 +6,7 @@ import ./layout {
 }
 import ./listing { ByteCount }
 import ./ordering { Branch, is_arrangement, is_measured, is_order, is_too_large, peak_in, steps_of }
+import ./prefetch { prefetch_distance }
 import ./tree { Step, Tree, kept_in, is_breadth_first }
 
 part proofs/schedule
@@ -35,8 +36,6 @@ pub fn Turn.end(self, step: Step, alignment: Alignment) -> ByteCount {
 }
 
 pub data Schedule { turns: List<Turn>, peak: ByteCount, alignment: Alignment }
-
-const prefetch_distance = 16
 
 // The turns' steps may be scattered in the tree, so a loop over them asks for each ahead of time.
 pub fn Schedule.prefetch_step(self, tree: Tree, current_turn: Size) {
