@@ -143,7 +143,11 @@ pub fn Tree.of(take graph: Graph, names: [[u8]]) -> Tree {
   claim never panics
   claim terminates
 
-  // If nothing is shared, each step keeps just its inputs, and the graph is already breadth first.
+  // The graph numbers a step as it passes that step's last user. So if nothing is shared, its
+  // inputs are 1, 2, 3 and so on, and if anything is, one of them repeats. In the first case each
+  // step keeps just its inputs, and the graph is already breadth first. Such a tree has its own
+  // path only for speed: it needs no search for keepers and no renumbering, and later no waits or
+  // keep lines.
   if every at, input in graph.inputs { input == at + 1 } {
     tree_of_inputs(graph)
   } else {
