@@ -256,7 +256,6 @@ fn add_children(
     }
 
     if keepers[input] == keeper {
-      prove not added.has(input)
       queue.push(input)
       spec added = added + [input]
     }

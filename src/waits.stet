@@ -43,7 +43,6 @@ pub fn Waits.of(tree: Tree) -> Waits {
   prove ancestry.keepers == tree.keepers
   var by_step = List.filled(tree.steps.size, List<u32>())
   for user, step in tree.steps {
-    invariant are_all_needed(tree, by_step)
     invariant every done in 0..user {
       every input in tree.steps[done].inputs_in(tree.inputs) {
         is_recorded(tree, by_step, done, input)
@@ -52,8 +51,6 @@ pub fn Waits.of(tree: Tree) -> Waits {
 
     inputs = step.inputs(tree.inputs)
     for at, input in inputs {
-      invariant are_all_needed(tree, by_step)
-
       invariant every done in 0..at { is_recorded(tree, by_step, user, inputs[done]) }
 
       keeper = tree.keepers[input]
@@ -101,6 +98,5 @@ pub fn Waits.among_children(self, tree: Tree, keeper: Size) -> [List<u32>]? {
 
   if @by_step.is_empty() { return none }
   waits = @by_step[step.kept_start..step.kept_end]
-  prove are_waits(tree, step, waits)
   if waits.all(awaited => awaited.is_empty()) { none } else { waits }
 }

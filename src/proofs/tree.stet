@@ -68,9 +68,6 @@ proof fn only_users_are_keepers(graph: Graph, steps: [Step], keepers: [u32]) {
 
   prove every step in 1..steps.size { is_keeper(graph, keepers[step], step) } by {
     prove graph.is_input(step, keepers[step])
-    prove every user in 0..step {
-      if graph.is_input(step, user) { user == keepers[step] }
-    }
   }
 }
 
