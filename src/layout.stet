@@ -42,7 +42,7 @@ pub spec fn rows_left(
   claim result.last() is some(own) and own.step == at and own.base == base and own.result_at >= top
 
   if kept.size == 0 or not 0 <= at < kept[0] < steps.size {
-    return [Row { step: at, base: base, result_at: top }]
+    return [Row { step: at, base, result_at: top }]
   }
 
   first = kept[0]

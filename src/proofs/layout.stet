@@ -325,7 +325,7 @@ proof fn inputs_are_found(
         and tree.keepers[input] <= at
     }
 
-    prove finds_its_inputs(tree, done, Row { step: at, base: base, result_at: top })
+    prove finds_its_inputs(tree, done, Row { step: at, base, result_at: top })
   }
 }
 

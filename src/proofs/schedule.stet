@@ -84,5 +84,5 @@ proof fn ends_with_the_step(
   require goes_on_at(steps, alignment, order, at, [], base, next)
 
   claim rows_in(steps, alignment, order, 0, 0).get(next.turn)
-    == Row { step: at, base: base, result_at: next.offset }
+    == Row { step: at, base, result_at: next.offset }
 }
