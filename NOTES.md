@@ -25,4 +25,3 @@ N is the value of `--align`, or 1 without it.
 - A refusal escapes control characters, marks that change the direction of text, and bytes that aren't UTF-8, as in `\x1b`, `\xc2\x9b` and `\x{ff}`.
 - A step's stand-in work reads all of its inputs, writes and reads all of its scratch, and writes all of its result. No other program is started.
 - To plan several final steps, list them as the inputs of a step of size 0.
-- If the reader of the output goes away, as `head` does, the command stops quietly with 141.
